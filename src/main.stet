@@ -1,0 +1,50 @@
+// The command line. Only this module reads and writes files.
+import cli
+import io
+import system
+import ./grid { Grid }
+import ./grid_reader { GridError, GridReader }
+
+// Finds the stars in a grid of pixel counts, and prints a catalog of them as CSV.
+data Options {
+  image: cli.FileOrDash,  // a line of numbers for each row of pixels, or - for standard input
+}
+
+Options is cli.Cli { image as "IMAGE" }
+
+table Problem | exit_code: u8 {
+  bad_input   | 2
+}
+
+type Failure { problem: Problem, message: Text }
+
+fn bad_input(name: Str, reason: Str) -> Failure {
+  Failure { problem: :bad_input, message: "{name}: {reason}" }
+}
+
+fn read_grid(path: Path?, name: Str) -> Grid<F64> {
+  var reader = GridReader.new()
+  {
+    io.reader_or_stdin(path).each_line(line => reader.add_line(line))
+    reader.finish()
+  } catch e {
+    fail match e {
+      GridError(damage) => bad_input(name, "{damage}")
+      io.Error(failure) => Failure { problem: :bad_input, message: "{failure.unquoted()}" }
+    }
+  }
+}
+
+fn run(options: Options) {
+  counts = read_grid(options.image.path(), options.image.text())
+  Log.line("{counts.width} x {counts.height} pixels")
+}
+
+fn main() -> u8 {
+  options = cli.read<Options>("starcat") catch e { return cli.report(e) }
+  run(options) catch e {
+    return io.report(e.problem.exit_code, "starcat: {system.unquoted_line(e.message)}")
+  }
+
+  0
+}

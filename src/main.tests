@@ -1,0 +1,20 @@
+// These tests run the real main on a simulated machine.
+import server/scenarios { CommandResult, run_command }
+
+fn with_tool(scene: fn()) {
+  files = [("ragged", "1 2\n3\n")]
+  scenarios.run(main, autostart: false, files: files.map(x => (x.0, x.1.bytes)), scene)
+}
+
+fn refusal(exit_code: u8, message: Str) -> CommandResult {
+  CommandResult { exit_code, stderr: "starcat: {message}\n" }
+}
+
+test "an image that can't be read is refused" with scenarios {
+  with_tool(() => {
+    expect run_command("absent") == refusal(2, "absent: no such file or folder")
+    expect run_command("ragged")
+      == refusal(2, "ragged: line 2: the row's length is 1, but the first row's is 2")
+    expect run_command("-", input: "") == refusal(2, "-: there are no numbers in it")
+  })
+}
