@@ -20,3 +20,35 @@ pub fn Grid.at<T: Copy>(self, pixel: Pixel) -> T {
 
   @cells[pixel.y * @width + pixel.x]
 }
+
+pub fn Grid.set<T>(edit self, pixel: Pixel, take value: T) {
+  require @has(pixel)
+
+  @cells[pixel.y * @width + pixel.x] = value
+}
+
+pub fn Grid.all<T>(self, passes: fn(T) -> Bool) -> Bool { @cells.all(passes) }
+
+// The eight pixels that share a side or a corner with this one. Some may be outside the grid.
+pub fn Pixel.neighbors(self) -> [Pixel; 8] {
+  (left, right, up, down) = (@x - 1, @x + 1, @y - 1, @y + 1)
+  [
+    Pixel { x: left, y: up },
+    Pixel { x: @x, y: up },
+    Pixel { x: right, y: up },
+    Pixel { x: left, y: @y },
+    Pixel { x: right, y: @y },
+    Pixel { x: left, y: down },
+    Pixel { x: @x, y: down },
+    Pixel { x: right, y: down },
+  ]
+}
+
+pub fn Grid.from_pixels<T>(width: Size, height: Size, value_at: fn(Pixel) -> T) -> Grid<T> {
+  var cells = List<T>()
+  for y in 0..height {
+    for x in 0..width { cells.push(value_at(Pixel { x, y })) }
+  }
+
+  Grid.of(width, height, cells)
+}

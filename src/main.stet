@@ -4,13 +4,18 @@ import io
 import system
 import ./grid { Grid }
 import ./grid_reader { GridError, GridReader }
+import ./image { Image, apply_mask }
 
 // Finds the stars in a grid of pixel counts, and prints a catalog of them as CSV.
 data Options {
-  image: cli.FileOrDash,  // a line of numbers for each row of pixels, or - for standard input
+  image: cli.FileOrDash,      // a line of numbers for each row of pixels, or - for standard input
+  mask: cli.File?,            // a grid of the same size, which is 0 for each good pixel
+  saturation: F64 = 65535.0,  // the count from which a pixel is saturated
 }
 
-Options is cli.Cli { image as "IMAGE" }
+Options is cli.Cli {
+  image as "IMAGE", mask as "--mask FILE", saturation as "--saturation COUNT"
+}
 
 table Problem | exit_code: u8 {
   bad_input   | 2
@@ -35,9 +40,19 @@ fn read_grid(path: Path?, name: Str) -> Grid<F64> {
   }
 }
 
+fn read_image(options: Options) -> Image {
+  var counts = read_grid(options.image.path(), options.image.text())
+  if options.mask is some(file) {
+    mask = read_grid(file.path(), file.text())
+    apply_mask(edit counts, mask) catch e { fail bad_input(file.text(), "{e}") }
+  }
+
+  Image(counts, options.saturation)
+}
+
 fn run(options: Options) {
-  counts = read_grid(options.image.path(), options.image.text())
-  Log.line("{counts.width} x {counts.height} pixels")
+  image = read_image(options)
+  Log.line("{image.counts.width} x {image.counts.height} pixels")
 }
 
 fn main() -> u8 {

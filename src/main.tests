@@ -2,7 +2,7 @@
 import server/scenarios { CommandResult, run_command }
 
 fn with_tool(scene: fn()) {
-  files = [("ragged", "1 2\n3\n")]
+  files = [("ragged", "1 2\n3\n"), ("pair", "1 2\n")]
   scenarios.run(main, autostart: false, files: files.map(x => (x.0, x.1.bytes)), scene)
 }
 
@@ -16,5 +16,12 @@ test "an image that can't be read is refused" with scenarios {
     expect run_command("ragged")
       == refusal(2, "ragged: line 2: the row's length is 1, but the first row's is 2")
     expect run_command("-", input: "") == refusal(2, "-: there are no numbers in it")
+  })
+}
+
+test "a mask has to be the size of the image" with scenarios {
+  with_tool(() => {
+    expect run_command("- --mask pair", input: "1 2 3")
+      == refusal(2, "pair: the mask has to be 3 x 1 pixels, as the image is")
   })
 }

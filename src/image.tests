@@ -1,0 +1,20 @@
+import ./samples { parse_grid }
+
+test "a pixel is masked by nan or by the mask, and saturated from the given level up" {
+  var counts = parse_grid("nan 5 99 100 200 5")
+  apply_mask(edit counts, parse_grid("0 1 0 0 -2 nan"))
+  image = Image(counts, 100.0)
+  pixels = List.filled_by(6, x => Pixel { x, y: 0 })
+  expect pixels.map(pixel => image.is_masked(pixel)) == [true, true, false, false, true, true]
+  expect pixels.filter(pixel => image.is_saturated(pixel)) == [Pixel { x: 3, y: 0 }]
+}
+
+test "a mask of another shape is refused" {
+  var counts = parse_grid("1 2")
+  expect apply_mask(edit counts, parse_grid("0\n0")) fails MaskSizeError { width: 2, height: 1 }
+}
+
+test "the resolution is the last decimal place that's used" {
+  expect Image(parse_grid("0 100.0 nan -7"), 1e9).resolution == 1.0
+  expect Image(parse_grid("0.3 100.07"), 1e9).resolution.is_near(0.01, 1e-9)
+}
