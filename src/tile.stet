@@ -1,0 +1,82 @@
+// Estimates the sky in one tile, by fitting a plane to its pixels with the outliers clipped. A
+// single level would count the sky's slope as noise.
+import ./grid { Pixel }
+import ./stats { median, robust_sigma }
+
+const clip_sigmas = 3.0
+const clip_rounds = 4
+
+pub data Sample { pixel: Pixel, count: F64 }
+
+// A sloping sky, whose count at (x, y) is `level`.
+type Plane { x: F64, y: F64, level: F64, slope_x: F64, slope_y: F64 }
+
+pub type Tile {
+  plane: Plane,
+  // The standard deviation of one pixel about the plane.
+  pub readonly noise: F64,
+  // The standard error of the plane's level.
+  pub readonly level_error: F64,
+}
+
+pub fn Tile.level_at(self, pixel: Pixel) -> F64 { @plane.at(pixel) }
+
+// `resolution` is the step that the counts were rounded to.
+pub fn Tile.fit(samples: [Sample], resolution: F64) -> Tile {
+  require samples.size > 0
+
+  var plane = Plane { x: 0.0, y: 0.0, level: 0.0, slope_x: 0.0, slope_y: 0.0 }
+  var kept = List<Sample>()
+  for _ in 0..clip_rounds {
+    kept = without_outliers(samples, plane, resolution)
+    plane = fit_plane(kept)
+  }
+
+  size = F64(kept.size)
+  variance = kept.sum(sample => plane.residual(sample).powi(2)) / size
+
+  // However flat the image is, its counts are only known to within their rounding.
+  noise = max(variance.sqrt(), resolution / F64(12).sqrt())
+  Tile { plane, noise, level_error: noise / size.sqrt() }
+}
+
+fn Plane.at(self, pixel: Pixel) -> F64 {
+  @level + @slope_x * (F64(pixel.x) - @x) + @slope_y * (F64(pixel.y) - @y)
+}
+
+fn Plane.residual(self, sample: Sample) -> F64 { sample.count - @at(sample.pixel) }
+
+// Keeps at least half of the samples.
+fn without_outliers(samples: [Sample], plane: Plane, resolution: F64) -> List<Sample> {
+  residuals = samples.map(sample => plane.residual(sample))
+  center = median(residuals)
+
+  // In a faint sky most counts are equal, and those a step away from them aren't outliers.
+  limit = clip_sigmas * robust_sigma(residuals, center).hypot(resolution)
+  samples.filter(sample => (plane.residual(sample) - center).abs() <= limit)
+}
+
+// The least-squares plane.
+fn fit_plane(samples: [Sample]) -> Plane {
+  size = F64(samples.size)
+  x = samples.sum(sample => F64(sample.pixel.x)) / size
+  y = samples.sum(sample => F64(sample.pixel.y)) / size
+  level = samples.sum(sample => sample.count) / size
+
+  // Starting just above 0 leaves the plane level in a direction that the samples don't span, as
+  // when they are all in one row.
+  var xx = 1e-6, yy = 1e-6, xy = 0.0, x_rise = 0.0, y_rise = 0.0
+  for sample in samples {
+    (dx, dy) = (F64(sample.pixel.x) - x, F64(sample.pixel.y) - y)
+    xx += dx * dx
+    yy += dy * dy
+    xy += dx * dy
+    x_rise += dx * (sample.count - level)
+    y_rise += dy * (sample.count - level)
+  }
+
+  determinant = xx * yy - xy * xy
+  slope_x = (x_rise * yy - y_rise * xy) / determinant
+  slope_y = (y_rise * xx - x_rise * xy) / determinant
+  Plane { x, y, level, slope_x, slope_y }
+}

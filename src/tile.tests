@@ -1,0 +1,46 @@
+import random
+
+fn tile_of(width: Int, height: Int, count_at: fn(Pixel) -> F64) -> Tile {
+  var samples = List<Sample>()
+  for y in 0..height {
+    for x in 0..width {
+      pixel = Pixel { x, y }
+      samples.push(Sample { pixel, count: count_at(pixel) })
+    }
+  }
+
+  Tile.fit(samples, 1.0)
+}
+
+fn is_within(value: F64, expected: F64, margin: F64) -> Bool { (value - expected).abs() <= margin }
+
+test "neither a steep slope nor outliers count as sky or as noise" {
+  var rng = random.new(1)
+  tile = tile_of(64, 64, pixel => {
+    outlier = if pixel.x < 20 and pixel.y < 20 {
+      900.0
+    } else if pixel.x == 50 {
+      -700.0
+    } else {
+      0.0
+    }
+
+    1000.0 + 8.0 * F64(pixel.x) - 3.0 * F64(pixel.y) + 10.0 * rng.normal() + outlier
+  })
+
+  expect is_within(tile.level_at(Pixel { x: 0, y: 0 }), 1000.0, 1.5)
+  expect is_within(tile.level_at(Pixel { x: 60, y: 10 }), 1450.0, 1.5)
+  expect is_within(tile.noise, 10.0, 0.4)
+}
+
+test "a sky of mostly zeros keeps its rare counts" {
+  var rng = random.new(2)
+  tile = tile_of(64, 64, _ => if rng.chance(0.1) { 1.0 } else { 0.0 })
+  expect is_within(tile.level_at(Pixel { x: 32, y: 32 }), 0.1, 0.02)
+}
+
+test "a flat sky has the noise of its rounding, even in one row or one pixel" {
+  tile = tile_of(each(1, 9), each(1, 9), _ => 7.0)
+  expect tile.level_at(Pixel { x: 30, y: 30 }) == 7.0
+  expect is_within(tile.noise, 0.2887, 0.0001)
+}
