@@ -2,15 +2,17 @@
 import cli
 import io
 import system
-import ./grid { Grid }
+import ./grid { Grid, Pixel }
 import ./grid_reader { GridError, GridReader }
 import ./image { Image, apply_mask }
+import ./sky { Sky, TileSize }
 
 // Finds the stars in a grid of pixel counts, and prints a catalog of them as CSV.
 data Options {
   image: cli.FileOrDash,      // a line of numbers for each row of pixels, or - for standard input
   mask: cli.File?,            // a grid of the same size, which is 0 for each good pixel
   saturation: F64 = 65535.0,  // the count from which a pixel is saturated
+  tile: TileSize = 64,        // the widest that a sky tile may be, in pixels
 }
 
 Options is cli.Cli {
@@ -52,7 +54,8 @@ fn read_image(options: Options) -> Image {
 
 fn run(options: Options) {
   image = read_image(options)
-  Log.line("{image.counts.width} x {image.counts.height} pixels")
+  sky = Sky.estimate(image, options.tile) catch e { fail bad_input(options.image.text(), "{e}") }
+  Log.line("the sky starts at {sky.level(Pixel { x: 0, y: 0 })}")
 }
 
 fn main() -> u8 {

@@ -16,6 +16,8 @@ test "an image that can't be read is refused" with scenarios {
     expect run_command("ragged")
       == refusal(2, "ragged: line 2: the row's length is 1, but the first row's is 2")
     expect run_command("-", input: "") == refusal(2, "-: there are no numbers in it")
+    expect run_command("-", input: "nan 65535")
+      == refusal(2, "-: every pixel is masked or saturated")
   })
 }
 

@@ -1,4 +1,5 @@
 import random
+import ./samples { is_within }
 
 fn tile_of(width: Int, height: Int, count_at: fn(Pixel) -> F64) -> Tile {
   var samples = List<Sample>()
@@ -11,8 +12,6 @@ fn tile_of(width: Int, height: Int, count_at: fn(Pixel) -> F64) -> Tile {
 
   Tile.fit(samples, 1.0)
 }
-
-fn is_within(value: F64, expected: F64, margin: F64) -> Bool { (value - expected).abs() <= margin }
 
 test "neither a steep slope nor outliers count as sky or as noise" {
   var rng = random.new(1)

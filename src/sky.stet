@@ -1,0 +1,126 @@
+// The sky behind a whole image. Each tile has its own estimate, and a pixel's is a blend of the
+// four tiles around it, so the sky has no steps.
+import ./grid { Grid, Pixel }
+import ./image { Image }
+import ./stats { median }
+import ./tile { Sample, Tile }
+
+// A tile with this many times the noise of those around it is filled by one large object.
+const swamped_noise_ratio = 2.0
+
+pub type TileSize = Int where it >= 4
+
+pub type NoUsablePixels {}
+
+NoUsablePixels is Shown {
+  fn text(self) -> LogLine { "every pixel is masked or saturated" }
+}
+
+// How one side of the image is cut into tiles. They share it evenly, so none is a sliver.
+data Axis { pixels: Int, tiles: Size }
+
+pub type Sky { columns: Axis, rows: Axis, tiles: Grid<Tile> }
+
+pub fn Sky.estimate(image: Image, tile_size: TileSize) -> Sky {
+  columns = Axis { pixels: image.counts.width, tiles: image.counts.width.ceil_div(tile_size) }
+  rows = Axis { pixels: image.counts.height, tiles: image.counts.height.ceil_div(tile_size) }
+  fitted = fit_tiles(image, columns, rows)
+  trusted = Grid.from_pixels(columns.tiles, rows.tiles, place => {
+    if is_swamped(fitted, place) { none } else { fitted.at(place) }
+  })
+
+  Sky { columns, rows, tiles: fill_gaps(trusted) }
+}
+
+pub fn Sky.level(self, pixel: Pixel) -> F64 { @blend(pixel, tile => tile.level_at(pixel)) }
+
+// The standard error of `level`.
+pub fn Sky.level_error(self, pixel: Pixel) -> F64 { @blend(pixel, tile => tile.level_error) }
+
+// The standard deviation of an empty pixel's count.
+pub fn Sky.noise(self, pixel: Pixel) -> F64 { @blend(pixel, tile => tile.noise) }
+
+fn Sky.blend(self, pixel: Pixel, value_of: fn(Tile) -> F64) -> F64 {
+  (left, right, across) = @columns.tiles_around(pixel.x)
+  (top, bottom, down) = @rows.tiles_around(pixel.y)
+  top_left = value_of(@tiles.at(Pixel { x: left, y: top }))
+  top_right = value_of(@tiles.at(Pixel { x: right, y: top }))
+  bottom_left = value_of(@tiles.at(Pixel { x: left, y: bottom }))
+  bottom_right = value_of(@tiles.at(Pixel { x: right, y: bottom }))
+  mix(mix(top_left, top_right, across), mix(bottom_left, bottom_right, across), down)
+}
+
+fn mix(from: F64, to: F64, fraction: F64) -> F64 { from + (to - from) * fraction }
+
+fn Axis.start_of(self, tile: Int) -> Int { tile * @pixels / @tiles }
+
+// Returns the tiles whose centers are on either side of a pixel, and how far it is from the first
+// to the second. Beyond the outermost center, the outermost tile stands alone.
+fn Axis.tiles_around(self, pixel: Int) -> (Int, Int, F64) {
+  last = @tiles - 1
+  place = ((F64(pixel) + 0.5) * F64(@tiles) / F64(@pixels) - 0.5).clamp(0.0, F64(last))
+  before = place.to_int_clamped(0, last)
+  (before, min(before + 1, last), place - F64(before))
+}
+
+// Leaves out each tile that has less than half as many usable pixels as the best one has.
+fn fit_tiles(image: Image, columns: Axis, rows: Axis) -> Grid<Tile?> {
+  var most = 0
+  for y in 0..rows.tiles {
+    for x in 0..columns.tiles {
+      most = max(most, usable_samples(image, columns, rows, Pixel { x, y }).size)
+    }
+  }
+
+  if most == 0 { fail NoUsablePixels {} }
+  Grid.from_pixels(columns.tiles, rows.tiles, place => {
+    samples = usable_samples(image, columns, rows, place)
+    if 2 * samples.size < most { none } else { Tile.fit(samples, image.resolution) }
+  })
+}
+
+fn usable_samples(image: Image, columns: Axis, rows: Axis, place: Pixel) -> List<Sample> {
+  var samples = List<Sample>()
+  for y in rows.start_of(place.y)..rows.start_of(place.y + 1) {
+    for x in columns.start_of(place.x)..columns.start_of(place.x + 1) {
+      pixel = Pixel { x, y }
+      if image.is_masked(pixel) or image.is_saturated(pixel) { continue }
+      samples.push(Sample { pixel, count: image.counts.at(pixel) })
+    }
+  }
+
+  samples
+}
+
+// Clipping only works while most of a tile is sky. The quietest tile is never swamped.
+fn is_swamped(tiles: Grid<Tile?>, place: Pixel) -> Bool {
+  tile = tiles.at(place) else return false
+  var noises: List<F64> = [tile.noise]
+  for neighbor in place.neighbors() {
+    if tiles.has(neighbor) and tiles.at(neighbor) is some(other) { noises.push(other.noise) }
+  }
+
+  tile.noise > swamped_noise_ratio * median(noises)
+}
+
+// Gives each missing tile the estimate of the nearest one that has its own.
+fn fill_gaps(take tiles: Grid<Tile?>) -> Grid<Tile> {
+  var filled = Deque<Pixel>()
+  for y in 0..tiles.height {
+    for x in 0..tiles.width {
+      if tiles.at(Pixel { x, y }) is not none { filled.push_back(Pixel { x, y }) }
+    }
+  }
+
+  while filled.pop_front() is some(place) {
+    for neighbor in place.neighbors() {
+      if not tiles.has(neighbor) or tiles.at(neighbor) is not none { continue }
+      tiles.set(neighbor, tiles.at(place))
+      filled.push_back(neighbor)
+    }
+  }
+
+  Grid.from_pixels(tiles.width, tiles.height, place => {
+    tiles.at(place) else panic("some tile has an estimate, and it spreads to all the others")
+  })
+}

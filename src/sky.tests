@@ -1,0 +1,53 @@
+import random
+import ./samples { Star, is_within, starlight }
+
+const noise = 10.0
+
+// A slope, and a bulge that's six times the noise.
+fn uneven_sky(pixel: Pixel) -> F64 {
+  (x, y) = (F64(pixel.x), F64(pixel.y))
+  1000.0 + 2.0 * x - y - 0.0035 * ((x - 100.0).powi(2) + (y - 80.0).powi(2))
+}
+
+// Expects the estimate to find the uneven sky under `foreground`, at every pixel.
+fn expect_sky_under(margin: F64, foreground: fn(Pixel) -> F64) {
+  var rng = random.new(3)
+  counts = Grid.from_pixels(200, 170, pixel => {
+    (uneven_sky(pixel) + foreground(pixel) + noise * rng.normal()).round()
+  })
+
+  sky = Sky.estimate(Image(counts, 65535.0), 32)
+  for y in 0..170 {
+    for x in 0..200 {
+      pixel = Pixel { x, y }
+      expect is_within(sky.level(pixel), uneven_sky(pixel), margin)
+      expect is_within(sky.noise(pixel), noise, noise / 4.0)
+    }
+  }
+}
+
+test "an empty sky is followed into the corners" { expect_sky_under(0.4 * noise, _ => 0.0) }
+
+test "stars don't raise the sky" {
+  stars =
+    List.filled_by(30, i => Star { x: F64(i * 37 % 200), y: F64(i * 53 % 170), flux: 20000.0 })
+  expect_sky_under(0.5 * noise, pixel => starlight(stars, pixel))
+}
+
+test "a tile that's masked takes its sky from those around it" {
+  expect_sky_under(1.5 * noise, pixel => if pixel.x < 25 { F64.nan() } else { 0.0 })
+}
+
+test "a star that fills a tile isn't taken for sky" {
+  star = Star { x: 100.0, y: 70.0, flux: 5e6, sigma: 4.0 }
+  expect_sky_under(1.5 * noise, pixel => starlight([star], pixel))
+}
+
+test "the noise is measured where it is" {
+  var rng = random.new(4)
+  counts =
+    Grid.from_pixels(128, 64, pixel => (if pixel.x < 64 { 5.0 } else { 50.0 }) * rng.normal())
+  sky = Sky.estimate(Image(counts, 65535.0), 32)
+  expect is_within(sky.noise(Pixel { x: 40, y: 30 }), 5.0, 0.5)
+  expect is_within(sky.noise(Pixel { x: 85, y: 30 }), 50.0, 5.0)
+}
