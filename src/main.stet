@@ -2,7 +2,9 @@
 import cli
 import io
 import system
-import ./grid { Grid, Pixel }
+import ./detect
+import ./field { Field }
+import ./grid { Grid }
 import ./grid_reader { GridError, GridReader }
 import ./image { Image, apply_mask }
 import ./sky { Sky, TileSize }
@@ -13,7 +15,11 @@ data Options {
   mask: cli.File?,            // a grid of the same size, which is 0 for each good pixel
   saturation: F64 = 65535.0,  // the count from which a pixel is saturated
   tile: TileSize = 64,        // the widest that a sky tile may be, in pixels
+  threshold: Positive = 3.0,  // how many times the sky's noise a pixel has to rise above it
 }
+
+// The bounds keep products and quotients of counts from overflowing.
+type Positive = F64 where 1e-20 <= it <= 1e20, "has to be a positive number, from 1e-20 to 1e20"
 
 Options is cli.Cli {
   image as "IMAGE", mask as "--mask FILE", saturation as "--saturation COUNT"
@@ -55,7 +61,8 @@ fn read_image(options: Options) -> Image {
 fn run(options: Options) {
   image = read_image(options)
   sky = Sky.estimate(image, options.tile) catch e { fail bad_input(options.image.text(), "{e}") }
-  Log.line("the sky starts at {sky.level(Pixel { x: 0, y: 0 })}")
+  field = Field { image, sky, threshold: options.threshold }
+  Log.line("{detect.bright_patches(field).size} bright patches")
 }
 
 fn main() -> u8 {

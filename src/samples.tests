@@ -1,7 +1,10 @@
 // Images for the other tests to work on.
 import math { tau }
+import ./field { Field }
 import ./grid { Grid, Pixel }
 import ./grid_reader { GridReader }
+import ./image { Image }
+import ./sky { Sky }
 
 pub fn parse_grid(text: Str) -> Grid<F64> {
   var reader = GridReader.new()
@@ -21,4 +24,17 @@ pub fn starlight(stars: [Star], pixel: Pixel) -> F64 {
 
 pub fn is_within(value: F64, expected: F64, margin: F64) -> Bool {
   (value - expected).abs() <= margin
+}
+
+// Draws an image on a sky of 1000. A digit adds hundreds of counts, * is saturated and # is masked.
+pub fn picture(text: Str) -> Grid<F64> {
+  numbers = text.replace(".", "0").replace("*", "99").replace("#", "nan")
+  hundreds = parse_grid(numbers)
+  Grid.from_pixels(hundreds.width, hundreds.height, pixel => 1000.0 + 100.0 * hundreds.at(pixel))
+}
+
+pub fn field_of(take counts: Grid<F64>) -> Field {
+  image = Image(counts, 10000.0)
+  sky = Sky.estimate(image, 64)
+  Field { image, sky, threshold: 3.0 }
 }

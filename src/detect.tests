@@ -1,0 +1,34 @@
+import ./samples { field_of, picture }
+
+test "pixels are connected by sides and corners, but not through a masked one" {
+  field = field_of(picture("""
+    9 . . . . 9 9
+    . 9 . . . . 9
+    9 . . 9 . . #
+    . . . . . . 9
+    """))
+  expect bright_patches(field).map(patch => patch.size) == [3, 3, 1, 1]
+}
+
+test "a pixel has to rise above the threshold" {
+  // A flat sky of whole numbers has a noise of 0.289, so this threshold is 115 counts.
+  field = Field { ..field_of(picture("1 . . . 2 . . .")), threshold: 400.0 }
+  expect bright_patches(field) == [[Pixel { x: 4, y: 0 }]]
+}
+
+type Coordinate = Int where 0 <= it < 6
+
+fn are_adjacent(a: Pixel, b: Pixel) -> Bool { (a.x - b.x).abs() <= 1 and (a.y - b.y).abs() <= 1 }
+
+test "each patch is connected, and none touches another" (spots: List<(Coordinate, Coordinate)>) {
+  patches = connected_patches(Set.of(spots.map(((x, y)) => Pixel { x, y })))
+  for index, patch in patches {
+    for at in 1..patch.size {
+      expect patch[..at].any(earlier => are_adjacent(earlier, patch[at]))
+    }
+
+    for other in patches[..index] {
+      expect not patch.any(a => other.any(b => are_adjacent(a, b)))
+    }
+  }
+}

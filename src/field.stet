@@ -1,0 +1,21 @@
+// An image together with its sky, which is what sources are found in and measured on.
+import ./grid { Pixel }
+import ./image { Image }
+import ./sky { Sky }
+
+pub data Field {
+  image: Image,
+  sky: Sky,
+  // How many times its noise a pixel has to rise above the sky.
+  threshold: F64,
+}
+
+// The counts above the sky. It's NaN for a masked pixel.
+pub fn Field.light(self, pixel: Pixel) -> F64 { @image.counts.at(pixel) - @sky.level(pixel) }
+
+// The counts above the detection threshold.
+pub fn Field.excess(self, pixel: Pixel) -> F64 { @light(pixel) - @threshold * @sky.noise(pixel) }
+
+pub fn Field.is_bright(self, pixel: Pixel) -> Bool {
+  @image.counts.has(pixel) and not @image.is_masked(pixel) and @excess(pixel) > 0.0
+}
