@@ -8,10 +8,17 @@ pub data Field {
   sky: Sky,
   // How many times its noise a pixel has to rise above the sky.
   threshold: F64,
+  // Electrons for each count, which sets the noise of a source's own light.
+  gain: F64,
 }
 
 // The counts above the sky. It's NaN for a masked pixel.
 pub fn Field.light(self, pixel: Pixel) -> F64 { @image.counts.at(pixel) - @sky.level(pixel) }
+
+// The variance of `light`.
+pub fn Field.variance(self, pixel: Pixel) -> F64 {
+  @sky.noise(pixel).powi(2) + max(@light(pixel), 0.0) / @gain
+}
 
 // The counts above the detection threshold.
 pub fn Field.excess(self, pixel: Pixel) -> F64 { @light(pixel) - @threshold * @sky.noise(pixel) }

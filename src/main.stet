@@ -2,12 +2,13 @@
 import cli
 import io
 import system
-import ./detect
+import ./deblend { Fraction }
 import ./field { Field }
 import ./grid { Grid }
 import ./grid_reader { GridError, GridReader }
 import ./image { Image, apply_mask }
 import ./sky { Sky, TileSize }
+import ./sources { find_sources }
 
 // Finds the stars in a grid of pixel counts, and prints a catalog of them as CSV.
 data Options {
@@ -16,7 +17,13 @@ data Options {
   saturation: F64 = 65535.0,  // the count from which a pixel is saturated
   tile: TileSize = 64,        // the widest that a sky tile may be, in pixels
   threshold: Positive = 3.0,  // how many times the sky's noise a pixel has to rise above it
+  min_area: Area = 3,         // the fewest connected pixels that count as a detection
+  // how deep a dip has to be to split a blend, as a share of the lower peak
+  min_dip: Fraction = 0.1,
+  gain: Positive = 1.0,  // electrons for each count
 }
+
+type Area = Int where it >= 1
 
 // The bounds keep products and quotients of counts from overflowing.
 type Positive = F64 where 1e-20 <= it <= 1e20, "has to be a positive number, from 1e-20 to 1e20"
@@ -61,8 +68,8 @@ fn read_image(options: Options) -> Image {
 fn run(options: Options) {
   image = read_image(options)
   sky = Sky.estimate(image, options.tile) catch e { fail bad_input(options.image.text(), "{e}") }
-  field = Field { image, sky, threshold: options.threshold }
-  Log.line("{detect.bright_patches(field).size} bright patches")
+  field = Field { image, sky, threshold: options.threshold, gain: options.gain }
+  Log.line("{find_sources(field, options.min_area, options.min_dip).size} sources")
 }
 
 fn main() -> u8 {

@@ -36,5 +36,5 @@ pub fn picture(text: Str) -> Grid<F64> {
 pub fn field_of(take counts: Grid<F64>) -> Field {
   image = Image(counts, 10000.0)
   sky = Sky.estimate(image, 64)
-  Field { image, sky, threshold: 3.0 }
+  Field { image, sky, threshold: 3.0, gain: 1.0 }
 }
