@@ -2,13 +2,14 @@
 import cli
 import io
 import system
+import ./catalog { Settings, make_catalog }
 import ./deblend { Fraction }
 import ./field { Field }
 import ./grid { Grid }
 import ./grid_reader { GridError, GridReader }
 import ./image { Image, apply_mask }
+import ./report
 import ./sky { Sky, TileSize }
-import ./sources { find_sources }
 
 // Finds the stars in a grid of pixel counts, and prints a catalog of them as CSV.
 data Options {
@@ -34,6 +35,7 @@ Options is cli.Cli {
 
 table Problem | exit_code: u8 {
   bad_input   | 2
+  output_lost | 3
 }
 
 type Failure { problem: Problem, message: Text }
@@ -69,7 +71,10 @@ fn run(options: Options) {
   image = read_image(options)
   sky = Sky.estimate(image, options.tile) catch e { fail bad_input(options.image.text(), "{e}") }
   field = Field { image, sky, threshold: options.threshold, gain: options.gain }
-  Log.line("{find_sources(field, options.min_area, options.min_dip).size} sources")
+  entries = make_catalog(field, Settings { min_area: options.min_area, min_dip: options.min_dip })
+  io.with_stdout(add => add(report.catalog_csv(entries))) catch e {
+    fail Failure { problem: :output_lost, message: "the catalog is incomplete: {e}" }
+  }
 }
 
 fn main() -> u8 {

@@ -1,8 +1,21 @@
 // These tests run the real main on a simulated machine.
 import server/scenarios { CommandResult, run_command }
 
+// A star that's twice as wide as it's high, at (4, 3).
+const one_star = """
+  10 10 10  10  10  10 10 10 10
+  10 10 10  10  10  10 10 10 10
+  10 10 10  10 110  10 10 10 10
+  10 10 10 410 610 410 10 10 10
+  10 10 10  10 110  10 10 10 10
+  10 10 10  10  10  10 10 10 10
+  10 10 10  10  10  10 10 10 10
+  """
+
+const header = "id,x,y,x_error,y_error,area,major,minor,angle\n"
+
 fn with_tool(scene: fn()) {
-  files = [("ragged", "1 2\n3\n"), ("pair", "1 2\n")]
+  files = [("star", one_star), ("ragged", "1 2\n3\n"), ("pair", "1 2\n")]
   scenarios.run(main, autostart: false, files: files.map(x => (x.0, x.1.bytes)), scene)
 }
 
@@ -25,5 +38,13 @@ test "a mask has to be the size of the image" with scenarios {
   with_tool(() => {
     expect run_command("- --mask pair", input: "1 2 3")
       == refusal(2, "pair: the mask has to be 3 x 1 pixels, as the image is")
+  })
+}
+
+test "prints a row for each source" with scenarios {
+  with_tool(() => {
+    expect run_command("star")
+      == CommandResult { stdout: "{header}1,4.000,3.000,0.0177,0.00887,5,0.71,0.35,0.0\n" }
+    expect run_command("pair") == CommandResult { stdout: header }
   })
 }

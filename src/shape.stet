@@ -1,0 +1,61 @@
+// Measures a source's center and shape from its own pixels.
+import ./field { Field }
+import ./grid { Pixel }
+
+// A place in the image. A pixel's center is at whole numbers.
+pub data Point { x: F64, y: F64 }
+
+pub fn Point.distance_to(self, other: Point) -> F64 { (@x - other.x).hypot(@y - other.y) }
+
+pub data Centroid { point: Point, x_error: F64, y_error: F64 }
+
+pub data Shape {
+  // The light's standard deviation along its longest and shortest axes, in pixels.
+  major: F64,
+  minor: F64,
+  // Degrees from the x axis toward the y axis, from -90 to 90.
+  angle: F64,
+}
+
+// Each pixel is weighted by how far it's above the threshold. If its whole light were used, noise
+// that lifts a pixel over the threshold would make the center jump by more than its stated error.
+pub fn centroid_of(field: Field, pixels: [Pixel]) -> Centroid {
+  require pixels.size > 0
+
+  total = pixels.sum(pixel => field.excess(pixel))
+  x = pixels.sum(pixel => field.excess(pixel) * F64(pixel.x)) / total
+  y = pixels.sum(pixel => field.excess(pixel) * F64(pixel.y)) / total
+  x_error = pixels.sum(pixel => field.variance(pixel) * (F64(pixel.x) - x).powi(2)).sqrt() / total
+  y_error = pixels.sum(pixel => field.variance(pixel) * (F64(pixel.y) - y).powi(2)).sqrt() / total
+  Centroid {
+    point: Point { x, y },
+    x_error: if pixels.all(pixel => pixel.x == pixels[0].x) { unresolved_error() } else { x_error },
+    y_error: if pixels.all(pixel => pixel.y == pixels[0].y) { unresolved_error() } else { y_error },
+  }
+}
+
+// A source that's one pixel wide could be anywhere in that pixel.
+fn unresolved_error() -> F64 { 1.0 / F64(12).sqrt() }
+
+// The ellipse that has the same second moments as the light has.
+pub fn shape_of(field: Field, pixels: [Pixel], center: Point) -> Shape {
+  require pixels.size > 0
+
+  var total = 0.0, xx = 0.0, yy = 0.0, xy = 0.0
+  for pixel in pixels {
+    (dx, dy, light) = (F64(pixel.x) - center.x, F64(pixel.y) - center.y, field.light(pixel))
+    total += light
+    xx += light * dx * dx
+    yy += light * dy * dy
+    xy += light * dx * dy
+  }
+
+  mean = (xx + yy) / 2.0 / total
+  stretch = ((xx - yy) / 2.0).hypot(xy) / total
+  Shape {
+    major: (mean + stretch).sqrt(),
+    // For a straight line, rounding can leave the difference just below 0.
+    minor: max(mean - stretch, 0.0).sqrt(),
+    angle: ((2.0 * xy).atan2(xx - yy) / 2.0).to_degrees(),
+  }
+}
