@@ -1,0 +1,69 @@
+// The geometry of a circle that's laid over square pixels.
+import math { pi }
+import ./grid { Pixel }
+import ./shape { Point }
+
+pub data Circle { center: Point, radius: F64 }
+
+pub fn Circle.area(self) -> F64 { pi * @radius * @radius }
+
+// Whether any part of the pixel is inside the circle.
+pub fn Circle.covers(self, pixel: Pixel) -> Bool {
+  gap_x = max((F64(pixel.x) - @center.x).abs() - 0.5, 0.0)
+  gap_y = max((F64(pixel.y) - @center.y).abs() - 0.5, 0.0)
+  gap_x * gap_x + gap_y * gap_y < @radius * @radius
+}
+
+// The pixels of an image that are within a pixel of the circle's bounding box.
+pub fn Circle.nearby_pixels(self, width: Size, height: Size) -> List<Pixel> {
+  var pixels = List<Pixel>()
+  (left, right) = span(@center.x, @radius + 1.5, width)
+  (top, bottom) = span(@center.y, @radius + 1.5, height)
+  for y in top..bottom {
+    for x in left..right { pixels.push(Pixel { x, y }) }
+  }
+
+  pixels
+}
+
+fn span(center: F64, reach: F64, size: Size) -> (Int, Int) {
+  ((center - reach).ceil().to_int_clamped(0, size), (center + reach).ceil().to_int_clamped(0, size))
+}
+
+// The pixel that's opposite this one, across the center.
+pub fn Circle.opposite(self, pixel: Pixel) -> Pixel {
+  twice_x = (2.0 * @center.x).round().to_int() else panic("a center is in its image")
+  twice_y = (2.0 * @center.y).round().to_int() else panic("a center is in its image")
+  Pixel { x: twice_x - pixel.x, y: twice_y - pixel.y }
+}
+
+// The exact fraction of the pixel that's inside the circle.
+pub fn Circle.overlap(self, pixel: Pixel) -> F64 {
+  if not @covers(pixel) { return 0.0 }
+  (x, y) = (F64(pixel.x) - @center.x, F64(pixel.y) - @center.y)
+  @area_to(x + 0.5, y + 0.5)
+    - @area_to(x - 0.5, y + 0.5)
+    - @area_to(x + 0.5, y - 0.5)
+    + @area_to(x - 0.5, y - 0.5)
+}
+
+// The circle's area in the rectangle from its center to (x, y), with the sign of x * y.
+fn Circle.area_to(self, x: F64, y: F64) -> F64 {
+  (width, height) = (min(x.abs(), @radius), min(y.abs(), @radius))
+  full_width = @half_chord(height)
+  area = if width <= full_width {
+    width * height
+  } else {
+    full_width * height + @area_under_arc(width) - @area_under_arc(full_width)
+  }
+
+  area.copysign(x * y)
+}
+
+fn Circle.half_chord(self, offset: F64) -> F64 { ((@radius - offset) * (@radius + offset)).sqrt() }
+
+// The area of a quarter of the circle, from its center out to `x`.
+fn Circle.area_under_arc(self, x: F64) -> F64 {
+  height = @half_chord(x)
+  (x * height + @radius * @radius * x.atan2(height)) / 2.0
+}
