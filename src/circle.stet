@@ -32,9 +32,8 @@ fn span(center: F64, reach: F64, size: Size) -> (Int, Int) {
 
 // The pixel that's opposite this one, across the center.
 pub fn Circle.opposite(self, pixel: Pixel) -> Pixel {
-  twice_x = (2.0 * @center.x).round().to_int() else panic("a center is in its image")
-  twice_y = (2.0 * @center.y).round().to_int() else panic("a center is in its image")
-  Pixel { x: twice_x - pixel.x, y: twice_y - pixel.y }
+  twice = Point { x: 2.0 * @center.x, y: 2.0 * @center.y }.pixel()
+  Pixel { x: twice.x - pixel.x, y: twice.y - pixel.y }
 }
 
 // The exact fraction of the pixel that's inside the circle.

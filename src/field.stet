@@ -24,5 +24,5 @@ pub fn Field.variance(self, pixel: Pixel) -> F64 {
 pub fn Field.excess(self, pixel: Pixel) -> F64 { @light(pixel) - @threshold * @sky.noise(pixel) }
 
 pub fn Field.is_bright(self, pixel: Pixel) -> Bool {
-  @image.counts.has(pixel) and not @image.is_masked(pixel) and @excess(pixel) > 0.0
+  @image.has_count(pixel) and @excess(pixel) > 0.0
 }

@@ -37,6 +37,8 @@ pub fn Image.is_masked(self, pixel: Pixel) -> Bool {
   @counts.has(pixel) and @counts.at(pixel).is_nan()
 }
 
+pub fn Image.has_count(self, pixel: Pixel) -> Bool { @counts.has(pixel) and not @is_masked(pixel) }
+
 pub fn Image.is_saturated(self, pixel: Pixel) -> Bool {
   @counts.has(pixel) and @counts.at(pixel) >= @saturation
 }

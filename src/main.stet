@@ -21,7 +21,8 @@ data Options {
   min_area: Area = 3,         // the fewest connected pixels that count as a detection
   // how deep a dip has to be to split a blend, as a share of the lower peak
   min_dip: Fraction = 0.1,
-  gain: Positive = 1.0,  // electrons for each count
+  radius: Positive = 5.0,  // the radius of the circle that light is measured in, in pixels
+  gain: Positive = 1.0,    // electrons for each count
 }
 
 type Area = Int where it >= 1
@@ -71,7 +72,13 @@ fn run(options: Options) {
   image = read_image(options)
   sky = Sky.estimate(image, options.tile) catch e { fail bad_input(options.image.text(), "{e}") }
   field = Field { image, sky, threshold: options.threshold, gain: options.gain }
-  entries = make_catalog(field, Settings { min_area: options.min_area, min_dip: options.min_dip })
+  settings = Settings {
+    min_area: options.min_area,
+    min_dip: options.min_dip,
+    radius: options.radius,
+  }
+
+  entries = make_catalog(field, settings)
   io.with_stdout(add => add(report.catalog_csv(entries))) catch e {
     fail Failure { problem: :output_lost, message: "the catalog is incomplete: {e}" }
   }

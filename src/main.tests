@@ -12,7 +12,7 @@ const one_star = """
   10 10 10  10  10  10 10 10 10
   """
 
-const header = "id,x,y,x_error,y_error,area,major,minor,angle\n"
+const header = "id,x,y,x_error,y_error,flux,flux_error,sky,area,major,minor,angle\n"
 
 fn with_tool(scene: fn()) {
   files = [("star", one_star), ("ragged", "1 2\n3\n"), ("pair", "1 2\n")]
@@ -43,8 +43,10 @@ test "a mask has to be the size of the image" with scenarios {
 
 test "prints a row for each source" with scenarios {
   with_tool(() => {
-    expect run_command("star")
-      == CommandResult { stdout: "{header}1,4.000,3.000,0.0177,0.00887,5,0.71,0.35,0.0\n" }
+    expect run_command("star --radius 2") == CommandResult {
+      stdout: "{header}1,4.000,3.000,0.0177,0.00887,1600,40,10,5,0.71,0.35,0.0\n",
+    }
+
     expect run_command("pair") == CommandResult { stdout: header }
   })
 }

@@ -3,7 +3,19 @@ import csv
 import printf
 import ./catalog { Entry }
 
-type Column = id | x | y | x_error | y_error | area | major | minor | angle
+type Column =
+  | id
+  | x
+  | y
+  | x_error
+  | y_error
+  | flux
+  | flux_error
+  | sky
+  | area
+  | major
+  | minor
+  | angle
 
 // Entries are numbered from 1.
 pub fn catalog_csv(entries: [Entry]) -> Text {
@@ -23,12 +35,17 @@ fn cell(column: Column, id: Int, entry: Entry) -> Text {
     :y => fixed(entry.centroid.point.y, 3)
     :x_error => error_text(entry.centroid.x_error)
     :y_error => error_text(entry.centroid.y_error)
+    :flux => count_text(entry.light.flux)
+    :flux_error => error_text(entry.light.flux_error)
+    :sky => count_text(entry.light.sky)
     :area => "{entry.source.pixels.size}"
     :major => fixed(entry.shape.major, 2)
     :minor => fixed(entry.shape.minor, 2)
     :angle => fixed(entry.shape.angle, 1)
   }
 }
+
+fn count_text(count: F64) -> Text { printf.format_double(count, 'g', 7) }
 
 // Three significant digits, so that a small error isn't shown as none at all.
 fn error_text(error: F64) -> Text { printf.format_double(error, 'g', 3) }

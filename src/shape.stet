@@ -7,6 +7,13 @@ pub data Point { x: F64, y: F64 }
 
 pub fn Point.distance_to(self, other: Point) -> F64 { (@x - other.x).hypot(@y - other.y) }
 
+// The pixel that the point is in.
+pub fn Point.pixel(self) -> Pixel {
+  x = @x.round().to_int() else panic("the point is in an image")
+  y = @y.round().to_int() else panic("the point is in an image")
+  Pixel { x, y }
+}
+
 pub data Centroid { point: Point, x_error: F64, y_error: F64 }
 
 pub data Shape {

@@ -45,3 +45,21 @@ fn sources_in(field: Field, patch: Patch, min_dip: Fraction) -> List<Source> {
   parts = split(field, patch, min_dip)
   parts.map(pixels => Source { pixels, is_blended: parts.size > 1 })
 }
+
+// The index of the source that each detected pixel belongs to.
+pub type Owners { indexes: Map<Pixel, Int> }
+
+pub fn Owners.new(sources: [Source]) -> Owners {
+  var indexes = Map<Pixel, Int>()
+  for index, source in sources {
+    for pixel in source.pixels { indexes[pixel] = index }
+  }
+
+  Owners { indexes }
+}
+
+pub fn Owners.of(self, pixel: Pixel) -> Int? { @indexes.get(pixel) }
+
+pub fn Owners.is_anothers(self, pixel: Pixel, index: Int) -> Bool {
+  @of(pixel) is some(owner) and owner != index
+}

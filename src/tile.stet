@@ -4,7 +4,10 @@ import ./grid { Pixel }
 import ./stats { median, robust_sigma }
 
 const clip_sigmas = 3.0
-const clip_rounds = 4
+const clip_rounds = 3
+
+// How many pixels a star's light is taken to reach beyond those that are clipped.
+const wing_reach = 2
 
 pub data Sample { pixel: Pixel, count: F64 }
 
@@ -26,11 +29,9 @@ pub fn Tile.fit(samples: [Sample], resolution: F64) -> Tile {
   require samples.size > 0
 
   var plane = Plane { x: 0.0, y: 0.0, level: 0.0, slope_x: 0.0, slope_y: 0.0 }
-  var kept = List<Sample>()
-  for _ in 0..clip_rounds {
-    kept = without_outliers(samples, plane, resolution)
-    plane = fit_plane(kept)
-  }
+  for _ in 0..clip_rounds { plane = fit_plane(clip(samples, plane, resolution).kept) }
+  kept = without_wings(clip(samples, plane, resolution))
+  plane = fit_plane(kept)
 
   size = F64(kept.size)
   variance = kept.sum(sample => plane.residual(sample).powi(2)) / size
@@ -46,14 +47,40 @@ fn Plane.at(self, pixel: Pixel) -> F64 {
 
 fn Plane.residual(self, sample: Sample) -> F64 { sample.count - @at(sample.pixel) }
 
+data Clipped { kept: List<Sample>, too_bright: List<Pixel> }
+
 // Keeps at least half of the samples.
-fn without_outliers(samples: [Sample], plane: Plane, resolution: F64) -> List<Sample> {
+fn clip(samples: [Sample], plane: Plane, resolution: F64) -> Clipped {
   residuals = samples.map(sample => plane.residual(sample))
   center = median(residuals)
 
   // In a faint sky most counts are equal, and those a step away from them aren't outliers.
   limit = clip_sigmas * robust_sigma(residuals, center).hypot(resolution)
-  samples.filter(sample => (plane.residual(sample) - center).abs() <= limit)
+  var clipped = Clipped { kept: [], too_bright: [] }
+  for index, sample in samples {
+    offset = residuals[index] - center
+    if offset > limit {
+      clipped.too_bright.push(sample.pixel)
+    } else if offset >= -limit {
+      clipped.kept.push(sample)
+    }
+  }
+
+  clipped
+}
+
+// A star's wings are too faint to be clipped, but would raise the sky and so dim every source. They
+// are only left in if too little sky would remain.
+fn without_wings(clipped: Clipped) -> List<Sample> {
+  var wings = Set<Pixel>()
+  for pixel in clipped.too_bright {
+    for y in pixel.y - wing_reach..=pixel.y + wing_reach {
+      for x in pixel.x - wing_reach..=pixel.x + wing_reach { wings.add(Pixel { x, y }) }
+    }
+  }
+
+  clear = clipped.kept.filter(sample => not wings.has(sample.pixel))
+  if 4 * clear.size >= clipped.kept.size { clear } else { clipped.kept }
 }
 
 // The least-squares plane.

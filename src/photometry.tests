@@ -1,0 +1,31 @@
+import ./grid { Grid }
+import ./samples { Star, field_of, is_within, starlight }
+import ./shape { Point }
+
+// Measures a star of 50000 counts at (x, 20), in a circle that holds all but a trace of it.
+fn light_of_star(x: F64, damage: fn(Pixel) -> F64, is_neighbors: fn(Pixel) -> Bool) -> Photometry {
+  star = Star { x, y: 20.0, flux: 50000.0 }
+  field = field_of(Grid.from_pixels(40, 40, pixel => {
+    (500.0 + 2.0 * F64(pixel.y) + starlight([star], pixel)).round() + damage(pixel)
+  }))
+
+  measure_light(field, Circle { center: Point { x, y: 20.0 }, radius: 7.0 }, is_neighbors)
+}
+
+test "measures the light above a sloping sky, with its photon noise" {
+  light = light_of_star(20.3, _ => 0.0, _ => false)
+  expect is_within(light.flux, 50000.0, 25.0)
+  expect is_within(light.flux_error, F64(50000).sqrt(), 1.0)
+  expect is_within(light.sky, 540.0, 0.1)
+}
+
+test "the opposite side stands in for the edge, a mask or a neighbor, and adds to the error" {
+  for light in [
+    light_of_star(1.0, _ => 0.0, _ => false),
+    light_of_star(20.0, pixel => if pixel.x == 21 { F64.nan() } else { 0.0 }, _ => false),
+    light_of_star(20.0, pixel => if pixel.x == 22 { 900.0 } else { 0.0 }, pixel => pixel.x == 22),
+  ] {
+    expect is_within(light.flux, 50000.0, 25.0)
+    expect light.flux_error > 240.0
+  }
+}
