@@ -2,6 +2,7 @@
 import ./circle { Circle }
 import ./deblend { Fraction }
 import ./field { Field }
+import ./flags { Flag, flags_of, is_fully_flagged }
 import ./grid { Pixel }
 import ./photometry { Photometry, measure_light }
 import ./shape { Centroid, Shape, centroid_of, shape_of }
@@ -9,9 +10,22 @@ import ./sources { Owners, Source, find_sources }
 
 pub data Settings { min_area: Int, min_dip: Fraction, radius: F64 }
 
-pub data Entry { source: Source, centroid: Centroid, shape: Shape, light: Photometry }
+pub data Entry {
+  source: Source,
+  centroid: Centroid,
+  shape: Shape,
+  light: Photometry,
+  flags: List<Flag>,
+}
 
 pub fn make_catalog(field: Field, settings: Settings) -> List<Entry> {
+  // The catalog has each source that was found, once and with all of its pixels.
+  claim result.map(entry => entry.source)
+    == find_sources(field, settings.min_area, settings.min_dip)
+  claim every entry in result {
+    is_fully_flagged(field.image, entry.source.pixels, entry.flags)
+  }
+
   sources = find_sources(field, settings.min_area, settings.min_dip)
   owners = Owners(sources)
   var entries = List<Entry>()
@@ -23,12 +37,17 @@ pub fn make_catalog(field: Field, settings: Settings) -> List<Entry> {
 }
 
 fn measure(field: Field, source: Source, radius: F64, is_neighbors: fn(Pixel) -> Bool) -> Entry {
+  claim result.source == source
+  claim is_fully_flagged(field.image, source.pixels, result.flags)
+
   centroid = centroid_of(field, source.pixels)
   circle = Circle { center: centroid.point, radius }
+  light = measure_light(field, circle, is_neighbors)
   Entry {
     source,
     centroid,
     shape: shape_of(field, source.pixels, centroid.point),
-    light: measure_light(field, circle, is_neighbors),
+    light,
+    flags: flags_of(field.image, source, circle, light.flux, is_neighbors),
   }
 }

@@ -14,6 +14,11 @@ pub fn Circle.covers(self, pixel: Pixel) -> Bool {
   gap_x * gap_x + gap_y * gap_y < @radius * @radius
 }
 
+pub fn Circle.fits_in(self, width: Size, height: Size) -> Bool {
+  reach = @radius - 0.5
+  reach <= @center.x <= F64(width - 1) - reach and reach <= @center.y <= F64(height - 1) - reach
+}
+
 // The pixels of an image that are within a pixel of the circle's bounding box.
 pub fn Circle.nearby_pixels(self, width: Size, height: Size) -> List<Pixel> {
   var pixels = List<Pixel>()

@@ -1,5 +1,5 @@
 // These tests run the real main on a simulated machine.
-import server/scenarios { CommandResult, run_command }
+import server/scenarios { CommandResult, run_command, write_file }
 
 // A star that's twice as wide as it's high, at (4, 3).
 const one_star = """
@@ -12,7 +12,7 @@ const one_star = """
   10 10 10  10  10  10 10 10 10
   """
 
-const header = "id,x,y,x_error,y_error,flux,flux_error,sky,area,major,minor,angle\n"
+const header = "id,x,y,x_error,y_error,flux,flux_error,sky,area,major,minor,angle,flags\n"
 
 fn with_tool(scene: fn()) {
   files = [("star", one_star), ("ragged", "1 2\n3\n"), ("pair", "1 2\n")]
@@ -44,9 +44,18 @@ test "a mask has to be the size of the image" with scenarios {
 test "prints a row for each source" with scenarios {
   with_tool(() => {
     expect run_command("star --radius 2") == CommandResult {
-      stdout: "{header}1,4.000,3.000,0.0177,0.00887,1600,40,10,5,0.71,0.35,0.0\n",
+      stdout: "{header}1,4.000,3.000,0.0177,0.00887,1600,40,10,5,0.71,0.35,0.0,\n",
     }
 
     expect run_command("pair") == CommandResult { stdout: header }
+  })
+}
+
+test "the saturation level and the mask reach the flags" with scenarios {
+  mask = "0 0 0 0 0 0 0 0 0\n".repeat(6) + "0 0 0 0 1 0 0 0 0\n"
+  with_tool(() => {
+    write_file("mask", mask)
+    expect run_command("star --saturation 610 --mask mask").stdout
+      .ends_with(",edge masked saturated\n")
   })
 }

@@ -16,6 +16,7 @@ type Column =
   | major
   | minor
   | angle
+  | flags
 
 // Entries are numbered from 1.
 pub fn catalog_csv(entries: [Entry]) -> Text {
@@ -42,6 +43,7 @@ fn cell(column: Column, id: Int, entry: Entry) -> Text {
     :major => fixed(entry.shape.major, 2)
     :minor => fixed(entry.shape.minor, 2)
     :angle => fixed(entry.shape.angle, 1)
+    :flags => entry.flags.map(flag => "{flag.name}").join(" ")
   }
 }
 

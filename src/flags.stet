@@ -1,0 +1,72 @@
+// The reasons to doubt a source's measurements.
+import ./circle { Circle }
+import ./grid { Pixel }
+import ./image { Image }
+import ./sources { Source }
+
+pub type Flag =
+  | edge       // It has a pixel in an outermost row or column, or its circle leaves the image.
+  | masked     // It touches a masked pixel.
+  | saturated  // It touches a saturated pixel.
+  | blended    // It was split from another source.
+  | crowded    // Its circle covers another source's pixel.
+  | no_flux    // Its circle holds no more light than the sky does.
+
+// Whether `other` is one of the pixels, or shares a side or a corner with one.
+spec fn touches(pixels: [Pixel], other: Pixel) -> Bool {
+  any pixel in pixels {
+    -1 <= pixel.x - other.x <= 1 and -1 <= pixel.y - other.y <= 1
+  }
+}
+
+// Whether there's a flag for the edge, a masked pixel and a saturated one, if the pixels touch it.
+pub spec fn is_fully_flagged(image: Image, pixels: [Pixel], flags: [Flag]) -> Bool {
+  every other: Pixel {
+    if touches(pixels, other) {
+      (image.counts.has(other) or flags.has(:edge))
+        and (not image.is_masked(other) or flags.has(:masked))
+        and (not image.is_saturated(other) or flags.has(:saturated))
+    }
+  }
+}
+
+pub fn flags_of(
+  image: Image,
+  source: Source,
+  circle: Circle,
+  flux: F64,
+  is_neighbors: fn(Pixel) -> Bool,
+) -> List<Flag> {
+  claim is_fully_flagged(image, source.pixels, result)
+
+  (width, height) = (image.counts.width, image.counts.height)
+  covered = circle.nearby_pixels(width, height).filter(pixel => circle.covers(pixel))
+  touched = with_neighbors(source.pixels) + covered
+
+  var flags = List<Flag>()
+  if touched.any(pixel => not image.counts.has(pixel)) or not circle.fits_in(width, height) {
+    flags.push(:edge)
+  }
+
+  if touched.any(pixel => image.is_masked(pixel)) { flags.push(:masked) }
+  if touched.any(pixel => image.is_saturated(pixel)) { flags.push(:saturated) }
+  if source.is_blended { flags.push(:blended) }
+  if covered.any(is_neighbors) { flags.push(:crowded) }
+  if not (flux > 0.0) { flags.push(:no_flux) }
+  flags
+}
+
+// The result may have a pixel several times.
+fn with_neighbors(pixels: [Pixel]) -> List<Pixel> {
+  claim every other: Pixel { result.has(other) == touches(pixels, other) }
+
+  var touched = List<Pixel>()
+  for at, pixel in pixels {
+    invariant every other: Pixel { touched.has(other) == touches(pixels[..at], other) }
+
+    touched.push(pixel)
+    touched.extend(pixel.neighbors())
+  }
+
+  touched
+}
