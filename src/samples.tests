@@ -1,10 +1,15 @@
 // Images for the other tests to work on.
 import math { tau }
+import ./catalog { Entry }
 import ./field { Field }
+import ./flags { Flag }
 import ./grid { Grid, Pixel }
 import ./grid_reader { GridReader }
 import ./image { Image }
+import ./photometry { Photometry }
+import ./shape { Centroid, Point, Shape }
 import ./sky { Sky }
+import ./sources { Source }
 
 pub fn parse_grid(text: Str) -> Grid<F64> {
   var reader = GridReader.new()
@@ -37,4 +42,15 @@ pub fn field_of(take counts: Grid<F64>) -> Field {
   image = Image(counts, 10000.0)
   sky = Sky.estimate(image, 64)
   Field { image, sky, threshold: 3.0, gain: 1.0 }
+}
+
+// An entry whose flux is known to 1%.
+pub fn entry_at(x: F64, y: F64, flux: F64, flags: List<Flag> = []) -> Entry {
+  Entry {
+    source: Source { pixels: [], is_blended: false },
+    centroid: Centroid { point: Point { x, y }, x_error: 0.1, y_error: 0.1 },
+    shape: Shape { major: 1.0, minor: 1.0, angle: 0.0 },
+    light: Photometry { flux, flux_error: flux.abs() / 100.0, sky: 0.0 },
+    flags,
+  }
 }

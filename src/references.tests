@@ -1,0 +1,25 @@
+import ./samples { entry_at }
+
+test "columns are found by name, and others are ignored" {
+  expect parse_references("name,magnitude,y,x\nVega, 0.03, 2.5, 7\n")
+    == [Reference { x: 7.0, y: 2.5, magnitude: 0.03 }]
+}
+
+test "a reference needs a place and a real magnitude" {
+  expect parse_references(
+    each("x,y\n1,2\n", "x,y,magnitude\n1,2,99\n", "x,y,magnitude\nnan,2,9\n")
+  ) fails csv.RecordError { .. }
+}
+
+type Place = Int where 0 <= it < 8
+
+test "matching agrees with a search of every entry" (
+  spots: List<(Place, Place)>,
+  x: Place,
+  y: Place,
+) {
+  squares = spots.map(((spot_x, spot_y)) => (spot_x - x).pow(2) + (spot_y - y).pow(2))
+  entries = spots.map(((spot_x, spot_y)) => entry_at(F64(spot_x), F64(spot_y), 100.0))
+  nearest = nearest_entries(entries, [Reference { x: F64(x), y: F64(y), magnitude: 9.0 }], 2.0)
+  expect nearest[0].map(index => squares[index]) == squares.filter(square => square <= 4).min()
+}
