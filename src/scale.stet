@@ -1,0 +1,97 @@
+// The brightness scale, which turns counts into magnitudes.
+import ./catalog { Entry }
+import ./photometry { Photometry }
+import ./references { Reference, nearest_entries }
+import ./standards { Match, Selection, Standard, select_standards }
+import ./stats { median, robust_sigma }
+
+// A standard is an outlier if it's off by both this many sigmas and this many magnitudes. The
+// second keeps a few stars that agree by chance from pushing out the rest.
+const outlier_sigmas = 3.0
+const outlier_magnitudes = 0.1
+
+// A magnitude and its standard error.
+pub data Estimate { value: F64, error: F64 }
+
+pub type Scale {
+  // The magnitude of a source that has one count.
+  pub readonly zero_point: Estimate,
+  // The indexes of the entries that set it.
+  pub readonly set_by: Set<Int>,
+}
+
+// There's no scale if there were no standards.
+pub data Calibration { scale: Scale?, selection: Selection }
+
+pub fn calibrate(entries: [Entry], references: [Reference], match_radius: F64) -> Calibration {
+  claim if result.scale is some(scale) {
+    every index in scale.set_by {
+      0 <= index < entries.size and entries[index].flags.is_empty()
+    }
+  }
+
+  claim (result.scale is none) == result.selection.standards.is_empty()
+
+  nearest = nearest_entries(entries, references, match_radius)
+  matches = List.filled_by(references.size, at => {
+    Match { index: nearest[at], magnitude: references[at].magnitude }
+  })
+
+  selection = select_standards(entries, matches)
+  scale = if selection.standards.is_empty() { none } else { some(fit_scale(selection.standards)) }
+  Calibration { scale, selection }
+}
+
+// A source with no flux has no magnitude.
+pub fn Scale.magnitude_of(self, light: Photometry) -> Estimate? {
+  if light.flux <= 0.0 { return none }
+  raw = instrumental_magnitude(light)
+  Estimate { value: raw.value + @zero_point.value, error: raw.error.hypot(@zero_point.error) }
+}
+
+fn instrumental_magnitude(light: Photometry) -> Estimate {
+  Estimate {
+    value: -2.5 * light.flux.log10(),
+    error: 2.5 / F64(10).ln() * light.flux_error / light.flux,
+  }
+}
+
+// The zero point that one standard gives by itself.
+fn zero_point_of(standard: Standard) -> Estimate {
+  raw = instrumental_magnitude(standard.entry.light)
+  Estimate { value: standard.magnitude - raw.value, error: raw.error }
+}
+
+fn fit_scale(standards: [Standard]) -> Scale {
+  require standards.size > 0
+  claim every index in result.set_by { standards.any(standard => standard.index == index) }
+
+  values = standards.map(standard => zero_point_of(standard).value)
+  center = median(values)
+  scatter = robust_sigma(values, center)
+
+  // At least half of the standards are within the scatter of the center, so some are kept.
+  var kept = List<Estimate>(), set_by = Set<Int>()
+  for standard in standards {
+    own = zero_point_of(standard)
+
+    // The scatter shows errors that the counts don't, such as those of the reference magnitudes.
+    error = max(own.error, scatter)
+    if (own.value - center).abs() > max(outlier_sigmas * error, outlier_magnitudes) { continue }
+    kept.push(Estimate { value: own.value, error })
+    set_by.add(standard.index)
+  }
+
+  Scale { zero_point: weighted_mean(kept), set_by }
+}
+
+// The error is widened if the estimates disagree by more than their own errors explain.
+fn weighted_mean(estimates: [Estimate]) -> Estimate {
+  require estimates.size > 0
+
+  weight = estimates.sum(estimate => estimate.error.powi(-2))
+  value = estimates.sum(estimate => estimate.value * estimate.error.powi(-2)) / weight
+  chi_squared = estimates.sum(estimate => ((estimate.value - value) / estimate.error).powi(2))
+  excess = if estimates.size > 1 { max(chi_squared / F64(estimates.size - 1), 1.0) } else { 1.0 }
+  Estimate { value, error: (excess / weight).sqrt() }
+}

@@ -1,0 +1,55 @@
+import ./flags { Flag }
+import ./samples { entry_at, is_within }
+
+// Calibrates a row of stars that have 10000 counts each, so a magnitude of 15 gives a zero point
+// of 25.
+fn scale_for(magnitudes: [F64]) -> Scale {
+  entries = List.filled_by(magnitudes.size, at => entry_at(10.0 * F64(at), 0.0, 10000.0))
+  references = List.filled_by(magnitudes.size, at => {
+    Reference { x: 10.0 * F64(at), y: 0.0, magnitude: magnitudes[at] }
+  })
+
+  calibrate(entries, references, 2.0).scale else panic("no scale")
+}
+
+test "a hundred times the light is five magnitudes brighter, and both errors count" {
+  scale = scale_for([15.0])
+  magnitude = scale.magnitude_of(entry_at(0.0, 0.0, 1e6).light) else panic("no magnitude")
+  expect is_within(magnitude.value, 10.0, 1e-9)
+  expect is_within(magnitude.error, 0.010857 * F64(2).sqrt(), 1e-6)
+  expect scale.magnitude_of(entry_at(0.0, 0.0, each(0.0, -5.0)).light) is none
+}
+
+test "a reference that disagrees with the rest is left out" {
+  scale = scale_for([15.01, 14.99, 13.0, 15.0])
+  expect scale.set_by == Set.of([0, 1, 3])
+  expect is_within(scale.zero_point.value, 25.0, 1e-9)
+}
+
+test "agreement shrinks the error, and disagreement widens it" {
+  expect is_within(scale_for([15.0, 15.0, 15.0, 15.0]).zero_point.error, 0.010857 / 2.0, 1e-6)
+  expect is_within(scale_for([15.0, 15.0, 15.09]).zero_point.error, 0.03, 1e-6)
+  expect scale_for([15.0, 16.0]).zero_point.error >= 0.5
+}
+
+test "a flagged star changes nothing, even with a clean star beside it" (flag: Flag, flux: u16) {
+  entries = [
+    entry_at(5.0, 5.0, F64(flux), [flag]),
+    entry_at(6.5, 5.0, 70.0),
+    entry_at(20.0, 5.0, 10000.0),
+  ]
+  on_flagged = Reference { x: 5.0, y: 5.0, magnitude: 15.05 }
+  on_clean = Reference { x: 20.0, y: 5.0, magnitude: 15.0 }
+  expect calibrate(entries, [on_flagged], 2.0).scale is none
+  expect calibrate(entries, [on_flagged, on_clean], 2.0).scale
+    == calibrate(entries, [on_clean], 2.0).scale
+}
+
+test "each reference that's passed over is counted" {
+  entries = [entry_at(0.0, 0.0, 9.0, [:edge]), entry_at(10.0, 0.0, 9.0), entry_at(20.0, 0.0, 9.0)]
+  references =
+    [0.0, 9.5, 10.5, 20.0, 22.1, 40.0, 50.0].map(x => Reference { x, y: 0.0, magnitude: 9.0 })
+  selection = calibrate(entries, references, 2.0).selection
+  expect (selection.flagged, selection.ambiguous, selection.unmatched) == (1, 2, 3)
+  expect selection.standards.map(standard => standard.index) == [2]
+}
