@@ -2,18 +2,21 @@
 import cli
 import io
 import system
-import ./catalog { Settings, make_catalog }
+import ./catalog { Entry, Settings, make_catalog }
 import ./deblend { Fraction }
 import ./field { Field }
 import ./grid { Grid }
 import ./grid_reader { GridError, GridReader }
 import ./image { Image, apply_mask }
+import ./references { Reference, parse_references }
 import ./report
+import ./scale { Scale, calibrate }
 import ./sky { Sky, TileSize }
 
 // Finds the stars in a grid of pixel counts, and prints a catalog of them as CSV.
 data Options {
   image: cli.FileOrDash,      // a line of numbers for each row of pixels, or - for standard input
+  references: cli.File?,      // a CSV of x, y and magnitude, which sets the brightness scale
   mask: cli.File?,            // a grid of the same size, which is 0 for each good pixel
   saturation: F64 = 65535.0,  // the count from which a pixel is saturated
   tile: TileSize = 64,        // the widest that a sky tile may be, in pixels
@@ -21,8 +24,9 @@ data Options {
   min_area: Area = 3,         // the fewest connected pixels that count as a detection
   // how deep a dip has to be to split a blend, as a share of the lower peak
   min_dip: Fraction = 0.1,
-  radius: Positive = 5.0,  // the radius of the circle that light is measured in, in pixels
-  gain: Positive = 1.0,    // electrons for each count
+  radius: Positive = 5.0,        // the radius of the circle that light is measured in, in pixels
+  gain: Positive = 1.0,          // electrons for each count
+  match_radius: Positive = 2.0,  // how far a reference star may be from its source, in pixels
 }
 
 type Area = Int where it >= 1
@@ -31,10 +35,14 @@ type Area = Int where it >= 1
 type Positive = F64 where 1e-20 <= it <= 1e20, "has to be a positive number, from 1e-20 to 1e20"
 
 Options is cli.Cli {
-  image as "IMAGE", mask as "--mask FILE", saturation as "--saturation COUNT"
+  image as "IMAGE",
+  references as "--references FILE",
+  mask as "--mask FILE",
+  saturation as "--saturation COUNT"
 }
 
 table Problem | exit_code: u8 {
+  no_scale    | 1
   bad_input   | 2
   output_lost | 3
 }
@@ -45,6 +53,10 @@ fn bad_input(name: Str, reason: Str) -> Failure {
   Failure { problem: :bad_input, message: "{name}: {reason}" }
 }
 
+fn unreadable(failure: io.Error) -> Failure {
+  Failure { problem: :bad_input, message: "{failure.unquoted()}" }
+}
+
 fn read_grid(path: Path?, name: Str) -> Grid<F64> {
   var reader = GridReader.new()
   {
@@ -53,7 +65,7 @@ fn read_grid(path: Path?, name: Str) -> Grid<F64> {
   } catch e {
     fail match e {
       GridError(damage) => bad_input(name, "{damage}")
-      io.Error(failure) => Failure { problem: :bad_input, message: "{failure.unquoted()}" }
+      io.Error(failure) => unreadable(failure)
     }
   }
 }
@@ -68,7 +80,21 @@ fn read_image(options: Options) -> Image {
   Image(counts, options.saturation)
 }
 
+fn read_references(file: cli.File) -> List<Reference> {
+  text = io.read_text(file.path()) catch e { fail unreadable(e) }
+  parse_references(text) catch e { fail bad_input(file.text(), "{e}") }
+}
+
+fn set_scale(entries: [Entry], references: [Reference], match_radius: F64) -> Scale {
+  calibration = calibrate(entries, references, match_radius)
+  summary = report.calibration_summary(calibration)
+  scale = calibration.scale else fail Failure { problem: :no_scale, message: summary }
+  Log.line("starcat: {system.unquoted_line(summary)}")
+  scale
+}
+
 fn run(options: Options) {
+  references = options.references.map(file => read_references(file))
   image = read_image(options)
   sky = Sky.estimate(image, options.tile) catch e { fail bad_input(options.image.text(), "{e}") }
   field = Field { image, sky, threshold: options.threshold, gain: options.gain }
@@ -79,7 +105,8 @@ fn run(options: Options) {
   }
 
   entries = make_catalog(field, settings)
-  io.with_stdout(add => add(report.catalog_csv(entries))) catch e {
+  scale = references.map(stars => set_scale(entries, stars, options.match_radius))
+  io.with_stdout(add => add(report.catalog_csv(entries, scale))) catch e {
     fail Failure { problem: :output_lost, message: "the catalog is incomplete: {e}" }
   }
 }

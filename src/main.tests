@@ -12,7 +12,8 @@ const one_star = """
   10 10 10  10  10  10 10 10 10
   """
 
-const header = "id,x,y,x_error,y_error,flux,flux_error,sky,area,major,minor,angle,flags\n"
+const header = "id,x,y,x_error,y_error,magnitude,magnitude_error,flux,flux_error,sky,area,"
+  + "major,minor,angle,sets_scale,flags\n"
 
 fn with_tool(scene: fn()) {
   files = [("star", one_star), ("ragged", "1 2\n3\n"), ("pair", "1 2\n")]
@@ -44,7 +45,7 @@ test "a mask has to be the size of the image" with scenarios {
 test "prints a row for each source" with scenarios {
   with_tool(() => {
     expect run_command("star --radius 2") == CommandResult {
-      stdout: "{header}1,4.000,3.000,0.0177,0.00887,1600,40,10,5,0.71,0.35,0.0,\n",
+      stdout: "{header}1,4.000,3.000,0.0177,0.00887,,,1600,40,10,5,0.71,0.35,0.0,0,\n",
     }
 
     expect run_command("pair") == CommandResult { stdout: header }
@@ -57,5 +58,39 @@ test "the saturation level and the mask reach the flags" with scenarios {
     write_file("mask", mask)
     expect run_command("star --saturation 610 --mask mask").stdout
       .ends_with(",edge masked saturated\n")
+  })
+}
+
+test "a reference star sets the scale" with scenarios {
+  with_tool(() => {
+    write_file("known", "x,y,magnitude\n4.5,3,12\n80,80,9\n")
+    expect run_command("star --radius 2 --references known") == CommandResult {
+      stdout: "{header}1,4.000,3.000,0.0177,0.00887,12.0000,0.0384,1600,40,10,5,0.71,0.35,0.0,1,\n",
+      stderr: "starcat: zero point 20.0103 +/- 0.0272 from 1 reference star "
+        + "(1 unmatched, 0 flagged, 0 ambiguous, 0 outlying)\n",
+    }
+  })
+}
+
+test "there's no catalog if the references can't set the scale" with scenarios {
+  with_tool(() => {
+    write_file("known", "x,y,magnitude\n4,3,12\n")
+    expect run_command("star --radius 2 --saturation 600 --references known")
+      == refusal(1, "no reference star can set the scale (0 unmatched, 1 flagged, 0 ambiguous)")
+  })
+}
+
+test "bad references and bad options are refused" with scenarios {
+  with_tool(() => {
+    write_file("unknown", "x,y,magnitude\n4,3,99\n")
+    expect run_command("star --references unknown")
+      == refusal(2, "unknown: magnitude: has to be from -50 to 50, on line 2")
+    expect run_command("star --references absent") == refusal(2, "absent: no such file or folder")
+    for option in [
+      "--tile 3", "--threshold 0", "--min-area 0", "--min-dip 2", "--radius -1", "--gain 0",
+      "--saturation nan",
+    ] {
+      expect run_command("star {option}").exit_code == 2
+    }
   })
 }

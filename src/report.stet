@@ -2,6 +2,7 @@
 import csv
 import printf
 import ./catalog { Entry }
+import ./scale { Calibration, Scale }
 
 type Column =
   | id
@@ -9,6 +10,8 @@ type Column =
   | y
   | x_error
   | y_error
+  | magnitude
+  | magnitude_error
   | flux
   | flux_error
   | sky
@@ -16,26 +19,30 @@ type Column =
   | major
   | minor
   | angle
+  | sets_scale
   | flags
 
-// Entries are numbered from 1.
-pub fn catalog_csv(entries: [Entry]) -> Text {
+// Entries are numbered from 1. Without a scale, their magnitudes are left empty.
+pub fn catalog_csv(entries: [Entry], scale: Scale?) -> Text {
   var writer = csv.Writer.for_programs(',', line_ending: :lf)
   writer.write_row(Column.all.map(column => "{column.name}"))
   for index, entry in entries {
-    writer.write_row(Column.all.map(column => cell(column, index + 1, entry)))
+    writer.write_row(Column.all.map(column => cell(column, index, entry, scale)))
   }
 
   writer.take_text()
 }
 
-fn cell(column: Column, id: Int, entry: Entry) -> Text {
+fn cell(column: Column, index: Int, entry: Entry, scale: Scale?) -> Text {
+  magnitude = if scale is some(known) { known.magnitude_of(entry.light) } else { none }
   match column {
-    :id => "{id}"
+    :id => "{index + 1}"
     :x => fixed(entry.centroid.point.x, 3)
     :y => fixed(entry.centroid.point.y, 3)
     :x_error => error_text(entry.centroid.x_error)
     :y_error => error_text(entry.centroid.y_error)
+    :magnitude => magnitude.map(estimate => fixed(estimate.value, 4)) else ""
+    :magnitude_error => magnitude.map(estimate => error_text(estimate.error)) else ""
     :flux => count_text(entry.light.flux)
     :flux_error => error_text(entry.light.flux_error)
     :sky => count_text(entry.light.sky)
@@ -43,8 +50,22 @@ fn cell(column: Column, id: Int, entry: Entry) -> Text {
     :major => fixed(entry.shape.major, 2)
     :minor => fixed(entry.shape.minor, 2)
     :angle => fixed(entry.shape.angle, 1)
+    :sets_scale => if scale is some(known) and known.set_by.has(index) { "1" } else { "0" }
     :flags => entry.flags.map(flag => "{flag.name}").join(" ")
   }
+}
+
+// Says what the scale is, and what became of each reference star.
+pub fn calibration_summary(calibration: Calibration) -> Text {
+  selection = calibration.selection
+  passed_over = "{selection.unmatched} unmatched, {selection.flagged} flagged, "
+    + "{selection.ambiguous} ambiguous"
+  scale = calibration.scale else return "no reference star can set the scale ({passed_over})"
+
+  zero_point = "{fixed(scale.zero_point.value, 4)} +/- {error_text(scale.zero_point.error)}"
+  used = scale.set_by.size.with_noun("reference star", "reference stars")
+  outlying = selection.standards.size - scale.set_by.size
+  "zero point {zero_point} from {used} ({passed_over}, {outlying} outlying)"
 }
 
 fn count_text(count: F64) -> Text { printf.format_double(count, 'g', 7) }
