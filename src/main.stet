@@ -15,17 +15,17 @@ import ./sky { Sky, TileSize }
 
 // Finds the stars in a grid of pixel counts, and prints a catalog of them as CSV.
 data Options {
-  image: cli.FileOrDash,      // a line of numbers for each row of pixels, or - for standard input
-  references: cli.File?,      // a CSV of x, y and magnitude, which sets the brightness scale
-  mask: cli.File?,            // a grid of the same size, which is 0 for each good pixel
+  image: cli.FileOrDash,  // a line of numbers for each row of pixels, or - for standard input
+  references: cli.File?,  // a CSV of x, y and magnitude, which sets the brightness scale
+  mask: cli.File?,  // a grid of the same size, which is 0 for each good pixel
+  map: cli.File?,  // where to save a grid that has the id of each pixel's source
   saturation: F64 = 65535.0,  // the count from which a pixel is saturated
-  tile: TileSize = 64,        // the widest that a sky tile may be, in pixels
+  tile: TileSize = 64,  // the widest that a sky tile may be, in pixels
   threshold: Positive = 3.0,  // how many times the sky's noise a pixel has to rise above it
-  min_area: Area = 3,         // the fewest connected pixels that count as a detection
-  // how deep a dip has to be to split a blend, as a share of the lower peak
-  min_dip: Fraction = 0.1,
-  radius: Positive = 5.0,        // the radius of the circle that light is measured in, in pixels
-  gain: Positive = 1.0,          // electrons for each count
+  min_area: Area = 3,  // the fewest connected pixels that count as a detection
+  min_dip: Fraction = 0.1,  // the dip that splits a blend, as a share of the lower peak
+  radius: Positive = 5.0,  // the radius of the circle that light is measured in, in pixels
+  gain: Positive = 1.0,  // electrons for each count
   match_radius: Positive = 2.0,  // how far a reference star may be from its source, in pixels
 }
 
@@ -38,6 +38,7 @@ Options is cli.Cli {
   image as "IMAGE",
   references as "--references FILE",
   mask as "--mask FILE",
+  map as "--map FILE",
   saturation as "--saturation COUNT"
 }
 
@@ -93,7 +94,29 @@ fn set_scale(entries: [Entry], references: [Reference], match_radius: F64) -> Sc
   scale
 }
 
+fn is_an_input(output: Path, options: Options) -> Bool {
+  (options.image.path() is some(image) and io.is_same_file(output, image))
+    or (options.mask is some(mask) and io.is_same_file(output, mask.path()))
+    or (options.references is some(references) and io.is_same_file(output, references.path()))
+}
+
+fn check_map_name(options: Options) {
+  file = options.map else return
+  is_taken = is_an_input(file.path(), options) catch e { fail unreadable(e) }
+  if is_taken {
+    fail bad_input(file.text(), "the map would replace an input")
+  }
+}
+
+fn save_map(path: Path, entries: [Entry], image: Image) {
+  map = report.source_map(entries, image.counts.width, image.counts.height)
+  io.save(path, map) catch e {
+    fail Failure { problem: :output_lost, message: "{e.unquoted()}" }
+  }
+}
+
 fn run(options: Options) {
+  check_map_name(options)
   references = options.references.map(file => read_references(file))
   image = read_image(options)
   sky = Sky.estimate(image, options.tile) catch e { fail bad_input(options.image.text(), "{e}") }
@@ -106,6 +129,7 @@ fn run(options: Options) {
 
   entries = make_catalog(field, settings)
   scale = references.map(stars => set_scale(entries, stars, options.match_radius))
+  if options.map is some(file) { save_map(file.path(), entries, field.image) }
   io.with_stdout(add => add(report.catalog_csv(entries, scale))) catch e {
     fail Failure { problem: :output_lost, message: "the catalog is incomplete: {e}" }
   }

@@ -1,5 +1,5 @@
 // These tests run the real main on a simulated machine.
-import server/scenarios { CommandResult, run_command, write_file }
+import server/scenarios { CommandResult, read_file, run_command, write_file }
 
 // A star that's twice as wide as it's high, at (4, 3).
 const one_star = """
@@ -92,5 +92,32 @@ test "bad references and bad options are refused" with scenarios {
     ] {
       expect run_command("star {option}").exit_code == 2
     }
+  })
+}
+
+test "the map gives each detected pixel its source" with scenarios {
+  sky = "0 0 0 0 0 0 0\n"
+  with_tool(() => {
+    expect run_command("- --map map", input: "{sky}{sky}0 400 300 90 500 900 0\n{sky}").exit_code
+      == 0
+    expect read_file("map") == "{sky}{sky}0 2 2 1 1 1 0\n{sky}"
+  })
+}
+
+test "the map never replaces an input, and says if it can't be saved" with scenarios {
+  with_tool(() => {
+    write_file(
+      "mask",
+      one_star.replace("110", "0").replace("410", "0").replace("610", "0").replace("10", "0"),
+    )
+    write_file("known", "x,y,magnitude\n4,3,12\n")
+    for input in ["star", "./mask", "known"] {
+      before = read_file(input.trim_prefix("./"))
+      expect run_command("star --radius 2 --mask mask --references known --map {input}")
+        == refusal(2, "{input}: the map would replace an input")
+      expect read_file(input.trim_prefix("./")) == before
+    }
+
+    expect run_command("star --map absent/map") == refusal(3, "absent/map: no such file or folder")
   })
 }

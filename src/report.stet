@@ -2,7 +2,9 @@
 import csv
 import printf
 import ./catalog { Entry }
+import ./grid { Pixel }
 import ./scale { Calibration, Scale }
+import ./sources { Owners }
 
 type Column =
   | id
@@ -53,6 +55,20 @@ fn cell(column: Column, index: Int, entry: Entry, scale: Scale?) -> Text {
     :sets_scale => if scale is some(known) and known.set_by.has(index) { "1" } else { "0" }
     :flags => entry.flags.map(flag => "{flag.name}").join(" ")
   }
+}
+
+// A grid like the image, with the id of each pixel's source, or 0 if it has none.
+pub fn source_map(entries: [Entry], width: Size, height: Size) -> Text {
+  owners = Owners(entries.map(entry => entry.source))
+  var text = ""
+  for y in 0..height {
+    for x in 0..width {
+      text.add_int(owners.of(Pixel { x, y }).map(index => index + 1) else 0)
+      text.push(if x + 1 < width { ' ' } else { '\n' })
+    }
+  }
+
+  text
 }
 
 // Says what the scale is, and what became of each reference star.
