@@ -5,10 +5,11 @@ import ./references { Reference, nearest_entries }
 import ./standards { Match, Selection, Standard, select_standards }
 import ./stats { median, robust_sigma }
 
-// A standard is an outlier if it's off by both this many sigmas and this many magnitudes. The
-// second keeps a few stars that agree by chance from pushing out the rest.
 const outlier_sigmas = 3.0
-const outlier_magnitudes = 0.1
+
+// A few standards can agree by chance, and mustn't push out the rest. So a standard is kept if it's
+// off by less than this many magnitudes, divided by the number of standards.
+const chance_agreement = 0.3
 
 // A magnitude and its standard error.
 pub data Estimate { value: F64, error: F64 }
@@ -69,6 +70,7 @@ fn fit_scale(standards: [Standard]) -> Scale {
   values = standards.map(standard => zero_point_of(standard).value)
   center = median(values)
   scatter = robust_sigma(values, center)
+  least_outlier = chance_agreement / F64(standards.size)
 
   // At least half of the standards are within the scatter of the center, so some are kept.
   var kept = List<Estimate>(), set_by = Set<Int>()
@@ -77,7 +79,7 @@ fn fit_scale(standards: [Standard]) -> Scale {
 
     // The scatter shows errors that the counts don't, such as those of the reference magnitudes.
     error = max(own.error, scatter)
-    if (own.value - center).abs() > max(outlier_sigmas * error, outlier_magnitudes) { continue }
+    if (own.value - center).abs() > max(outlier_sigmas * error, least_outlier) { continue }
     kept.push(Estimate { value: own.value, error })
     set_by.add(standard.index)
   }

@@ -26,6 +26,11 @@ test "a reference that disagrees with the rest is left out" {
   expect is_within(scale.zero_point.value, 25.0, 1e-9)
 }
 
+test "among many references, one with a faint hidden companion is left out" {
+  scale = scale_for(List.filled(20, 15.0) + [15.06])
+  expect scale.set_by.size == 20 and is_within(scale.zero_point.value, 25.0, 1e-9)
+}
+
 test "agreement shrinks the error, and disagreement widens it" {
   expect is_within(scale_for([15.0, 15.0, 15.0, 15.0]).zero_point.error, 0.010857 / 2.0, 1e-6)
   expect is_within(scale_for([15.0, 15.0, 15.09]).zero_point.error, 0.03, 1e-6)
