@@ -4,9 +4,12 @@ import ./deblend { Fraction }
 import ./field { Field }
 import ./flags { Flag, flags_of, is_fully_flagged }
 import ./grid { Pixel }
+import ./image { Image }
 import ./photometry { Photometry, measure_light }
 import ./shape { Centroid, Shape, centroid_of, shape_of }
 import ./sources { Owners, Source, find_sources }
+
+const flat_top_pixels = 3
 
 pub data Settings { min_area: Int, min_dip: Fraction, radius: F64 }
 
@@ -50,4 +53,13 @@ fn measure(field: Field, source: Source, radius: F64, is_neighbors: fn(Pixel) ->
     light,
     flags: flags_of(field.image, source, circle, light.flux, is_neighbors),
   }
+}
+
+// Returns the sources' highest count, if it isn't saturated but several of their pixels have it.
+// That suggests that the image is clipped there, and that its saturation level was set too high.
+pub fn flat_top(image: Image, entries: [Entry]) -> F64? {
+  counts = entries.flat_map(entry => entry.source.pixels.map(pixel => image.counts.at(pixel)))
+  highest = try counts.max()
+  is_flat = counts.count(count => count == highest) >= flat_top_pixels
+  if is_flat and highest < image.saturation { highest } else { none }
 }

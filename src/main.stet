@@ -2,7 +2,7 @@
 import cli
 import io
 import system
-import ./catalog { Entry, Settings, make_catalog }
+import ./catalog { Entry, Settings, flat_top, make_catalog }
 import ./deblend { Fraction }
 import ./field { Field }
 import ./grid { Grid }
@@ -128,6 +128,10 @@ fn run(options: Options) {
   }
 
   entries = make_catalog(field, settings)
+  if flat_top(field.image, entries) is some(count) {
+    Log.line("starcat: stars are flat at {count}; if they're saturated, pass --saturation {count}")
+  }
+
   scale = references.map(stars => set_scale(entries, stars, options.match_radius))
   if options.map is some(file) { save_map(file.path(), entries, field.image) }
   io.with_stdout(add => add(report.catalog_csv(entries, scale))) catch e {

@@ -121,3 +121,12 @@ test "the map never replaces an input, and says if it can't be saved" with scena
     expect run_command("star --map absent/map") == refusal(3, "absent/map: no such file or folder")
   })
 }
+
+test "a flat top below the saturation level gets a warning" with scenarios {
+  with_tool(() => {
+    write_file("clipped", one_star.replace("610", "410"))
+    expect run_command("clipped").stderr
+      == "starcat: stars are flat at 410; if they're saturated, pass --saturation 410\n"
+    expect run_command("clipped --saturation 410").stderr == ""
+  })
+}
