@@ -1,7 +1,9 @@
 import random
+import sim
 import ./grid { Grid }
 import ./samples { Star, field_of, is_within, starlight }
 import ./shape { Point }
+import ./sky { Sky }
 
 const settings = Settings { min_area: 3, min_dip: 0.1, radius: 6.0 }
 
@@ -60,5 +62,49 @@ test "each star of a blend gets its own light" {
     expect entry.source.is_blended
     expect entry.centroid.point.distance_to(Point { x: star.x, y: star.y }) < 0.2
     expect is_within(entry.light.flux, star.flux, 0.03 * star.flux)
+  }
+}
+
+table Oddity | count: F64 {
+  masked     | F64.nan()
+  saturated  | 10000.0
+  faint      | 1002.0
+  bright     | 5000.0
+  brighter   | 9000.0
+  fraction   | 1000.001
+  zero       | 0.0
+  tiny       | 1e-300
+  huge       | 1e100
+  lowest     | -1e100
+}
+
+type Side = Int where 1 <= it <= 9
+
+test "any image gives finite measurements, each with an uncertainty" (
+  width: Side,
+  height: Side,
+  oddities: List<(u8, u8, Oddity)>,
+  tile_size: Side,
+) {
+  var counts = Grid.from_pixels(width, height, _ => 1000.0)
+  for (x, y, oddity) in oddities {
+    counts.set(Pixel { x: Int(x) % width, y: Int(y) % height }, oddity.count)
+  }
+
+  image = Image(counts, 10000.0)
+  sky = Sky.estimate(image, tile_size + 3) catch _ {
+    expect counts.all(count => count.is_nan() or count >= 10000.0)
+    return
+  }
+
+  field = Field { image, sky, threshold: 3.0, gain: 1.0 }
+  radius = sim.one_of([1e-20, 0.4, 2.0, 1e20])
+  for entry in make_catalog(field, Settings { min_area: 1, min_dip: 0.1, radius }) {
+    (centroid, shape, light) = (entry.centroid, entry.shape, entry.light)
+    expect counts.has(centroid.point.pixel())
+    expect [shape.major, shape.minor, shape.angle, light.flux, light.sky].all(n => n.is_finite())
+    for error in [centroid.x_error, centroid.y_error, light.flux_error] {
+      expect error > 0.0 and error.is_finite()
+    }
   }
 }
