@@ -13,3 +13,17 @@
 4. A flagged star never sets the brightness scale.
 5. Every entry has an uncertainty, and it's about as large as the real error.
 6. A slope in the sky, or a star in a tile, isn't mistaken for a source's light or for noise.
+
+## Other rules
+- Each tile's sky is a sloping plane. It leaves out masked and saturated pixels, those more than 3 sigmas from the plane, and those within 2 pixels of a bright outlier.
+- A tile takes its sky from the nearest good one if it has less than half as many usable pixels as the best tile, or over twice the median noise of the tiles around it. So blank padding around an image should be masked.
+- The sky's noise is never less than that of rounding the counts, which is 0.29 for whole numbers.
+- Pixels connect by their corners too, but never through a masked pixel. So a bad column can cut a star into two sources, which are both flagged.
+- A dip also has to be 3 times its own noise to split a blend. The minimum area applies before splitting, so a part may be smaller.
+- Sources are listed in the order of their patches' first pixels, row by row. Within a blend, the highest peak comes first.
+- In a source's circle, a pixel that's outside the image, masked or another source's is replaced by the one opposite it. If that can't be read either, both are left out.
+- A reference goes to the nearest source, even a flagged one. If several go to one source, they are ambiguous, and none is used.
+- A reference is outlying if it's further from the median zero point than both 3 sigmas and 0.3 magnitudes divided by the number of usable references.
+- If references are given and none is usable, nothing is written.
+- There's a warning if three or more detected pixels share the highest count, and it's below the saturation level.
+- These are refused: a count beyond 1e100, a reference magnitude outside -50 to 50, an image with no pixel that's neither masked nor saturated, and a map that would replace an input.
