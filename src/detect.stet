@@ -22,10 +22,6 @@ fn bright_pixels(field: Field) -> Set<Pixel> {
 
   var bright = Set<Pixel>()
   for y in 0..field.image.counts.height {
-    invariant every pixel: Pixel {
-      bright.has(pixel) == (pixel.y < y and field.is_bright(pixel))
-    }
-
     for x in 0..field.image.counts.width {
       invariant every pixel: Pixel {
         bright.has(pixel)

@@ -61,9 +61,7 @@ fn with_neighbors(pixels: [Pixel]) -> List<Pixel> {
   claim every other: Pixel { result.has(other) == touches(pixels, other) }
 
   var touched = List<Pixel>()
-  for at, pixel in pixels {
-    invariant every other: Pixel { touched.has(other) == touches(pixels[..at], other) }
-
+  for pixel in pixels {
     touched.push(pixel)
     touched.extend(pixel.neighbors())
   }
