@@ -130,3 +130,100 @@ test "a flat top below the saturation level gets a warning" with scenarios {
     expect run_command("clipped --saturation 410").stderr == ""
   })
 }
+
+// The named column of a run's catalog.
+fn column_of(name: Str, run: CommandResult) -> List<Text> {
+  expect run.exit_code == 0
+  at = header.trim().split(',').list().find(name) else panic("no such column")
+  run.stdout.lines()[1..].map(row => "{row.split(',').list()[at]}")
+}
+
+// Each option below is tried on both sides of its default.
+
+test "--gain sets the noise of a star's own light" with scenarios {
+  // The star has 1600 counts, so its noise is the square root of 1600 / gain.
+  (option, error) = each(("--gain 0.25", "80"), ("", "40"), ("--gain 4", "20"))
+  with_tool(() => {
+    expect column_of("flux_error", run_command("star --radius 2 {option}")) == [error]
+  })
+}
+
+test "--radius sets the circle that light is measured in" with scenarios {
+  // The star has 400 counts. A lone pixel of 30 is 4 to its right, and one of 4 is 7 to its right.
+  sky = "0 ".repeat(17) + "\n"
+  image = sky.repeat(8) + "0 0 0 0 0 0 0 100 200 100 0 0 30 0 0 4 0\n" + sky.repeat(8)
+  (option, flux) = each(("--radius 2", "400"), ("", "430"), ("--radius 8", "434"))
+  with_tool(() => {
+    expect column_of("flux", run_command("- {option}", input: image)) == [flux]
+  })
+}
+
+test "--threshold sets how far a pixel has to rise" with scenarios {
+  // The sky is a checkerboard with a noise of 10, and the star's pixels are 2.5, 3.5 and 90 times
+  // that above it.
+  var image = ""
+  for y in 0..16 {
+    for x in 0..16 {
+      light = if y == 8 and 5 <= x <= 9 { [25, 35, 900, 900, 900][x - 5] } else { 0 }
+      image.add("{if light > 0 { 100 + light } else { 90 + (x + y) % 2 * 20 }} ")
+    }
+
+    image.add("\n")
+  }
+
+  (option, area) = each(("--threshold 2", "5"), ("", "4"), ("--threshold 4", "3"))
+  with_tool(() => {
+    expect column_of("area", run_command("- {option}", input: image)) == [area]
+  })
+}
+
+// An image that has this row in an empty sky.
+fn in_empty_sky(row: Str) -> Text {
+  sky = "0 ".repeat(row.words().count()) + "\n"
+  "{sky}{sky}{row}\n{sky}{sky}"
+}
+
+test "--min-area sets the fewest pixels that are detected" with scenarios {
+  image = in_empty_sky("0 90 90 0 90 90 90 0 90 90 90 90 0")
+  (option, areas) = each(("--min-area 2", "2 3 4"), ("", "3 4"), ("--min-area 4", "4"))
+  with_tool(() => {
+    expect column_of("area", run_command("- {option}", input: image)).join(" ") == areas
+  })
+}
+
+test "--min-dip sets the dip that splits a blend" with scenarios {
+  // The first blend's dip is 8% of its lower peak, and the second's is 12%.
+  image = in_empty_sky("0 60000 46000 50000 0 0 60000 44000 50000 0")
+  (option, areas) = each(("--min-dip 0.07", "2 1 2 1"), ("", "3 2 1"), ("--min-dip 0.13", "3 3"))
+  with_tool(() => {
+    expect column_of("area", run_command("- {option}", input: image)).join(" ") == areas
+  })
+}
+
+test "--tile sets how closely the sky is followed" with scenarios {
+  // The sky is a staircase of steps that are `width` pixels wide, and the star is on the first.
+  // Only a tile that's no wider than a step finds the sky's exact level there.
+  (option, width, is_exact) =
+    each(("--tile 16", 16, true), ("", 32, false), ("", 64, true), ("--tile 128", 64, false))
+
+  var sky = ""
+  for x in 0..128 { sky.add("{100 + x / width * 50} ") }
+  image = "{sky}\n".repeat(3) + "100 100 100 9000 9100 9000 {sky[24..]}\n" + "{sky}\n".repeat(3)
+  with_tool(() => {
+    // The threshold keeps the steps themselves from being detected.
+    levels = column_of("sky", run_command("- --threshold 150 {option}", input: image))
+    expect levels.size == 1 and (levels[0] == "100") == is_exact
+  })
+}
+
+test "--match-radius sets how far a reference may be from its source" with scenarios {
+  (option, reach) = each(("--match-radius 1", 1.0), ("", 2.0), ("--match-radius 3", 3.0))
+  with_tool(() => {
+    write_file("near", "x,y,magnitude\n4,{3.0 + reach - 0.01},12\n")
+    write_file("far", "x,y,magnitude\n4,{3.0 + reach + 0.01},12\n")
+    expect column_of("sets_scale", run_command("star --radius 2 --references near {option}"))
+      == ["1"]
+    expect run_command("star --radius 2 --references far {option}")
+      == refusal(1, "no reference star can set the scale (1 unmatched, 0 flagged, 0 ambiguous)")
+  })
+}
