@@ -1,22 +1,26 @@
 import random
 import sim
 import ./grid { Grid }
-import ./samples { Star, field_of, is_within, starlight }
+import ./samples { Star, field_of, grain_of, is_within, starlight }
 import ./shape { Point }
 import ./sky { Sky }
 
 const settings = Settings { min_area: 3, min_dip: 0.1, radius: 6.0 }
 
-// A sloping sky with a noise of 10, and photon noise on the stars.
-fn observe(stars: [Star], side: Size, seed: Int) -> List<Entry> {
+// A sloping sky with a noise of 10, and photon noise on the stars. `extra` adds to each count.
+fn observe_with(stars: [Star], side: Size, seed: Int, extra: fn(Pixel) -> F64) -> List<Entry> {
   var rng = random.new(seed)
   counts = Grid.from_pixels(side, side, pixel => {
     light = starlight(stars, pixel)
     sky = 1000.0 + 1.5 * F64(pixel.x) - F64(pixel.y)
-    (sky + light + (100.0 + light).sqrt() * rng.normal()).round()
+    (sky + light + (100.0 + light).sqrt() * rng.normal() + extra(pixel)).round()
   })
 
   make_catalog(field_of(counts), settings)
+}
+
+fn observe(stars: [Star], side: Size, seed: Int) -> List<Entry> {
+  observe_with(stars, side, seed, _ => 0.0)
 }
 
 // Errors that are divided by their stated uncertainty should have a mean of 0 and a spread of 1.
@@ -26,29 +30,58 @@ fn expect_standard_normal(scores: [F64]) {
   expect is_within((scores.sum(score => score * score) / size).sqrt(), 1.0, 0.15)
 }
 
+type Scores { flux: List<F64> = [], x: List<F64> = [], y: List<F64> = [] }
+
+// Scores the entry that's nearest to each star.
+fn Scores.add(edit self, stars: [Star], entries: [Entry]) {
+  for star in stars {
+    place = Point { x: star.x, y: star.y }
+    entry = entries.min_by(each => each.centroid.point.distance_to(place)) else panic("no entry")
+    @flux.push((entry.light.flux - star.flux) / entry.light.flux_error)
+    @x.push((entry.centroid.point.x - star.x) / entry.centroid.x_error)
+    @y.push((entry.centroid.point.y - star.y) / entry.centroid.y_error)
+  }
+}
+
+fn Scores.expect_honest(self) {
+  expect_standard_normal(@flux)
+  expect_standard_normal(@x)
+  expect_standard_normal(@y)
+}
+
+// A square of stars that are 32 pixels apart.
+fn star_rows(across: Size, flux: F64, edit rng: random.Rng) -> List<Star> {
+  List.filled_by(across * across, i => {
+    (x, y) = (15 + i % across * 32, 15 + i / across * 32)
+    Star { x: F64(x) + rng.float(), y: F64(y) + rng.float(), flux }
+  })
+}
+
 test "the stated uncertainties match the real errors" {
   set_time_limit(120s)
   flux = each(1200.0, 5000.0, 80000.0)
-  var rng = random.new(5), flux_scores = List<F64>(), x_scores = List<F64>(), y_scores = List<F64>()
+  var rng = random.new(5), scores = Scores {}
   for seed in 0..50 {
-    stars = List.filled_by(4, i => {
-      Star { x: F64(15 + i % 2 * 32) + rng.float(), y: F64(15 + i / 2 * 32) + rng.float(), flux }
-    })
-
+    stars = star_rows(2, flux, edit rng)
     entries = observe(stars, 64, seed)
     expect entries.size == stars.size
-    for star in stars {
-      place = Point { x: star.x, y: star.y }
-      entry = entries.min_by(each => each.centroid.point.distance_to(place)) else panic("no entry")
-      flux_scores.push((entry.light.flux - flux) / entry.light.flux_error)
-      x_scores.push((entry.centroid.point.x - star.x) / entry.centroid.x_error)
-      y_scores.push((entry.centroid.point.y - star.y) / entry.centroid.y_error)
-    }
+    scores.add(stars, entries)
   }
 
-  expect_standard_normal(flux_scores)
-  expect_standard_normal(x_scores)
-  expect_standard_normal(y_scores)
+  scores.expect_honest()
+}
+
+test "the stated uncertainties match the real errors where neighboring pixels share grain" {
+  set_time_limit(120s)
+  box = each((3, 3), (5, 5), (7, 1))
+  var rng = random.new(5), scores = Scores {}
+  for seed in 0..64 {
+    stars = star_rows(4, 5000.0, edit rng)
+    grain = grain_of(128, box, 100 + seed)
+    scores.add(stars, observe_with(stars, 128, seed, pixel => 10.0 * grain.at(pixel)))
+  }
+
+  scores.expect_honest()
 }
 
 test "an empty sky has no sources" { expect observe([], 150, each(0..3)).is_empty() }

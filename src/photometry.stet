@@ -1,6 +1,7 @@
 // Measures a source's light within a circle.
 import ./circle { Circle }
 import ./field { Field }
+import ./grain { WeightedNoise }
 import ./grid { Pixel }
 
 pub data Photometry {
@@ -14,7 +15,7 @@ pub data Photometry {
 // A pixel can't be read if it's outside the image, masked, or a neighbor's. Stars are symmetric, so
 // the pixel opposite stands in for it. If neither can be read, both are left out.
 pub fn measure_light(field: Field, circle: Circle, is_neighbors: fn(Pixel) -> Bool) -> Photometry {
-  var flux = 0.0, sky_variance = 0.0, light_variance = 0.0
+  var flux = 0.0, sky_variance = 0.0, light_variance = 0.0, noises = List<WeightedNoise>()
   for pixel in circle.nearby_pixels(field.image.counts.width, field.image.counts.height) {
     if not field.image.has_count(pixel) or is_neighbors(pixel) { continue }
     var weight = circle.overlap(pixel)
@@ -23,11 +24,16 @@ pub fn measure_light(field: Field, circle: Circle, is_neighbors: fn(Pixel) -> Bo
       weight += circle.overlap(opposite)
     }
 
+    if weight == 0.0 { continue }
     light = field.light(pixel)
+    noise = weight * field.sky.noise(pixel)
     flux += weight * light
-    sky_variance += (weight * field.sky.noise(pixel)).powi(2)
+    sky_variance += noise * noise
     light_variance += weight * weight * light / field.gain
+    noises.push(WeightedNoise { pixel, noise })
   }
+
+  sky_variance += field.sky.grain.added_variance(noises)
 
   // An error in the sky's level is shared by all of the circle's pixels, so it doesn't average out.
   center = circle.center.pixel()

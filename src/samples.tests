@@ -1,5 +1,6 @@
 // Images for the other tests to work on.
 import math { tau }
+import random
 import ./catalog { Entry }
 import ./field { Field }
 import ./flags { Flag }
@@ -24,6 +25,22 @@ pub fn starlight(stars: [Star], pixel: Pixel) -> F64 {
   stars.sum(star => {
     sigmas = (F64(pixel.x) - star.x).hypot(F64(pixel.y) - star.y) / star.sigma
     star.flux / (tau * star.sigma * star.sigma) * (-sigmas * sigmas / 2.0).exp()
+  })
+}
+
+// A square of noise with a standard deviation of 1, smoothed over a box of so many pixels across
+// and down.
+pub fn grain_of(side: Size, box: (Int, Int), seed: Int) -> Grid<F64> {
+  (across, down) = box
+  var rng = random.new(seed)
+  plain = Grid.from_pixels(side + across, side + down, _ => rng.normal())
+  Grid.from_pixels(side, side, pixel => {
+    var sum = 0.0
+    for y in pixel.y..pixel.y + down {
+      for x in pixel.x..pixel.x + across { sum += plain.at(Pixel { x, y }) }
+    }
+
+    sum / F64(across * down).sqrt()
   })
 }
 

@@ -1,5 +1,6 @@
 // Measures a source's center and shape from its own pixels.
 import ./field { Field }
+import ./grain { WeightedNoise }
 import ./grid { Pixel }
 
 // A place in the image. A pixel's center is at whole numbers.
@@ -32,13 +33,23 @@ pub fn centroid_of(field: Field, pixels: [Pixel]) -> Centroid {
   total = pixels.sum(pixel => field.excess(pixel))
   x = pixels.sum(pixel => field.excess(pixel) * F64(pixel.x)) / total
   y = pixels.sum(pixel => field.excess(pixel) * F64(pixel.y)) / total
-  x_error = pixels.sum(pixel => field.variance(pixel) * (F64(pixel.x) - x).powi(2)).sqrt() / total
-  y_error = pixels.sum(pixel => field.variance(pixel) * (F64(pixel.y) - y).powi(2)).sqrt() / total
+  x_error = error_of_sum(field, pixels, pixel => F64(pixel.x) - x) / total
+  y_error = error_of_sum(field, pixels, pixel => F64(pixel.y) - y) / total
   Centroid {
     point: Point { x, y },
     x_error: if pixels.all(pixel => pixel.x == pixels[0].x) { unresolved_error() } else { x_error },
     y_error: if pixels.all(pixel => pixel.y == pixels[0].y) { unresolved_error() } else { y_error },
   }
+}
+
+// The standard error of a weighted sum of the pixels' light.
+fn error_of_sum(field: Field, pixels: [Pixel], weight_of: fn(Pixel) -> F64) -> F64 {
+  own_variance = pixels.sum(pixel => field.variance(pixel) * weight_of(pixel).powi(2))
+  noises = pixels.map(pixel => {
+    WeightedNoise { pixel, noise: weight_of(pixel) * field.sky.noise(pixel) }
+  })
+
+  (own_variance + field.sky.grain.added_variance(noises)).sqrt()
 }
 
 // A source that's one pixel wide could be anywhere in that pixel.

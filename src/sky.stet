@@ -1,5 +1,6 @@
 // The sky behind a whole image. Each tile has its own estimate, and a pixel's is a blend of the
 // four tiles around it, so the sky has no steps.
+import ./grain { Grain }
 import ./grid { Grid, Pixel }
 import ./image { Image }
 import ./stats { median }
@@ -19,7 +20,7 @@ NoUsablePixels is Shown {
 // How one side of the image is cut into tiles. They share it evenly, so none is a sliver.
 data Axis { pixels: Int, tiles: Size }
 
-pub type Sky { columns: Axis, rows: Axis, tiles: Grid<Tile> }
+pub type Sky { columns: Axis, rows: Axis, tiles: Grid<Tile>, pub readonly grain: Grain }
 
 pub fn Sky.estimate(image: Image, tile_size: TileSize) -> Sky {
   columns = Axis { pixels: image.counts.width, tiles: image.counts.width.ceil_div(tile_size) }
@@ -29,13 +30,20 @@ pub fn Sky.estimate(image: Image, tile_size: TileSize) -> Sky {
     if is_swamped(fitted, place) { none } else { fitted.at(place) }
   })
 
-  Sky { columns, rows, tiles: fill_gaps(trusted) }
+  sky = Sky { columns, rows, tiles: fill_gaps(trusted), grain: Grain.absent() }
+  grain = Grain.measure(image.counts.width, image.counts.height, pixel => {
+    (image.counts.at(pixel) - sky.level(pixel)) / sky.noise(pixel)
+  })
+
+  Sky { ..sky, grain }
 }
 
 pub fn Sky.level(self, pixel: Pixel) -> F64 { @blend(pixel, tile => tile.level_at(pixel)) }
 
 // The standard error of `level`.
-pub fn Sky.level_error(self, pixel: Pixel) -> F64 { @blend(pixel, tile => tile.level_error) }
+pub fn Sky.level_error(self, pixel: Pixel) -> F64 {
+  @blend(pixel, tile => tile.level_error) * @grain.error_ratio()
+}
 
 // The standard deviation of an empty pixel's count.
 pub fn Sky.noise(self, pixel: Pixel) -> F64 { @blend(pixel, tile => tile.noise) }

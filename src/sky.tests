@@ -1,5 +1,5 @@
 import random
-import ./samples { Star, is_within, starlight }
+import ./samples { Star, grain_of, is_within, starlight }
 
 const noise = 10.0
 
@@ -50,4 +50,18 @@ test "the noise is measured where it is" {
   sky = Sky.estimate(Image(counts, 65535.0), 32)
   expect is_within(sky.noise(Pixel { x: 40, y: 30 }), 5.0, 0.5)
   expect is_within(sky.noise(Pixel { x: 85, y: 30 }), 50.0, 5.0)
+}
+
+test "the level's stated error matches its real one, with grain or without" {
+  set_time_limit(120s)
+  box = each((1, 1), (3, 3))
+  scores = List.filled_by(100, seed => {
+    grain = grain_of(48, box, seed)
+    counts = Grid.from_pixels(48, 48, pixel => (1000.0 + noise * grain.at(pixel)).round())
+    sky = Sky.estimate(Image(counts, 65535.0), 64)
+    center = Pixel { x: 24, y: 24 }
+    (sky.level(center) - 1000.0) / sky.level_error(center)
+  })
+
+  expect is_within((scores.sum(score => score * score) / 100.0).sqrt(), 1.0, 0.25)
 }
