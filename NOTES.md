@@ -16,7 +16,7 @@
 
 ## Other rules
 - Each tile's sky is a sloping plane. It leaves out masked and saturated pixels, those more than 3 sigmas from the plane, and those within 2 pixels of a bright outlier.
-- A tile takes its sky from the nearest good one if it has less than half as many usable pixels as the best tile, or over twice the median noise of the tiles around it. So blank padding around an image should be masked.
+- A tile takes its sky from the nearest good one if it has less than half as many usable pixels as the best tile, or over twice the median noise of the tiles around it. Its error grows with the distance to that one. Blank padding around an image should be masked.
 - The sky's noise is never less than that of rounding the counts, which is 0.29 for whole numbers.
 - Grain, which is noise that pixels up to 10 apart share, is measured once for the whole image, as a share of the sky's noise. It widens every error and never shrinks one. It doesn't change what's detected.
 - Pixels connect by their corners too, but never through a masked pixel. So a bad column can cut a star into two sources, which are both flagged.

@@ -1,7 +1,7 @@
 import random
 import sim
 import ./grid { Grid }
-import ./samples { Star, field_of, grain_of, is_within, starlight }
+import ./samples { Star, field_of, grain_of, is_within, root_mean_square, starlight }
 import ./shape { Point }
 import ./sky { Sky }
 
@@ -25,9 +25,8 @@ fn observe(stars: [Star], side: Size, seed: Int) -> List<Entry> {
 
 // Errors that are divided by their stated uncertainty should have a mean of 0 and a spread of 1.
 fn expect_standard_normal(scores: [F64]) {
-  size = F64(scores.size)
-  expect is_within(scores.sum() / size, 0.0, 0.25)
-  expect is_within((scores.sum(score => score * score) / size).sqrt(), 1.0, 0.15)
+  expect is_within(scores.sum() / F64(scores.size), 0.0, 0.25)
+  expect is_within(root_mean_square(scores), 1.0, 0.15)
 }
 
 type Scores { flux: List<F64> = [], x: List<F64> = [], y: List<F64> = [] }

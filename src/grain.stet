@@ -30,7 +30,7 @@ pub type Grain { lags: List<Lag> }
 
 pub fn Grain.absent() -> Grain { Grain { lags: [] } }
 
-// `sigmas_at` gives how far a pixel is above the sky, in units of its noise, or NaN if it's masked.
+// `sigmas_at` gives how far a pixel is above the sky, in units of its noise, or NaN to skip it.
 pub fn Grain.measure(width: Size, height: Size, sigmas_at: fn(Pixel) -> F64) -> Grain {
   var windows = List<Grid<F64>>()
   for top in window_starts(height) {

@@ -48,6 +48,10 @@ pub fn is_within(value: F64, expected: F64, margin: F64) -> Bool {
   (value - expected).abs() <= margin
 }
 
+pub fn root_mean_square(values: [F64]) -> F64 {
+  (values.sum(value => value * value) / F64(values.size)).sqrt()
+}
+
 // Draws an image on a sky of 1000. A digit adds hundreds of counts, * is saturated and # is masked.
 pub fn picture(text: Str) -> Grid<F64> {
   numbers = text.replace(".", "0").replace("*", "99").replace("#", "nan")

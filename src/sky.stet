@@ -30,8 +30,11 @@ pub fn Sky.estimate(image: Image, tile_size: TileSize) -> Sky {
     if is_swamped(fitted, place) { none } else { fitted.at(place) }
   })
 
-  sky = Sky { columns, rows, tiles: fill_gaps(trusted), grain: Grain.absent() }
+  sky = Sky { columns, rows, tiles: fill_gaps(trusted, columns, rows), grain: Grain.absent() }
   grain = Grain.measure(image.counts.width, image.counts.height, pixel => {
+    // A sky that's taken from another tile may be off all over, which would look like grain.
+    place = Pixel { x: columns.tile_of(pixel.x), y: rows.tile_of(pixel.y) }
+    if trusted.at(place) is none { return F64.nan() }
     (image.counts.at(pixel) - sky.level(pixel)) / sky.noise(pixel)
   })
 
@@ -61,6 +64,10 @@ fn Sky.blend(self, pixel: Pixel, value_of: fn(Tile) -> F64) -> F64 {
 fn mix(from: F64, to: F64, fraction: F64) -> F64 { from + (to - from) * fraction }
 
 fn Axis.start_of(self, tile: Int) -> Int { tile * @pixels / @tiles }
+
+fn Axis.tile_of(self, pixel: Int) -> Int { ((pixel + 1) * @tiles - 1) / @pixels }
+
+fn Axis.center_of(self, tile: Int) -> Int { (@start_of(tile) + @start_of(tile + 1)) / 2 }
 
 // Returns the tiles whose centers are on either side of a pixel, and how far it is from the first
 // to the second. Beyond the outermost center, the outermost tile stands alone.
@@ -112,7 +119,7 @@ fn is_swamped(tiles: Grid<Tile?>, place: Pixel) -> Bool {
 }
 
 // Gives each missing tile the estimate of the nearest one that has its own.
-fn fill_gaps(take tiles: Grid<Tile?>) -> Grid<Tile> {
+fn fill_gaps(take tiles: Grid<Tile?>, columns: Axis, rows: Axis) -> Grid<Tile> {
   var filled = Deque<Pixel>()
   for y in 0..tiles.height {
     for x in 0..tiles.width {
@@ -123,7 +130,8 @@ fn fill_gaps(take tiles: Grid<Tile?>) -> Grid<Tile> {
   while filled.pop_front() is some(place) {
     for neighbor in place.neighbors() {
       if not tiles.has(neighbor) or tiles.at(neighbor) is not none { continue }
-      tiles.set(neighbor, tiles.at(place))
+      center = Pixel { x: columns.center_of(neighbor.x), y: rows.center_of(neighbor.y) }
+      tiles.set(neighbor, tiles.at(place).map(tile => tile.extended_to(center)))
       filled.push_back(neighbor)
     }
   }

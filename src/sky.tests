@@ -1,5 +1,5 @@
 import random
-import ./samples { Star, grain_of, is_within, starlight }
+import ./samples { Star, grain_of, is_within, root_mean_square, starlight }
 
 const noise = 10.0
 
@@ -63,5 +63,43 @@ test "the level's stated error matches its real one, with grain or without" {
     (sky.level(center) - 1000.0) / sky.level_error(center)
   })
 
-  expect is_within((scores.sum(score => score * score) / 100.0).sqrt(), 1.0, 0.25)
+  expect is_within(root_mean_square(scores), 1.0, 0.25)
+}
+
+test "a sky that's taken from a distant tile has a larger error, which matches its real one" {
+  set_time_limit(120s)
+  place = each(Pixel { x: 24, y: 8 }, Pixel { x: 8, y: 40 }, Pixel { x: 56, y: 56 })
+  scores = List.filled_by(100, seed => {
+    var rng = random.new(seed)
+    counts = Grid.from_pixels(64, 64, pixel => {
+      if pixel.x < 16 and pixel.y < 16 {
+        (1000.0 + noise * rng.normal()).round()
+      } else {
+        F64.nan()
+      }
+    })
+
+    sky = Sky.estimate(Image(counts, 65535.0), 16)
+    (sky.level(place) - 1000.0) / sky.level_error(place)
+  })
+
+  expect is_within(root_mean_square(scores), 1.0, 0.25)
+}
+
+test "each pixel is in the tile that it's said to be in" {
+  axis = Axis { pixels: each(7, 8, 13), tiles: each(1, 2, 3) }
+  for pixel in 0..axis.pixels {
+    expect axis.start_of(axis.tile_of(pixel)) <= pixel < axis.start_of(axis.tile_of(pixel) + 1)
+  }
+}
+
+test "the error of a sky that's taken from another tile isn't mistaken for grain" {
+  // Only the first tile has enough pixels. In the others, the sky is higher by half of its noise.
+  var rng = random.new(6)
+  counts = Grid.from_pixels(240, 48, pixel => {
+    level = if pixel.x < 48 { 1000.0 } else if pixel.y < 20 { 1005.0 } else { F64.nan() }
+    (level + noise * rng.normal()).round()
+  })
+
+  expect Sky.estimate(Image(counts, 65535.0), 48).grain == Grain.absent()
 }

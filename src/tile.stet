@@ -14,8 +14,12 @@ pub data Sample { pixel: Pixel, count: F64 }
 // A sloping sky, whose count at (x, y) is `level`.
 type Plane { x: F64, y: F64, level: F64, slope_x: F64, slope_y: F64 }
 
+// The number of a plane's samples, and the sums of the products of their offsets from its center.
+type Spread { size: F64, xx: F64, yy: F64, xy: F64 }
+
 pub type Tile {
   plane: Plane,
+  spread: Spread,
   // The standard deviation of one pixel about the plane.
   pub readonly noise: F64,
   // The standard error of the plane's level.
@@ -23,6 +27,15 @@ pub type Tile {
 }
 
 pub fn Tile.level_at(self, pixel: Pixel) -> F64 { @plane.at(pixel) }
+
+// The same estimate, for use in another tile whose center is `pixel`. Its error there includes that
+// of its slopes, which grows with the distance.
+pub fn Tile.extended_to(self, pixel: Pixel) -> Tile {
+  (dx, dy) = (F64(pixel.x) - @plane.x, F64(pixel.y) - @plane.y)
+  Spread { size, xx, yy, xy } = @spread
+  leverage = (dx * dx * yy - 2.0 * dx * dy * xy + dy * dy * xx) / (xx * yy - xy * xy)
+  Tile { ..self, level_error: @noise * (1.0 / size + leverage).sqrt() }
+}
 
 // `resolution` is the step that the counts were rounded to.
 pub fn Tile.fit(samples: [Sample], resolution: F64) -> Tile {
@@ -38,7 +51,7 @@ pub fn Tile.fit(samples: [Sample], resolution: F64) -> Tile {
 
   // However flat the image is, its counts are only known to within their rounding.
   noise = max(variance.sqrt(), resolution / F64(12).sqrt())
-  Tile { plane, noise, level_error: noise / size.sqrt() }
+  Tile { plane, spread: spread_of(kept, plane.x, plane.y), noise, level_error: noise / size.sqrt() }
 }
 
 fn Plane.at(self, pixel: Pixel) -> F64 {
@@ -90,20 +103,29 @@ fn fit_plane(samples: [Sample]) -> Plane {
   y = samples.sum(sample => F64(sample.pixel.y)) / size
   level = samples.sum(sample => sample.count) / size
 
-  // Starting just above 0 leaves the plane level in a direction that the samples don't span, as
-  // when they are all in one row.
-  var xx = 1e-6, yy = 1e-6, xy = 0.0, x_rise = 0.0, y_rise = 0.0
+  Spread { xx, yy, xy, .. } = spread_of(samples, x, y)
+  var x_rise = 0.0, y_rise = 0.0
   for sample in samples {
-    (dx, dy) = (F64(sample.pixel.x) - x, F64(sample.pixel.y) - y)
-    xx += dx * dx
-    yy += dy * dy
-    xy += dx * dy
-    x_rise += dx * (sample.count - level)
-    y_rise += dy * (sample.count - level)
+    x_rise += (F64(sample.pixel.x) - x) * (sample.count - level)
+    y_rise += (F64(sample.pixel.y) - y) * (sample.count - level)
   }
 
   determinant = xx * yy - xy * xy
   slope_x = (x_rise * yy - y_rise * xy) / determinant
   slope_y = (y_rise * xx - x_rise * xy) / determinant
   Plane { x, y, level, slope_x, slope_y }
+}
+
+fn spread_of(samples: [Sample], x: F64, y: F64) -> Spread {
+  // Starting just above 0 leaves a plane level in a direction that the samples don't span, as when
+  // they are all in one row.
+  var xx = 1e-6, yy = 1e-6, xy = 0.0
+  for sample in samples {
+    (dx, dy) = (F64(sample.pixel.x) - x, F64(sample.pixel.y) - y)
+    xx += dx * dx
+    yy += dy * dy
+    xy += dx * dy
+  }
+
+  Spread { size: F64(samples.size), xx, yy, xy }
 }
