@@ -18,17 +18,15 @@ test "a pixel has to rise above the threshold" {
 
 type Coordinate = Int where 0 <= it < 6
 
-fn are_adjacent(a: Pixel, b: Pixel) -> Bool { (a.x - b.x).abs() <= 1 and (a.y - b.y).abs() <= 1 }
+fn is_beside(a: Pixel, b: Pixel) -> Bool { (a.x - b.x).abs() <= 1 and (a.y - b.y).abs() <= 1 }
 
 test "each patch is connected, and none touches another" (spots: List<(Coordinate, Coordinate)>) {
   patches = connected_patches(Set.of(spots.map(((x, y)) => Pixel { x, y })))
   for index, patch in patches {
     for at in 1..patch.size {
-      expect patch[..at].any(earlier => are_adjacent(earlier, patch[at]))
+      expect patch[..at].any(earlier => is_beside(earlier, patch[at]))
     }
 
-    for other in patches[..index] {
-      expect not patch.any(a => other.any(b => are_adjacent(a, b)))
-    }
+    for other in patches[..index] { expect not patch.any(a => other.any(b => is_beside(a, b))) }
   }
 }

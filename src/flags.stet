@@ -1,5 +1,6 @@
 // The reasons to doubt a source's measurements.
 import ./circle { Circle }
+import ./detect { touches }
 import ./grid { Pixel }
 import ./image { Image }
 import ./sources { Source }
@@ -11,13 +12,6 @@ pub type Flag =
   | blended    // It was split from another source.
   | crowded    // Its circle covers another source's pixel.
   | no_flux    // Its circle holds no more light than the sky does.
-
-// Whether `other` is one of the pixels, or shares a side or a corner with one.
-spec fn touches(pixels: [Pixel], other: Pixel) -> Bool {
-  any pixel in pixels {
-    -1 <= pixel.x - other.x <= 1 and -1 <= pixel.y - other.y <= 1
-  }
-}
 
 // Whether there's a flag for the edge, a masked pixel and a saturated one, if the pixels touch it.
 pub spec fn is_fully_flagged(image: Image, pixels: [Pixel], flags: [Flag]) -> Bool {

@@ -29,8 +29,17 @@ pub fn Grid.set<T>(edit self, pixel: Pixel, take value: T) {
 
 pub fn Grid.all<T>(self, passes: fn(T) -> Bool) -> Bool { @cells.all(passes) }
 
+// Whether two pixels are the same one, or share a side or a corner.
+pub spec fn are_adjacent(a: Pixel, b: Pixel) -> Bool {
+  -1 <= a.x - b.x <= 1 and -1 <= a.y - b.y <= 1
+}
+
 // The eight pixels that share a side or a corner with this one. Some may be outside the grid.
 pub fn Pixel.neighbors(self) -> [Pixel; 8] {
+  claim every other: Pixel {
+    result.has(other) == (other != self and are_adjacent(self, other))
+  }
+
   (left, right, up, down) = (@x - 1, @x + 1, @y - 1, @y + 1)
   [
     Pixel { x: left, y: up },
