@@ -17,6 +17,7 @@ pub spec fn owner_count(sources: [Source], pixel: Pixel) -> Int {
 
 // A pixel is detected if it's in a bright patch of at least `min_area` pixels.
 pub fn find_sources(field: Field, min_area: Int, min_dip: Fraction) -> List<Source> {
+  claim bright_patches(field) returns _  // So a proof can rely on the next claim.
   claim every pixel: Pixel {
     owner_count(result, pixel)
       == Int(bright_patches(field).any(patch => patch.size >= min_area and patch.has(pixel)))
@@ -50,6 +51,14 @@ fn sources_in(field: Field, patch: Patch, min_dip: Fraction) -> List<Source> {
 pub type Owners { indexes: Map<Pixel, Int> }
 
 pub fn Owners.new(sources: [Source]) -> Owners {
+  // A pixel has an owner if it's in any source, and that's a source that it's in.
+  claim every pixel: Pixel {
+    match result.of(pixel) {
+      some(index) => 0 <= index < sources.size and sources[index].pixels.has(pixel)
+      none => every source in sources { not source.pixels.has(pixel) }
+    }
+  }
+
   var indexes = Map<Pixel, Int>()
   for index, source in sources {
     for pixel in source.pixels { indexes[pixel] = index }
