@@ -24,5 +24,10 @@ pub fn Field.variance(self, pixel: Pixel) -> F64 {
 pub fn Field.excess(self, pixel: Pixel) -> F64 { @light(pixel) - @threshold * @sky.noise(pixel) }
 
 pub fn Field.is_bright(self, pixel: Pixel) -> Bool {
+  // A masked pixel's count is NaN, which is above nothing.
+  claim result
+    == (@image.counts.has(pixel)
+      and @image.counts.at(pixel) - @sky.level(pixel) > @threshold * @sky.noise(pixel))
+
   @image.has_count(pixel) and @excess(pixel) > 0.0
 }

@@ -13,14 +13,22 @@ pub type Flag =
   | crowded    // Its circle covers another source's pixel.
   | no_flux    // Its circle holds no more light than the sky does.
 
+// Whether the flags are all that a source needs for touching `pixel`. This reads the counts for
+// itself, and not through the functions that the code uses, so that one slip can't change both.
+pub spec fn is_flagged_for(image: Image, pixel: Pixel, flags: [Flag]) -> Bool {
+  if not (0 <= pixel.x < image.counts.width and 0 <= pixel.y < image.counts.height) {
+    return flags.has(:edge)
+  }
+
+  count = image.counts.at(pixel)
+  (not count.is_nan() or flags.has(:masked))
+    and (not (count >= image.saturation) or flags.has(:saturated))
+}
+
 // Whether there's a flag for the edge, a masked pixel and a saturated one, if the pixels touch it.
 pub spec fn is_fully_flagged(image: Image, pixels: [Pixel], flags: [Flag]) -> Bool {
   every other: Pixel {
-    if touches(pixels, other) {
-      (image.counts.has(other) or flags.has(:edge))
-        and (not image.is_masked(other) or flags.has(:masked))
-        and (not image.is_saturated(other) or flags.has(:saturated))
-    }
+    if touches(pixels, other) { is_flagged_for(image, other, flags) }
   }
 }
 

@@ -21,8 +21,13 @@ pub fn Grid.at<T: Copy>(self, pixel: Pixel) -> T {
   @cells[pixel.y * @width + pixel.x]
 }
 
-pub fn Grid.set<T>(edit self, pixel: Pixel, take value: T) {
+pub fn Grid.set<T: Copy>(edit self, pixel: Pixel, take value: T) {
   require @has(pixel)
+  claim @width == old @width and @height == old @height
+  claim identical(@at(pixel), value)
+  claim every other: Pixel {
+    if @has(other) and other != pixel { identical(@at(other), (old self).at(other)) }
+  }
 
   @cells[pixel.y * @width + pixel.x] = value
 }

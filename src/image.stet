@@ -18,18 +18,53 @@ MaskSizeError is Shown {
 }
 
 pub fn Image.new(take counts: Grid<F64>, saturation: F64) -> Image {
+  claim identical(result.counts, counts) and identical(result.saturation, saturation)
+
   resolution = resolution_of(counts)
   Image { counts, saturation, resolution }
 }
 
 // Masks each pixel that isn't 0 in `mask`.
 pub fn apply_mask(edit counts: Grid<F64>, mask: Grid<F64>) {
+  claim fails == (mask.width != counts.width or mask.height != counts.height)
+  claim counts.width == (old counts).width and counts.height == (old counts).height
+  claim if succeeds {
+    every pixel: Pixel {
+      if counts.has(pixel) { has_mask_applied(counts, old counts, mask, pixel) }
+    }
+  }
+
   (width, height) = (counts.width, counts.height)
   if mask.width != width or mask.height != height { fail MaskSizeError { width, height } }
   for y in 0..height {
     for x in 0..width {
+      invariant counts.width == width and counts.height == height
+      invariant every pixel: Pixel {
+        if counts.has(pixel) {
+          if pixel.y < y or (pixel.y == y and pixel.x < x) {
+            has_mask_applied(counts, old counts, mask, pixel)
+          } else {
+            identical(counts.at(pixel), (old counts).at(pixel))
+          }
+        }
+      }
+
       if mask.at(Pixel { x, y }) != 0.0 { counts.set(Pixel { x, y }, F64.nan()) }
     }
+  }
+}
+
+// Whether a pixel that's 0 in the mask has kept its count, and any other has lost it.
+spec fn has_mask_applied(
+  after: Grid<F64>,
+  before: Grid<F64>,
+  mask: Grid<F64>,
+  pixel: Pixel,
+) -> Bool {
+  if mask.at(pixel) == 0.0 {
+    identical(after.at(pixel), before.at(pixel))
+  } else {
+    after.at(pixel).is_nan()
   }
 }
 
