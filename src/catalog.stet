@@ -2,7 +2,7 @@
 import ./circle { Circle }
 import ./deblend { Fraction }
 import ./field { Field }
-import ./flags { Flag, flags_of, is_fully_flagged }
+import ./flags { Flag, flags_of, is_circle_flagged, is_fully_flagged }
 import ./grid { Pixel }
 import ./image { Image }
 import ./photometry { Photometry, measure_light }
@@ -29,6 +29,14 @@ pub fn make_catalog(field: Field, settings: Settings) -> List<Entry> {
     is_fully_flagged(field.image, entry.source.pixels, entry.flags)
   }
 
+  claim every entry in result {
+    is_circle_flagged(
+      field.image,
+      Circle { center: entry.centroid.point, radius: settings.radius },
+      entry.flags,
+    )
+  }
+
   sources = find_sources(field, settings.min_area, settings.min_dip)
   owners = Owners(sources)
   var entries = List<Entry>()
@@ -42,6 +50,11 @@ pub fn make_catalog(field: Field, settings: Settings) -> List<Entry> {
 fn measure(field: Field, source: Source, radius: F64, is_neighbors: fn(Pixel) -> Bool) -> Entry {
   claim result.source == source
   claim is_fully_flagged(field.image, source.pixels, result.flags)
+  claim is_circle_flagged(
+    field.image,
+    Circle { center: result.centroid.point, radius },
+    result.flags,
+  )
 
   centroid = centroid_of(field, source.pixels)
   circle = Circle { center: centroid.point, radius }

@@ -1,5 +1,5 @@
 // The reasons to doubt a source's measurements.
-import ./circle { Circle }
+import ./circle { Circle, is_covered, leaves_image }
 import ./detect { touches }
 import ./grid { Pixel }
 import ./image { Image }
@@ -32,6 +32,16 @@ pub spec fn is_fully_flagged(image: Image, pixels: [Pixel], flags: [Flag]) -> Bo
   }
 }
 
+// The same, for what a source's circle covers.
+pub spec fn is_circle_flagged(image: Image, circle: Circle, flags: [Flag]) -> Bool {
+  (not leaves_image(circle, image.counts.width, image.counts.height) or flags.has(:edge))
+    and every pixel: Pixel {
+      if image.counts.has(pixel) and is_covered(circle, pixel) {
+        is_flagged_for(image, pixel, flags)
+      }
+    }
+}
+
 pub fn flags_of(
   image: Image,
   source: Source,
@@ -40,6 +50,9 @@ pub fn flags_of(
   is_neighbors: fn(Pixel) -> Bool,
 ) -> List<Flag> {
   claim is_fully_flagged(image, source.pixels, result)
+  claim is_circle_flagged(image, circle, result)
+  claim result.has(:blended) == source.is_blended
+  claim result.has(:no_flux) == not (flux > 0.0)
 
   (width, height) = (image.counts.width, image.counts.height)
   covered = circle.nearby_pixels(width, height).filter(pixel => circle.covers(pixel))

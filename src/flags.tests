@@ -53,3 +53,71 @@ test "a neighbor is flagged if it was joined to the star, or is in its circle" {
 test "a circle that's darker than the sky is flagged" {
   expect flags_of_star(10, 8, 4.0, [(13, 8, -9000.0)]) == [:no_flux]
 }
+
+type Spot = star | bright_star | masked | saturated | pit
+type Coordinate = Int where 0 <= it < 14
+
+// Whether a circle covers a pixel, or none if it's too close to tell. This tries points all over
+// the pixel, and shares nothing with the code.
+fn model_covers(x: F64, y: F64, radius: F64, pixel: Pixel) -> Bool? {
+  var nearest = F64.infinity()
+  for step in 0..121 {
+    dx = F64(pixel.x) - 0.5 + F64(step % 11) / 10.0 - x
+    dy = F64(pixel.y) - 0.5 + F64(step / 11) / 10.0 - y
+    nearest = min(nearest, dx.hypot(dy))
+  }
+
+  if nearest < radius - 1e-9 { true } else if nearest > radius + 0.1 { false } else { none }
+}
+
+test "a source has a flag for what it touches, and for nothing else" (
+  spots: List<(Coordinate, Coordinate, Spot)>,
+  tenths: u8,
+) {
+  var counts = Grid.from_pixels(14, 14, _ => 1000.0)
+  for (x, y, spot) in spots.first_items(20) {
+    counts.set(Pixel { x, y }, match spot {
+      :star => 1300.0
+      :bright_star => 5000.0
+      :masked => F64.nan()
+      :saturated => 10000.0
+      :pit => 0.0
+    })
+  }
+
+  radius = F64(tenths % 50 + 1) / 10.0
+  entries = make_catalog(field_of(counts), Settings { min_area: 1, min_dip: 0.1, radius })
+  for index, entry in entries {
+    var needed = Set<Flag>(), allowed = Set<Flag>()
+    for y in -1..=14 {
+      for x in -1..=14 {
+        pixel = Pixel { x, y }
+        is_beside =
+          entry.source.pixels.any(own => (own.x - x).abs() <= 1 and (own.y - y).abs() <= 1)
+        covers = model_covers(entry.centroid.point.x, entry.centroid.point.y, radius, pixel)
+        var causes = List<Flag>()
+        if min(x, y) < 0 or max(x, y) == 14 {
+          causes.push(:edge)
+        } else if counts.at(pixel).is_nan() {
+          causes.push(:masked)
+        } else if counts.at(pixel) == 10000.0 {
+          causes.push(:saturated)
+        }
+
+        if is_beside { needed.extend(causes) }
+        if entries.find_where(each => each.source.pixels.has(pixel)) is some(owner)
+            and owner != index {
+          causes.push(:crowded)
+          if is_beside { needed.add(:blended) }
+        }
+
+        if covers == true { needed.extend(causes) }
+        if covers is none { allowed.extend(causes) }
+      }
+    }
+
+    if entry.light.flux <= 0.0 { needed.add(:no_flux) }
+    expect Set.of(entry.flags).has_all(needed)
+    expect needed.union(allowed).has_all(Set.of(entry.flags))
+  }
+}
