@@ -1,6 +1,5 @@
 // Reads the reference stars, and finds each of them in the catalog.
 import csv
-import ./catalog { Entry }
 import ./shape { Point }
 
 type Coordinate = F64 where it.is_finite(), "has to be a finite number"
@@ -16,10 +15,8 @@ pub fn parse_references(text: Str) -> List<Reference> {
   csv.decode<Reference>(text, ',', csv.RecordOptions { trim_cells: true })
 }
 
-// Returns the index of the nearest entry to each reference, if one is within `radius`. Flagged
-// entries take part, or a flagged star's magnitude could be given to its neighbor.
-pub fn nearest_entries(entries: [Entry], references: [Reference], radius: F64) -> List<Int?> {
-  points = entries.map(entry => entry.centroid.point)
+// Returns the index of the nearest point to each reference, if one is within `radius`.
+pub fn nearest_points(points: [Point], references: [Reference], radius: F64) -> List<Int?> {
   by_x = List.filled_by(points.size, index => index).sorted_by(index => points[index].x)
   references.map(reference => {
     place = Point { x: reference.x, y: reference.y }

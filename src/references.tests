@@ -1,5 +1,3 @@
-import ./samples { entry_at }
-
 test "columns are found by name, and others are ignored" {
   expect parse_references("name,magnitude,y,x\nVega, 0.03, 2.5, 7\n")
     == [Reference { x: 7.0, y: 2.5, magnitude: 0.03 }]
@@ -19,7 +17,7 @@ test "matching agrees with a search of every entry" (
   y: Place,
 ) {
   squares = spots.map(((spot_x, spot_y)) => (spot_x - x).pow(2) + (spot_y - y).pow(2))
-  entries = spots.map(((spot_x, spot_y)) => entry_at(F64(spot_x), F64(spot_y), 100.0))
-  nearest = nearest_entries(entries, [Reference { x: F64(x), y: F64(y), magnitude: 9.0 }], 2.0)
+  points = spots.map(((spot_x, spot_y)) => Point { x: F64(spot_x), y: F64(spot_y) })
+  nearest = nearest_points(points, [Reference { x: F64(x), y: F64(y), magnitude: 9.0 }], 2.0)
   expect nearest[0].map(index => squares[index]) == squares.filter(square => square <= 4).min()
 }

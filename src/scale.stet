@@ -1,8 +1,11 @@
 // The brightness scale, which turns counts into magnitudes.
+part proofs/scale
+
 import ./catalog { Entry }
 import ./photometry { Photometry }
-import ./references { Reference, nearest_entries }
-import ./standards { Match, Selection, Standard, select_standards }
+import ./references { Reference, nearest_points }
+import ./shape { Point }
+import ./standards { Match, Selection, Standard, are_standards_of, is_usable, select_standards }
 import ./stats { median, robust_sigma }
 
 const outlier_sigmas = 3.0
@@ -31,16 +34,34 @@ pub fn calibrate(entries: [Entry], references: [Reference], match_radius: F64) -
     }
   }
 
+  // The zero point's value and error are worked out from the standards, and from nothing else.
+  claim if result.scale is some(scale) {
+    not scale.set_by.is_empty() and identical(scale, fit_scale(result.selection.standards))
+  }
+
+  claim identical(
+    result.selection,
+    select_standards(entries, matches_of(places_of(entries), references, match_radius)),
+  )
   claim (result.scale is none) == result.selection.standards.is_empty()
 
-  nearest = nearest_entries(entries, references, match_radius)
-  matches = List.filled_by(references.size, at => {
-    Match { index: nearest[at], magnitude: references[at].magnitude }
-  })
-
-  selection = select_standards(entries, matches)
+  selection = select_standards(entries, matches_of(places_of(entries), references, match_radius))
   scale = if selection.standards.is_empty() { none } else { some(fit_scale(selection.standards)) }
   Calibration { scale, selection }
+}
+
+// Flagged entries take part in matching, or a flagged star's magnitude could be given to its
+// neighbor.
+fn places_of(entries: [Entry]) -> List<Point> { entries.map(entry => entry.centroid.point) }
+
+fn matches_of(points: [Point], references: [Reference], match_radius: F64) -> List<Match> {
+  claim result.size == references.size
+  claim every at, reference in references { identical(result[at].magnitude, reference.magnitude) }
+
+  nearest = nearest_points(points, references, match_radius)
+  List.filled_by(references.size, at => {
+    Match { index: nearest[at], magnitude: references[at].magnitude }
+  })
 }
 
 // A source with no flux has no magnitude.
@@ -66,6 +87,7 @@ fn zero_point_of(standard: Standard) -> Estimate {
 fn fit_scale(standards: [Standard]) -> Scale {
   require standards.size > 0
   claim every index in result.set_by { standards.any(standard => standard.index == index) }
+  claim not result.set_by.is_empty()
 
   values = standards.map(standard => zero_point_of(standard).value)
   center = median(values)

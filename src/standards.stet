@@ -17,21 +17,53 @@ pub data Match { index: Int?, magnitude: Magnitude }
 // The standards, and how many references were passed over for each reason.
 pub data Selection { standards: List<Standard>, unmatched: Int, flagged: Int, ambiguous: Int }
 
+// Whether a reference falls on an unflagged entry, and no other reference does.
+pub spec fn is_usable(entries: [Entry], matches: [Match], candidate: Match) -> Bool {
+  candidate.index is some(index)
+    and 0 <= index < entries.size
+    and entries[index].flags.is_empty()
+    and matches.count(each => each.index == index) == 1
+}
+
+// Whether the standards are the usable matches, all of them and in order, each with its entry.
+pub spec fn are_standards_of(standards: [Standard], entries: [Entry], matches: [Match]) -> Bool {
+  identical(
+    standards.map(standard => Match { index: standard.index, magnitude: standard.magnitude }),
+    matches.filter(each => is_usable(entries, matches, each)),
+  )
+    and every standard in standards {
+      0 <= standard.index < entries.size and identical(standard.entry, entries[standard.index])
+    }
+}
+
 // If several references fall on one entry, it has the light of them all, so none of them is used.
 pub fn select_standards(entries: [Entry], matches: [Match]) -> Selection {
-  claim every standard in result.standards {
-    0 <= standard.index < entries.size and identical(standard.entry, entries[standard.index])
-  }
-
+  claim are_standards_of(result.standards, entries, matches)
   claim result.standards.size + result.unmatched + result.flagged + result.ambiguous == matches.size
 
   var match_counts = Map<Int, Int>()
-  for each_match in matches {
+  for at, each_match in matches {
+    invariant every index: Int {
+      (match_counts.get(index) else 0) == matches[..at].count(each => each.index == index)
+    }
+
     if each_match.index is some(index) { match_counts.increment(index) }
   }
 
   var selection = Selection { standards: [], unmatched: 0, flagged: 0, ambiguous: 0 }
-  for Match { index: found, magnitude } in matches {
+  for at, Match { index: found, magnitude } in matches {
+    invariant every standard in selection.standards {
+      0 <= standard.index < entries.size and identical(standard.entry, entries[standard.index])
+    }
+
+    invariant identical(
+      selection.standards.map(standard => Match {
+        index: standard.index,
+        magnitude: standard.magnitude,
+      }),
+      matches[..at].filter(each => is_usable(entries, matches, each)),
+    )
+
     match found {
       none => selection.unmatched += 1
       some(index) if not entries[index].flags.is_empty() => selection.flagged += 1
