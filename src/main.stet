@@ -116,6 +116,19 @@ fn save_map(path: Path, entries: [Entry], image: Image) {
 }
 
 fn run(options: Options) {
+  // The rules are proved of `make_catalog` and `calibrate`, so nothing may come between those and
+  // what's written.
+  claim before report.catalog_csv(entries, scale) {
+    any make_catalog returned made { identical(entries, made) }
+      and (scale is none or any calibrate(given, _, _) returned calibration {
+        identical(given, entries) and identical(calibration.scale, scale)
+      })
+  }
+
+  claim before report.source_map(entries, _, _) {
+    any make_catalog returned made { identical(entries, made) }
+  }
+
   check_map_name(options)
   references = options.references.map(file => read_references(file))
   image = read_image(options)
