@@ -57,3 +57,8 @@ test "each pair of pixels adds its covariance twice, and no error shrinks" {
   ]
   expect grain.added_variance(terms) == added
 }
+
+test "grain is followed for 10 pixels" {
+  grain = measured(grain_of(240, (30, 1), 4))
+  expect is_within(grain.correlation(10, 0), 20.0 / 30.0, 0.1) and grain.correlation(11, 0) == 0.0
+}

@@ -142,9 +142,11 @@ fn column_of(name: Str, run: CommandResult) -> List<Text> {
 
 test "--gain sets the noise of a star's own light" with scenarios {
   // The star has 1600 counts, so its noise is the square root of 1600 / gain.
-  (option, error) = each(("--gain 0.25", "80"), ("", "40"), ("--gain 4", "20"))
+  (option, flux_error, x_error) =
+    each(("--gain 0.25", "80", "0.0355"), ("", "40", "0.0177"), ("--gain 4", "20", "0.00887"))
   with_tool(() => {
-    expect column_of("flux_error", run_command("star --radius 2 {option}")) == [error]
+    run = run_command("star --radius 2 {option}")
+    expect column_of("flux_error", run) == [flux_error] and column_of("x_error", run) == [x_error]
   })
 }
 

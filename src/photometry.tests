@@ -29,3 +29,12 @@ test "the opposite side stands in for the edge, a mask or a neighbor, and adds t
     expect light.flux_error > 240.0
   }
 }
+
+test "the error includes that of the sky's level, which all of the circle's pixels share" {
+  // A checkerboard has a noise of 10, so the level of its 256 pixels is known to 10 / 16.
+  field = field_of(Grid.from_pixels(16, 16, pixel => F64(90 + (pixel.x + pixel.y) % 2 * 20)))
+  circle = Circle { center: Point { x: 7.5, y: 7.5 }, radius: 7.0 }
+  pixel_variance = circle.nearby_pixels(16, 16).sum(pixel => (10.0 * circle.overlap(pixel)).powi(2))
+  expected = pixel_variance.sqrt().hypot(circle.area() * 10.0 / 16.0)
+  expect is_within(measure_light(field, circle, _ => false).flux_error, expected, 0.5)
+}

@@ -1,4 +1,5 @@
 import ./flags { Flag }
+import ./references { Magnitude }
 import ./samples { entry_at, is_within }
 
 // Calibrates a row of stars that have 10000 counts each, so a magnitude of 15 gives a zero point
@@ -57,4 +58,39 @@ test "each reference that's passed over is counted" {
   selection = calibrate(entries, references, 2.0).selection
   expect (selection.flagged, selection.ambiguous, selection.unmatched) == (1, 2, 3)
   expect selection.standards.map(standard => standard.index) == [2]
+}
+
+test "a reference counts for more if its star is measured better" {
+  // The second star has twice the error, and so a quarter of the weight.
+  vague = entry_at(10.0, 0.0, 10000.0)
+  entries = [
+    entry_at(0.0, 0.0, 10000.0),
+    Entry { ..vague, light: Photometry { ..vague.light, flux_error: 200.0 } },
+  ]
+  references = [
+    Reference { x: 0.0, y: 0.0, magnitude: 15.0 },
+    Reference { x: 10.0, y: 0.0, magnitude: 15.01 },
+  ]
+  scale = calibrate(entries, references, 2.0).scale else panic("no scale")
+  expect is_within(scale.zero_point.value, 25.002, 1e-9)
+}
+
+test "an outlier is beyond both 3 sigmas and 0.3 magnitudes over the number of references" {
+  // Each star's error is 0.01086, so 3 sigmas are 0.0326.
+  (size, limit) = each((20, 0.0326), (3, 0.1))
+  side = each(-1.0, 1.0)
+  agreeing = List.filled(size - 1, 15.0)
+  expect scale_for(agreeing + [15.0 + side * (limit - 0.001)]).set_by.size == size
+  expect scale_for(agreeing + [15.0 + side * (limit + 0.001)]).set_by.size == size - 1
+}
+
+test "any usable references give a scale that's within their own" (
+  first: Magnitude,
+  rest: List<Magnitude>,
+) {
+  magnitudes = [first] + rest
+  zero_point = scale_for(magnitudes).zero_point
+  expect magnitudes.any(magnitude => magnitude + 10.0 <= zero_point.value + 1e-9)
+  expect magnitudes.any(magnitude => magnitude + 10.0 >= zero_point.value - 1e-9)
+  expect zero_point.error > 0.0 and zero_point.error.is_finite()
 }

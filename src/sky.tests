@@ -103,3 +103,14 @@ test "the error of a sky that's taken from another tile isn't mistaken for grain
 
   expect Sky.estimate(Image(counts, 65535.0), 48).grain == Grain.absent()
 }
+
+test "a tile with over twice the noise of those around it takes its sky from them" {
+  (ratio, expected) = each((1.9, 19.0), (2.1, 10.0))
+  counts = Grid.from_pixels(48, 48, pixel => {
+    is_middle = pixel.x / 16 == 1 and pixel.y / 16 == 1
+    F64((pixel.x + pixel.y) % 2 * 2 - 1) * noise * if is_middle { ratio } else { 1.0 }
+  })
+
+  sky = Sky.estimate(Image(counts, 65535.0), 16)
+  expect is_within(sky.noise(Pixel { x: 24, y: 24 }), expected, 1.0)
+}

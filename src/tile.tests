@@ -43,3 +43,17 @@ test "a flat sky has the noise of its rounding, even in one row or one pixel" {
   expect tile.level_at(Pixel { x: 30, y: 30 }) == 7.0
   expect is_within(tile.noise, 0.2887, 0.0001)
 }
+
+test "a plane is known better along its samples than across them" {
+  var samples = List<Sample>()
+  for at in 0..40 {
+    for (x, y) in [(at, at), (at + 1, at)] {
+      samples.push(Sample { pixel: Pixel { x, y }, count: 7.0 })
+    }
+  }
+
+  tile = Tile.fit(samples, 1.0)
+  along = tile.extended_to(Pixel { x: 60, y: 60 }).level_error
+  across = tile.extended_to(Pixel { x: 60, y: -20 }).level_error
+  expect tile.level_error < along and 10.0 * along < across
+}
