@@ -29,6 +29,10 @@ test "an image that can't be read is refused" with scenarios {
     expect run_command("absent") == refusal(2, "absent: no such file or folder")
     expect run_command("ragged")
       == refusal(2, "ragged: line 2: the row's length is 1, but the first row's is 2")
+    expect run_command("-", input: "1 2\n3 x")
+      == refusal(2, "-: line 2, column 2: expected a number or nan")
+    expect run_command("-", input: "1e100 1.1e100")
+      == refusal(2, "-: line 1, column 2: the number is beyond 1e100")
     expect run_command("-", input: "") == refusal(2, "-: there are no numbers in it")
     expect run_command("-", input: "nan 65535")
       == refusal(2, "-: every pixel is masked or saturated")
@@ -128,6 +132,8 @@ test "a flat top below the saturation level gets a warning" with scenarios {
     expect run_command("clipped").stderr
       == "starcat: stars are flat at 410; if they're saturated, pass --saturation 410\n"
     expect run_command("clipped --saturation 410").stderr == ""
+    write_file("twin", one_star.replace("610 410", "610 610"))
+    expect run_command("twin").stderr == ""
   })
 }
 

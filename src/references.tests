@@ -5,7 +5,13 @@ test "columns are found by name, and others are ignored" {
 
 test "a reference needs a place and a real magnitude" {
   expect parse_references(
-    each("x,y\n1,2\n", "x,y,magnitude\n1,2,99\n", "x,y,magnitude\nnan,2,9\n")
+    each(
+      "x,y\n1,2\n",
+      "x,y,magnitude\n1,2,99\n",
+      "x,y,magnitude\n1,2,50.1\n",
+      "x,y,magnitude\n1,2,-50.1\n",
+      "x,y,magnitude\nnan,2,9\n",
+    )
   ) fails csv.RecordError { .. }
 }
 

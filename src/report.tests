@@ -1,0 +1,46 @@
+import ./flags { Flag }
+import ./references { Reference }
+import ./samples { entry_at }
+import ./scale { calibrate }
+import ./shape { Centroid, Point, Shape }
+
+// The cells of one column, without its heading.
+fn cells_of(column: Column, catalog: Str) -> List<Text> {
+  catalog.lines()[1..].map(row => "{row.split(',').list()[Int(column)]}")
+}
+
+test "each measurement is in its own column" {
+  entry = Entry {
+    ..entry_at(0.0, 0.0, 700.0),
+    centroid: Centroid { point: Point { x: 1.0, y: 2.0 }, x_error: 0.3, y_error: 0.4 },
+    shape: Shape { major: 6.0, minor: 5.0, angle: -30.0 },
+  }
+
+  expect catalog_csv([entry], none).lines()[1]
+    == "1,1.000,2.000,0.3,0.4,,,700,7,0,0,6.00,5.00,-30.0,0,"
+}
+
+test "every flag is printed, in the row of its entry" (flag_lists: List<List<Flag>>) {
+  catalog = catalog_csv(flag_lists.map(flags => entry_at(0.0, 0.0, 9.0, flags)), none)
+  printed =
+    cells_of(:flags, catalog).map(cell => cell.words().filter_map(word => Flag.from_name(word)))
+  expect printed == flag_lists
+}
+
+test "only the references that were used are said to set the scale" {
+  // The stars are flagged, used, not a reference, outlying, ambiguous, used and used.
+  entries = List.filled_by(7, at => {
+    entry_at(10.0 * F64(at), 0.0, 10000.0, if at == 0 { [:saturated] } else { [] })
+  })
+
+  known = [(0, 15), (10, 15), (30, 12), (40, 15), (41, 15), (50, 15), (60, 15), (90, 15)]
+  references =
+    known.map(((x, magnitude)) => Reference { x: F64(x), y: 0.0, magnitude: F64(magnitude) })
+  calibration = calibrate(entries, references, 2.0)
+  catalog = catalog_csv(entries, calibration.scale)
+  expect cells_of(:sets_scale, catalog).join(" ") == "0 1 0 0 0 1 1"
+  expect cells_of(:magnitude, catalog) == List.filled(7, "15.0000")
+  expect calibration_summary(calibration)
+    == "zero point 25.0000 +/- 0.00627 from 3 reference stars "
+      + "(1 unmatched, 1 flagged, 2 ambiguous, 1 outlying)"
+}
