@@ -70,10 +70,6 @@ pub fn Circle.nearby_pixels(self, width: Size, height: Size) -> List<Pixel> {
   }
 
   for y in top..bottom {
-    invariant every pixel: Pixel {
-      pixels.has(pixel) == (left <= pixel.x < right and top <= pixel.y < y)
-    }
-
     for x in left..right {
       invariant every pixel: Pixel {
         pixels.has(pixel)

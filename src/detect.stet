@@ -111,7 +111,8 @@ fn take_patch(edit remaining: Set<Pixel>, seed: Pixel) -> Patch {
       patch.count_of(pixel) + Int(remaining.has(pixel)) == Int((old remaining).has(pixel))
     }
 
-    invariant not remaining.has(seed) and is_connected(patch) and 0 <= next <= patch.size
+    // The patch grows only by neighbors, and those before `next` have none left to take.
+    invariant is_connected(patch)
     invariant every at in 0..next {
       every other in remaining { not are_adjacent(patch[at], other) }
     }

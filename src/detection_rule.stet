@@ -27,14 +27,9 @@ pub proof fn a_detected_pixel_has_one_source(
 
   if group.size > 0 and bright_patches(field) returns patches {
     prove appearances(patches, group[0]) == 1
-    prove any patch in patches { patch.has(group[0]) }
     if patches.first_where(patch => patch.has(group[0])) is some(home) {
       group_is_within(field, group, home, group.size)
       pigeonhole(group, pixel => pixel, home)
-      prove every pixel in group { home.has(pixel) }
-      prove every pixel in group {
-        patches.any(patch => patch.size >= min_area and patch.has(pixel))
-      }
     }
   }
 }
@@ -51,10 +46,8 @@ pub proof fn no_other_pixel_has_a_source(
 
   patches = bright_patches(field)
   if patches.first_where(patch => patch.size >= min_area and patch.has(pixel)) is some(home) {
-    prove every each: Pixel { home.count_of(each) <= appearances(patches, each) }
     prove every each in home { field.is_bright(each) }
     has_no_repeats(home)
-    prove is_detection(field, min_area, home)
   }
 }
 
@@ -68,11 +61,7 @@ proof fn group_is_within(field: Field, group: [Pixel], patch: [Pixel], count: In
 
   claim every at in 0..count { patch.has(group[at]) }
 
-  if count > 1 {
-    group_is_within(field, group, patch, count - 1)
-    prove any earlier in 0..count - 1 { are_adjacent(group[earlier], group[count - 1]) }
-    prove touches(patch, group[count - 1])
-  }
+  if count > 1 { group_is_within(field, group, patch, count - 1) }
 }
 
 proof fn has_no_repeats(pixels: [Pixel]) {

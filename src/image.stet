@@ -38,7 +38,6 @@ pub fn apply_mask(edit counts: Grid<F64>, mask: Grid<F64>) {
   if mask.width != width or mask.height != height { fail MaskSizeError { width, height } }
   for y in 0..height {
     for x in 0..width {
-      invariant counts.width == width and counts.height == height
       invariant every pixel: Pixel {
         if counts.has(pixel) {
           if pixel.y < y or (pixel.y == y and pixel.x < x) {

@@ -51,18 +51,10 @@ pub fn select_standards(entries: [Entry], matches: [Match]) -> Selection {
   }
 
   var selection = Selection { standards: [], unmatched: 0, flagged: 0, ambiguous: 0 }
-  for at, Match { index: found, magnitude } in matches {
+  for Match { index: found, magnitude } in matches {
     invariant every standard in selection.standards {
       0 <= standard.index < entries.size and identical(standard.entry, entries[standard.index])
     }
-
-    invariant identical(
-      selection.standards.map(standard => Match {
-        index: standard.index,
-        magnitude: standard.magnitude,
-      }),
-      matches[..at].filter(each => is_usable(entries, matches, each)),
-    )
 
     match found {
       none => selection.unmatched += 1

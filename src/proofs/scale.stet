@@ -25,13 +25,9 @@ pub proof fn flagged_stars_never_move_the_scale(
     identical(first.scale, second.scale)
   }
 
-  maps_go_by_entries()
   if calibrate(entries, references, match_radius) returns first
       and calibrate(others, references, match_radius) returns second {
-    prove identical(places_of(entries), places_of(others))
     matches = matches_of(places_of(entries), references, match_radius)
-    prove are_standards_of(first.selection.standards, entries, matches)
-    prove are_standards_of(second.selection.standards, others, matches)
     standards_are_the_same(
       entries, others, matches, first.selection.standards, second.selection.standards,
     )
