@@ -5,6 +5,7 @@
 - **Where does an image saturate?** A plain grid doesn't say. The level is an option, and 65535 unless it's given.
 - **What is "touching"?** It's taken widely, since a missed flag can spoil the brightness scale. A source touches a pixel that it holds, that is beside one of its own (even at a corner), or that its measuring circle covers.
 - **Is a lone bright pixel "detected"?** No. Only a connected group of at least the minimum area is.
+- **Should grain raise the bar for a detection?** It's taken not to: the threshold is in units of one pixel's noise. So a grainy plate has more false sources, with no flag. README.md gives this, and the cases in which an error can still be off.
 
 ## Rules that must always hold
 1. Each detected pixel belongs to exactly one source.
@@ -18,7 +19,7 @@
 - Each tile's sky is a sloping plane. It leaves out masked and saturated pixels, those more than 3 sigmas from the plane, and those within 2 pixels of a bright outlier.
 - A tile takes its sky from the nearest good one if it has less than half as many usable pixels as the best tile, or over twice the median noise of the tiles around it. Its error grows with the distance to that one. Blank padding around an image should be masked.
 - The sky's noise is never less than that of rounding the counts, which is 0.29 for whole numbers.
-- Grain, which is noise that pixels up to 10 apart share, is measured once for the whole image, as a share of the sky's noise. It widens every error and never shrinks one. It doesn't change what's detected.
+- Grain, which is noise that pixels up to 10 apart share, is measured once for the whole image, as a share of the sky's noise. It can widen the errors of a flux and a center, and never shrinks one. It doesn't change what's detected.
 - Pixels connect by their corners too, but never through a masked pixel. So a bad column can cut a star into two sources, which are both flagged.
 - A dip also has to be 3 times its own noise to split a blend. The minimum area applies before splitting, so a part may be smaller.
 - Sources are listed in the order of their patches' first pixels, row by row. Within a blend, the highest peak comes first.
