@@ -1,6 +1,6 @@
 // An image together with its sky, which is what sources are found in and measured on.
 import ./grid { Pixel }
-import ./image { Image }
+import ./image { Image, is_inside }
 import ./sky { Sky }
 
 pub data Field {
@@ -26,7 +26,7 @@ pub fn Field.excess(self, pixel: Pixel) -> F64 { @light(pixel) - @threshold * @s
 pub fn Field.is_bright(self, pixel: Pixel) -> Bool {
   // A masked pixel's count is NaN, which is above nothing.
   claim result
-    == (@image.counts.has(pixel)
+    == (is_inside(@image, pixel)
       and @image.counts.at(pixel) - @sky.level(pixel) > @threshold * @sky.noise(pixel))
 
   @image.has_count(pixel) and @excess(pixel) > 0.0

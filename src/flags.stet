@@ -2,7 +2,7 @@
 import ./circle { Circle, is_covered, leaves_image }
 import ./detect { touches }
 import ./grid { Pixel }
-import ./image { Image }
+import ./image { Image, is_inside }
 import ./sources { Source }
 
 pub type Flag =
@@ -16,9 +16,7 @@ pub type Flag =
 // Whether the flags are all that a source needs for touching `pixel`. This reads the counts for
 // itself, and not through the functions that the code uses, so that one slip can't change both.
 pub spec fn is_flagged_for(image: Image, pixel: Pixel, flags: [Flag]) -> Bool {
-  if not (0 <= pixel.x < image.counts.width and 0 <= pixel.y < image.counts.height) {
-    return flags.has(:edge)
-  }
+  if not is_inside(image, pixel) { return flags.has(:edge) }
 
   count = image.counts.at(pixel)
   (not count.is_nan() or flags.has(:masked))
@@ -36,7 +34,7 @@ pub spec fn is_fully_flagged(image: Image, pixels: [Pixel], flags: [Flag]) -> Bo
 pub spec fn is_circle_flagged(image: Image, circle: Circle, flags: [Flag]) -> Bool {
   (not leaves_image(circle, image.counts.width, image.counts.height) or flags.has(:edge))
     and every pixel: Pixel {
-      if image.counts.has(pixel) and is_covered(circle, pixel) {
+      if is_inside(image, pixel) and is_covered(circle, pixel) {
         is_flagged_for(image, pixel, flags)
       }
     }

@@ -67,6 +67,11 @@ spec fn has_mask_applied(
   }
 }
 
+// Claims use this in place of `Grid.has`, so that a slip in that can't change them too.
+pub spec fn is_inside(image: Image, pixel: Pixel) -> Bool {
+  0 <= pixel.x < image.counts.width and 0 <= pixel.y < image.counts.height
+}
+
 pub fn Image.is_masked(self, pixel: Pixel) -> Bool {
   @counts.has(pixel) and @counts.at(pixel).is_nan()
 }
