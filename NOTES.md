@@ -28,4 +28,4 @@
 - A reference is outlying if it's further from the median zero point than both 3 sigmas and 0.3 magnitudes divided by the number of usable references.
 - If references are given and none is usable, nothing is written.
 - There's a warning if three or more detected pixels share the highest count, and it's below the saturation level.
-- These are refused: a count beyond 1e100, a reference magnitude outside -50 to 50, an image with no pixel that's neither masked nor saturated, and a map that would replace an input.
+- These are refused: a count beyond 1e100, a reference magnitude outside -50 to 50, an image with no pixel that's neither masked nor saturated, and a map that would replace an input or the catalog, even one that's redirected with `<` or `>`.

@@ -95,17 +95,22 @@ fn set_scale(entries: [Entry], references: [Reference], match_radius: F64) -> Sc
 }
 
 fn is_an_input(output: Path, options: Options) -> Bool {
-  (options.image.path() is some(image) and io.is_same_file(output, image))
+  io.is_same_file(output, options.image.path() else "/dev/stdin")
     or (options.mask is some(mask) and io.is_same_file(output, mask.path()))
     or (options.references is some(references) and io.is_same_file(output, references.path()))
 }
 
+// What saving the map at `path` would destroy. A pipe or a device is written to, and not replaced.
+fn lost_to_map(path: Path, options: Options) -> Str? {
+  if io.stat(path)?.kind != :file { return none }
+  if is_an_input(path, options) { return "an input" }
+  if io.is_same_file(path, "/dev/stdout") { "the catalog" } else { none }
+}
+
 fn check_map_name(options: Options) {
   file = options.map else return
-  is_taken = is_an_input(file.path(), options) catch e { fail unreadable(e) }
-  if is_taken {
-    fail bad_input(file.text(), "the map would replace an input")
-  }
+  lost = lost_to_map(file.path(), options) catch e { fail unreadable(e) }
+  if lost is some(what) { fail bad_input(file.text(), "the map would replace {what}") }
 }
 
 fn save_map(path: Path, entries: [Entry], image: Image) {
