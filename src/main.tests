@@ -235,3 +235,9 @@ test "--match-radius sets how far a reference may be from its source" with scena
       == refusal(1, "no reference star can set the scale (1 unmatched, 0 flagged, 0 ambiguous)")
   })
 }
+
+test "a plate whose lines end in CR alone has the same catalog" with scenarios {
+  with_tool(() => {
+    expect run_command("-", input: one_star.replace("\n", "\r")) == run_command("star")
+  })
+}
