@@ -28,8 +28,13 @@ pub fn GridReader.new() -> GridReader {
   GridReader { cells: [], width: 0, height: 0, line_number: 0 }
 }
 
+// Takes the text up to an LF or a CR LF. That's several rows in an old file, where CR ends a line.
+pub fn GridReader.add_line(edit self, text: [u8]) {
+  for line in text.split('\r') { @add_row(line) }
+}
+
 // Numbers are separated by spaces or by commas, and # begins a comment.
-pub fn GridReader.add_line(edit self, line: [u8]) {
+fn GridReader.add_row(edit self, line: [u8]) {
   @line_number += 1
   row = line.cut('#').0.trim()
   if row.is_empty() { return }
