@@ -44,3 +44,9 @@ test "only the references that were used are said to set the scale" {
     == "zero point 25.0000 +/- 0.00627 from 3 reference stars "
       + "(1 unmatched, 1 flagged, 2 ambiguous, 1 outlying)"
 }
+
+test "a well measured center isn't rounded by more than its error" {
+  centroid = Centroid { point: Point { x: 1.23449, y: 2.0 }, x_error: 0.00005, y_error: 0.4 }
+  catalog = catalog_csv([Entry { ..entry_at(0.0, 0.0, 700.0), centroid }], none)
+  expect cells_of(:x, catalog) == ["1.23449"] and cells_of(:y, catalog) == ["2.000"]
+}
