@@ -1,6 +1,7 @@
 import ./flags { Flag }
+import ./photometry { Photometry }
 import ./references { Reference }
-import ./samples { entry_at }
+import ./samples { entry_at, is_within }
 import ./scale { calibrate }
 import ./shape { Centroid, Point, Shape }
 
@@ -49,4 +50,36 @@ test "a well measured center isn't rounded by more than its error" {
   centroid = Centroid { point: Point { x: 1.23449, y: 2.0 }, x_error: 0.00005, y_error: 0.4 }
   catalog = catalog_csv([Entry { ..entry_at(0.0, 0.0, 700.0), centroid }], none)
   expect cells_of(:x, catalog) == ["1.23449"] and cells_of(:y, catalog) == ["2.000"]
+}
+
+// How many decimal places down a measurement's error is.
+type Depth = Int where 0 <= it <= 11
+
+test "no measurement is printed further from its value than half of its error" (
+  depth: Depth,
+  digits: u16,
+) {
+  value = 1.0 + F64(digits) / 65537.0
+  error = value * F64(10).powi(-depth)
+  sample = entry_at(value, value, 1000.0 * value)
+  entry = Entry {
+    ..sample,
+    centroid: Centroid { ..sample.centroid, x_error: error, y_error: error / 10.0 },
+    light: Photometry { ..sample.light, flux_error: 1000.0 * error },
+  }
+
+  calibration = calibrate([entry], [Reference { x: value, y: value, magnitude: value }], 2.0)
+  scale = calibration.scale else panic("no scale")
+  magnitude = scale.magnitude_of(entry.light) else panic("no magnitude")
+  catalog = catalog_csv([entry], scale)
+  summary = calibration_summary(calibration)
+  for (printed, true_value, true_error) in [
+    (cells_of(:x, catalog)[0], value, error),
+    (cells_of(:y, catalog)[0], value, error / 10.0),
+    (cells_of(:flux, catalog)[0], entry.light.flux, entry.light.flux_error),
+    (cells_of(:magnitude, catalog)[0], magnitude.value, magnitude.error),
+    ("{summary.words().list()[2]}", scale.zero_point.value, scale.zero_point.error),
+  ] {
+    expect printed.to_float() is some(number) and is_within(number, true_value, true_error / 2.0)
+  }
 }
