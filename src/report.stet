@@ -3,8 +3,12 @@ import csv
 import printf
 import ./catalog { Entry }
 import ./grid { Pixel }
-import ./scale { Calibration, Scale }
+import ./photometry { Photometry }
+import ./scale { Calibration, Estimate, Scale }
 import ./sources { Owners }
+
+// The significant digits of a count, unless its error calls for more.
+const count_digits = 7
 
 type Column =
   | id
@@ -39,15 +43,15 @@ fn cell(column: Column, index: Int, entry: Entry, scale: Scale?) -> Text {
   magnitude = if scale is some(known) { known.magnitude_of(entry.light) } else { none }
   match column {
     :id => "{index + 1}"
-    :x => fixed(entry.centroid.point.x, 3)
-    :y => fixed(entry.centroid.point.y, 3)
+    :x => measured(entry.centroid.point.x, entry.centroid.x_error, 3)
+    :y => measured(entry.centroid.point.y, entry.centroid.y_error, 3)
     :x_error => error_text(entry.centroid.x_error)
     :y_error => error_text(entry.centroid.y_error)
-    :magnitude => magnitude.map(estimate => fixed(estimate.value, 4)) else ""
+    :magnitude => magnitude.map(estimate => magnitude_text(estimate)) else ""
     :magnitude_error => magnitude.map(estimate => error_text(estimate.error)) else ""
-    :flux => count_text(entry.light.flux)
+    :flux => flux_text(entry.light)
     :flux_error => error_text(entry.light.flux_error)
-    :sky => count_text(entry.light.sky)
+    :sky => printf.format_double(entry.light.sky, 'g', count_digits)
     :area => "{entry.source.pixels.size}"
     :major => fixed(entry.shape.major, 2)
     :minor => fixed(entry.shape.minor, 2)
@@ -78,13 +82,23 @@ pub fn calibration_summary(calibration: Calibration) -> Text {
     + "{selection.ambiguous} ambiguous"
   scale = calibration.scale else return "no reference star can set the scale ({passed_over})"
 
-  zero_point = "{fixed(scale.zero_point.value, 4)} +/- {error_text(scale.zero_point.error)}"
+  zero_point = "{magnitude_text(scale.zero_point)} +/- {error_text(scale.zero_point.error)}"
   used = scale.set_by.size.with_noun("reference star", "reference stars")
   outlying = selection.standards.size - scale.set_by.size
   "zero point {zero_point} from {used} ({passed_over}, {outlying} outlying)"
 }
 
-fn count_text(count: F64) -> Text { printf.format_double(count, 'g', 7) }
+// Uses more than `least_places` if the error is smaller than the last of them.
+fn measured(value: F64, error: F64, least_places: Int) -> Text {
+  fixed(value, (-error.log10()).ceil().to_int_clamped(least_places, 15))
+}
+
+fn magnitude_text(magnitude: Estimate) -> Text { measured(magnitude.value, magnitude.error, 4) }
+
+fn flux_text(light: Photometry) -> Text {
+  digits = (light.flux.abs() / light.flux_error).log10().ceil() + 1.0
+  printf.format_double(light.flux, 'g', digits.to_int_clamped(count_digits, 17))
+}
 
 // Three significant digits, so that a small error isn't shown as none at all.
 fn error_text(error: F64) -> Text { printf.format_double(error, 'g', 3) }

@@ -1,5 +1,4 @@
 import ./flags { Flag }
-import ./photometry { Photometry }
 import ./references { Reference }
 import ./samples { entry_at, is_within }
 import ./scale { calibrate }
