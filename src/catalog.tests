@@ -140,3 +140,13 @@ test "any image gives finite measurements, each with an uncertainty" (
     }
   }
 }
+
+test "a plate whose counts go in steps of 16 has only its own star" {
+  var rng = random.new(1)
+  star = Star { x: 60.0, y: 70.0, flux: 5000.0 }
+  counts = Grid.from_pixels(128, 128, pixel => {
+    16.0 * ((1024.0 + starlight([star], pixel) + 9.0 * rng.normal()) / 16.0).round()
+  })
+
+  expect make_catalog(field_of(counts), settings).map(entry => entry.flags) == [[]]
+}
