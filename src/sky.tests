@@ -114,3 +114,29 @@ test "a tile with over twice the noise of those around it takes its sky from the
   sky = Sky.estimate(Image(counts, 65535.0), 16)
   expect is_within(sky.noise(Pixel { x: 24, y: 24 }), expected, 1.0)
 }
+
+test "the sky and its noise are found whatever steps the counts go in" {
+  set_time_limit(120s)
+  (step, offset) = each((1.0, 0.0), (16.0, 0.0), (257.0, -1000.5), (1.0 / 255.0, 0.0))
+  noise_in_steps = each(0.35, 0.5, 0.7, 1.0, 3.0)
+  slope_in_steps = each(0.0, 0.01)
+  is_retouched = each(false, true)
+
+  var rng = random.new(7), errors = List<F64>()
+  var counts = Grid.from_pixels(128, 128, pixel => {
+    level = 20.0 + slope_in_steps * F64(pixel.x)
+    steps = (level + noise_in_steps * rng.normal()).round()
+    errors.push(step * (steps - level))
+    offset + step * steps
+  })
+
+  if is_retouched { counts.set(Pixel { x: 5, y: 5 }, offset + step * 20.37) }
+  sky = Sky.estimate(Image(counts, 65535.0), 64)
+  scatter = root_mean_square(errors)
+  for x in [32, 64, 96] {
+    pixel = Pixel { x, y: 64 }
+    level = offset + step * (20.0 + slope_in_steps * F64(x))
+    expect is_within(sky.level(pixel), level, 0.1 * scatter)
+    expect is_within(sky.noise(pixel), scatter, 0.1 * scatter)
+  }
+}
