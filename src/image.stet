@@ -1,11 +1,13 @@
 // An image's counts, and which of them can be trusted.
+import ./flicker { flicker_of }
 import ./grid { Grid, Pixel }
 
 pub type Image {
   // A masked pixel's count is NaN.
   pub readonly counts: Grid<F64>,
   pub readonly saturation: F64,
-  // The step that the counts were rounded to: 1 for whole numbers, 0.1 for one decimal, and so on.
+  // The step that the counts were rounded to. It's their last decimal place, unless the sky
+  // flickers by more.
   pub readonly resolution: F64,
 }
 
@@ -20,7 +22,7 @@ MaskSizeError is Shown {
 pub fn Image.new(take counts: Grid<F64>, saturation: F64) -> Image {
   claim identical(result.counts, counts) and identical(result.saturation, saturation)
 
-  resolution = resolution_of(counts)
+  resolution = max(last_place_of(counts), flicker_of(counts))
   Image { counts, saturation, resolution }
 }
 
@@ -83,7 +85,7 @@ pub fn Image.is_saturated(self, pixel: Pixel) -> Bool {
 }
 
 // Digits beyond a count's twelfth are ignored, since a decimal fraction is never exact as a float.
-fn resolution_of(counts: Grid<F64>) -> F64 {
+fn last_place_of(counts: Grid<F64>) -> F64 {
   var step = 1.0
   while step > 1e-100 and not counts.all(count => count.is_nan() or is_multiple(count, step)) {
     step /= 10.0

@@ -1,0 +1,51 @@
+// A sky that's quieter than the steps that its counts go in is flat, but for lone pixels that
+// flicker a step up or down. The counts' digits don't show that step if they were rescaled, as when
+// an 8-bit scan is stored in 16 bits.
+import ./grid { Grid, Pixel }
+import ./stats { median }
+
+// Fewer than this could be a few hot pixels.
+const min_lone_pixels = 10
+
+// Rescaled counts are rounded again, so their steps aren't all quite the same.
+const least_step_ratio = 0.75
+
+// Where one pair of neighbors in this many differs by less than a step, it was only retouched.
+const pairs_per_retouch = 100
+
+// The step that the sky flickers by, or 0 if it doesn't.
+pub fn flicker_of(counts: Grid<F64>) -> F64 {
+  var heights = List<F64>()
+  for y in 1..counts.height - 1 {
+    for x in 1..counts.width - 1 {
+      if lone_height(counts, Pixel { x, y }) is some(height) { heights.push(height) }
+    }
+  }
+
+  if heights.size < min_lone_pixels { return 0.0 }
+  step = median(heights)
+  if is_finest_step(counts, step) { step } else { 0.0 }
+}
+
+// How far a pixel is from its eight neighbors, if they all have one count and it has another.
+fn lone_height(counts: Grid<F64>, pixel: Pixel) -> F64? {
+  around = counts.at(Pixel { x: pixel.x - 1, y: pixel.y })
+  height = (counts.at(pixel) - around).abs()
+  is_lone = pixel.neighbors().all(neighbor => counts.at(neighbor) == around) and height > 0.0
+  if is_lone { height } else { none }
+}
+
+// Whether neighbors hardly ever differ by less. If they do, the lone pixels are only blemishes.
+fn is_finest_step(counts: Grid<F64>, step: F64) -> Bool {
+  var differing = 0, finer = 0
+  for y in 0..counts.height {
+    for x in 1..counts.width {
+      difference = (counts.at(Pixel { x, y }) - counts.at(Pixel { x: x - 1, y })).abs()
+      if not (difference > 0.0) { continue }
+      differing += 1
+      if difference < least_step_ratio * step { finer += 1 }
+    }
+  }
+
+  pairs_per_retouch * finer <= differing
+}
