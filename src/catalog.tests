@@ -150,3 +150,9 @@ test "a plate whose counts go in steps of 16 has only its own star" {
 
   expect make_catalog(field_of(counts), settings).map(entry => entry.flags) == [[]]
 }
+
+test "stray photons in a dark sky aren't sources" {
+  var rng = random.new(1)
+  counts = Grid.from_pixels(128, 128, _ => if rng.chance(0.05) { 1.0 } else { 0.0 })
+  expect make_catalog(field_of(counts), settings).size == 0
+}
