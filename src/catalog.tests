@@ -156,3 +156,35 @@ test "stray photons in a dark sky aren't sources" {
   counts = Grid.from_pixels(128, 128, _ => if rng.chance(0.05) { 1.0 } else { 0.0 })
   expect make_catalog(field_of(counts), settings).size == 0
 }
+
+// The number of photons that arrive, where `mean` of them are expected.
+fn photons(mean: F64, edit rng: random.Rng) -> F64 {
+  var arrived = 0.0, waited = -(1.0 - rng.float()).ln()
+  while waited < mean {
+    arrived += 1.0
+    waited -= (1.0 - rng.float()).ln()
+  }
+
+  arrived
+}
+
+test "however quiet the sky is, its stars are found and hardly anything else" {
+  set_time_limit(120s)
+  (is_counted, step) = (each(false, true), each(1.0, 16.0))
+  level = each(0.01, 0.03, 0.05, 0.1, 0.2, 0.3, 0.4, 0.5, 0.7, 1.0)
+  var rng = random.new(8)
+  stars = star_rows(2, 100.0, edit rng)
+  counts = Grid.from_pixels(192, 192, pixel => {
+    light = starlight(stars, pixel)
+    steps = if is_counted { photons(level + light, edit rng) } else { light + level * rng.normal() }
+    step * steps.round()
+  })
+
+  places = make_catalog(field_of(counts), settings).map(entry => entry.centroid.point)
+  for star in stars {
+    expect places.any(place => place.distance_to(Point { x: star.x, y: star.y }) < 1.0)
+  }
+
+  // Photons come in bunches more often than Gaussian noise does.
+  expect places.size <= stars.size + if is_counted { 2 } else { 0 }
+}
