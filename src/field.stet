@@ -20,14 +20,18 @@ pub fn Field.variance(self, pixel: Pixel) -> F64 {
   @sky.noise(pixel).powi(2) + max(@light(pixel), 0.0) / @gain
 }
 
-// The counts above the detection threshold.
-pub fn Field.excess(self, pixel: Pixel) -> F64 { @light(pixel) - @threshold * @sky.noise(pixel) }
+// The counts above the detection threshold. In a sky that flickers, a single step can be several
+// times the noise, so a pixel has to be above the threshold even if it was rounded up.
+pub fn Field.excess(self, pixel: Pixel) -> F64 {
+  @light(pixel) - (@threshold * @sky.noise(pixel) + @image.flicker / 2.0)
+}
 
 pub fn Field.is_bright(self, pixel: Pixel) -> Bool {
   // A masked pixel's count is NaN, which is above nothing.
   claim result
     == (is_inside(@image, pixel)
-      and @image.counts.at(pixel) - @sky.level(pixel) > @threshold * @sky.noise(pixel))
+      and @image.counts.at(pixel) - @sky.level(pixel)
+        > @threshold * @sky.noise(pixel) + @image.flicker / 2.0)
 
   @image.has_count(pixel) and @excess(pixel) > 0.0
 }

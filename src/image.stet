@@ -6,8 +6,9 @@ pub type Image {
   // A masked pixel's count is NaN.
   pub readonly counts: Grid<F64>,
   pub readonly saturation: F64,
-  // The step that the counts were rounded to. It's their last decimal place, unless the sky
-  // flickers by more.
+  // The step that the sky flickers by, or 0 if it doesn't.
+  pub readonly flicker: F64,
+  // The step that the counts were rounded to: the flicker, or else their last decimal place.
   pub readonly resolution: F64,
 }
 
@@ -22,8 +23,9 @@ MaskSizeError is Shown {
 pub fn Image.new(take counts: Grid<F64>, saturation: F64) -> Image {
   claim identical(result.counts, counts) and identical(result.saturation, saturation)
 
-  resolution = max(last_place_of(counts), flicker_of(counts))
-  Image { counts, saturation, resolution }
+  flicker = flicker_of(counts)
+  resolution = max(last_place_of(counts), flicker)
+  Image { counts, saturation, flicker, resolution }
 }
 
 // Masks each pixel that isn't 0 in `mask`.
