@@ -30,3 +30,14 @@ test "a line has no width, and its center is only known to be within its row" {
   shape = shape_of(field, pixels, centroid.point)
   expect is_within(shape.major, 0.8165, 0.0001) and is_within(shape.minor, 0.0, 1e-6)
 }
+
+test "a star that's sharper than a pixel isn't placed more surely than its pixels allow" {
+  // These are the shares of a Gaussian at x = 3.25 whose sigma is 0.3 pixels.
+  (across, down) = ([0.0062, 0.7915, 0.2023], [0.0478, 0.9044, 0.0478])
+  field = field_of(Grid.from_pixels(7, 7, pixel => {
+    (9000.0 * (across.get(pixel.x - 2) else 0.0) * (down.get(pixel.y - 2) else 0.0)).round()
+  }))
+
+  centroid = centroid_of(field, bright_patches(field)[0])
+  expect is_within(centroid.point.x, 3.25, 3.0 * centroid.x_error)
+}
