@@ -188,3 +188,30 @@ test "however quiet the sky is, its stars are found and hardly anything else" {
   // Photons come in bunches more often than Gaussian noise does.
   expect places.size <= stars.size + if is_counted { 2 } else { 0 }
 }
+
+// The share of a Gaussian's light that falls in one row or column.
+fn share_in(place: Int, center: F64, sigma: F64) -> F64 {
+  (offset, width) = (F64(place) - center, sigma * F64(2).sqrt())
+  (((offset + 0.5) / width).erf() - ((offset - 0.5) / width).erf()) / 2.0
+}
+
+test "the errors of a center match the real ones, however sharp or bright the star is" {
+  set_time_limit(120s)
+
+  // Below 0.5, a star's pixels only show roughly how sharp it is, and a faint one looks sharper.
+  (sigma, margin) =
+    each((0.3, 0.7), (0.35, 0.35), (0.4, 0.35), (0.5, 0.15), (0.7, 0.15), (1.0, 0.15))
+  flux = each(2e3, 5e4, 1e6)
+  var rng = random.new(9), scores = Scores {}
+  for _ in 0..200 {
+    star = Star { x: 11.0 + rng.float(), y: 11.0 + rng.float(), flux, sigma }
+    counts = Grid.from_pixels(24, 24, pixel => {
+      light = flux * share_in(pixel.x, star.x, sigma) * share_in(pixel.y, star.y, sigma)
+      (1000.0 + light + (100.0 + light).sqrt() * rng.normal()).round()
+    })
+
+    scores.add([star], make_catalog(field_of(counts), Settings { ..settings, min_area: 1 }))
+  }
+
+  expect is_within(root_mean_square(scores.x + scores.y), 1.0, margin)
+}
