@@ -49,7 +49,7 @@ test "a mask has to be the size of the image" with scenarios {
 test "prints a row for each source" with scenarios {
   with_tool(() => {
     expect run_command("star --radius 2") == CommandResult {
-      stdout: "{header}1,4.000,3.000,0.0177,0.00887,,,1600,40,10,5,0.71,0.35,0.0,0,\n",
+      stdout: "{header}1,4.000,3.000,0.0177,0.0993,,,1600,40,10,5,0.71,0.35,0.0,0,\n",
     }
 
     expect run_command("pair") == CommandResult { stdout: header }
@@ -69,7 +69,7 @@ test "a reference star sets the scale" with scenarios {
   with_tool(() => {
     write_file("known", "x,y,magnitude\n4.5,3,12\n80,80,9\n")
     expect run_command("star --radius 2 --references known") == CommandResult {
-      stdout: "{header}1,4.000,3.000,0.0177,0.00887,12.0000,0.0384,1600,40,10,5,0.71,0.35,0.0,1,\n",
+      stdout: "{header}1,4.000,3.000,0.0177,0.0993,12.0000,0.0384,1600,40,10,5,0.71,0.35,0.0,1,\n",
       stderr: "starcat: zero point 20.0103 +/- 0.0272 from 1 reference star "
         + "(1 unmatched, 0 flagged, 0 ambiguous, 0 outlying)\n",
     }

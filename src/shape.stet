@@ -1,7 +1,11 @@
 // Measures a source's center and shape from its own pixels.
+import math { pi }
 import ./field { Field }
 import ./grain { WeightedNoise }
 import ./grid { Pixel }
+
+// The variance of a place that's spread evenly over one pixel.
+const pixel_variance = 1.0 / 12.0
 
 // A place in the image. A pixel's center is at whole numbers.
 pub data Point { x: F64, y: F64 }
@@ -33,13 +37,16 @@ pub fn centroid_of(field: Field, pixels: [Pixel]) -> Centroid {
   total = pixels.sum(pixel => field.excess(pixel))
   x = pixels.sum(pixel => field.excess(pixel) * F64(pixel.x)) / total
   y = pixels.sum(pixel => field.excess(pixel) * F64(pixel.y)) / total
-  x_error = error_of_sum(field, pixels, pixel => F64(pixel.x) - x) / total
-  y_error = error_of_sum(field, pixels, pixel => F64(pixel.y) - y) / total
-  Centroid {
-    point: Point { x, y },
-    x_error: if pixels.all(pixel => pixel.x == pixels[0].x) { unresolved_error() } else { x_error },
-    y_error: if pixels.all(pixel => pixel.y == pixels[0].y) { unresolved_error() } else { y_error },
-  }
+  x_error = center_error(field, pixels, total, pixel => F64(pixel.x) - x)
+  y_error = center_error(field, pixels, total, pixel => F64(pixel.y) - y)
+  Centroid { point: Point { x, y }, x_error, y_error }
+}
+
+// The error along one axis. `total` is the sum of the pixels' weights.
+fn center_error(field: Field, pixels: [Pixel], total: F64, offset_of: fn(Pixel) -> F64) -> F64 {
+  spread = pixels.sum(pixel => field.light(pixel) * offset_of(pixel).powi(2))
+    / pixels.sum(pixel => field.light(pixel))
+  (error_of_sum(field, pixels, offset_of) / total).hypot(pixel_pull(spread))
 }
 
 // The standard error of a weighted sum of the pixels' light.
@@ -52,8 +59,14 @@ fn error_of_sum(field: Field, pixels: [Pixel], weight_of: fn(Pixel) -> F64) -> F
   (own_variance + field.sky.grain.added_variance(noises)).sqrt()
 }
 
-// A source that's one pixel wide could be anywhere in that pixel.
-fn unresolved_error() -> F64 { 1.0 / F64(12).sqrt() }
+// Pixels pull a sharp star's center toward the middle of one of them, however bright it is. This is
+// the root mean square of that pull, for a Gaussian whose pixels' light has the variance `spread`.
+fn pixel_pull(spread: F64) -> F64 {
+  pull = (-2.0 * pi * pi * (spread - pixel_variance)).exp() / (pi * F64(2).sqrt())
+
+  // At worst, a source that's one pixel wide could be anywhere in that pixel.
+  min(pull, pixel_variance.sqrt())
+}
 
 // The ellipse that has the same second moments as the light has.
 pub fn shape_of(field: Field, pixels: [Pixel], center: Point) -> Shape {
