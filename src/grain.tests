@@ -62,3 +62,14 @@ test "grain is followed for 10 pixels" {
   grain = measured(grain_of(240, (30, 1), 4))
   expect is_within(grain.correlation(10, 0), 20.0 / 30.0, 0.1) and grain.correlation(11, 0) == 0.0
 }
+
+test "grain leaves out what's within 3 pixels of one that's over 4 sigmas from the sky" {
+  (sigmas, reach) = each((4.0, -1), (4.1, 3), (-4.1, 3))
+  var window = Grid.from_pixels(11, 11, at => if at == Pixel { x: 5, y: 5 } { sigmas } else { 0.0 })
+  mask_outliers(edit window)
+  for y in 0..11 {
+    for x in 0..11 {
+      expect window.at(Pixel { x, y }).is_nan() == (max((x - 5).abs(), (y - 5).abs()) <= reach)
+    }
+  }
+}

@@ -57,3 +57,14 @@ test "a plane is known better along its samples than across them" {
   across = tile.extended_to(Pixel { x: 60, y: -20 }).level_error
   expect tile.level_error < along and 10.0 * along < across
 }
+
+test "the sky leaves out what's within 2 pixels of a bright outlier" {
+  // The ring is too faint to be clipped.
+  (ring, is_left_out) = each((1, true), (2, true), (3, false))
+  tile = tile_of(21, 21, pixel => {
+    distance = max((pixel.x - 10).abs(), (pixel.y - 10).abs())
+    if distance == 0 { 900.0 } else if distance == ring { 9.0 } else { 7.0 }
+  })
+
+  expect (tile.level_at(Pixel { x: 10, y: 10 }) == 7.0) == is_left_out
+}
