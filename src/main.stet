@@ -134,6 +134,9 @@ fn run(options: Options) {
     any make_catalog returned made { identical(entries, made) }
   }
 
+  claim before report.catalog_csv(_, scale) { (scale is none) == (options.references is none) }
+  claim before io.save(_, _) { check_map_name returned _ }
+
   check_map_name(options)
   references = options.references.map(file => read_references(file))
   image = read_image(options)
