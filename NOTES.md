@@ -6,6 +6,10 @@
 - **What is "touching"?** It's taken widely, since a missed flag can spoil the brightness scale. A source touches a pixel that it holds, that is beside one of its own (even at a corner), or that its measuring circle covers.
 - **Is a lone bright pixel "detected"?** No. Only a connected group of at least the minimum area is.
 - **Should grain raise the bar for a detection?** It's taken not to: the threshold is in units of one pixel's noise. So a grainy plate has more false sources, with no flag. README.md gives this, and the cases in which an error can still be off.
+- **Should blank padding be masked without being asked?** It's taken not to be, since a flat area can be real sky. But with 100 pixels of zeros around a plate that's 512 wide in all, only 36 of 100 stars were listed, and nothing warned of it. The alternative is to mask any flat area that reaches the border.
+- **Does the archive have plates whose sky was subtracted and then cut off at 0?** It's taken not to. Their noise reads as almost none, so they get thousands of false sources. The alternative is to measure the noise from the upper half of the sky alone.
+- **Do the references come with errors of their own?** It's taken that they don't. So once the references disagree, they all count about the same, and a well measured one can be outvoted by two faint ones. With three or fewer that are each off by 0.1, the zero point's error is 2 to 8 times too small. The alternative is a `magnitude_error` column, and a fit that's weighted by it.
+- **Should a source that's much longer than the other stars be flagged?** It's taken not to be. So two stars with no dip between them are one unflagged source, which can set the scale.
 
 ## Rules that must always hold
 1. Each detected pixel belongs to exactly one source.
@@ -17,7 +21,7 @@
 
 ## Other rules
 - Each tile's sky is a sloping plane. It leaves out masked and saturated pixels, those more than 3 sigmas from the plane, and those within 2 pixels of a bright outlier.
-- A tile takes its sky from the nearest good one if it has less than half as many usable pixels as the best tile, or over twice the median noise of the tiles around it. Its error grows with the distance to that one. Blank padding around an image should be masked.
+- A tile takes its sky from the nearest good one if it has less than half as many usable pixels as the best tile, or over twice the median noise of the tiles around it. Its error grows with the distance to that one.
 - The sky's noise is never less than that of rounding the counts, which is 0.29 of the step that they go in. That step is their last decimal place, unless the sky flickers by more.
 - The sky flickers if at least 10 pixels each differ from eight equal neighbors, and hardly any neighbors (1 in 100 of those that differ) differ by less than they do.
 - Grain, which is noise that pixels up to 10 apart share, is measured once for the whole image, as a share of the sky's noise. It can widen the errors of a flux and a center, and never shrinks one. It doesn't change what's detected.
