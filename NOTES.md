@@ -2,14 +2,9 @@
 
 ## Open questions about the spec
 - **What makes the catalog "searchable"?** It's taken to mean a table that other tools can query, so the command writes CSV, and has no search of its own.
-- **Where does an image saturate?** A plain grid doesn't say. The level is an option, and 65535 unless it's given.
-- **What is "touching"?** It's taken widely, since a missed flag can spoil the brightness scale. A source touches a pixel that it holds, that is beside one of its own (even at a corner), or that its measuring circle covers.
-- **Is a lone bright pixel "detected"?** No. Only a connected group of at least the minimum area is.
-- **Should grain raise the bar for a detection?** It's taken not to: the threshold is in units of one pixel's noise. So a grainy plate has more false sources, with no flag. README.md gives this, and the cases in which an error can still be off.
 - **Should blank padding be masked without being asked?** It's taken not to be, since a flat area can be real sky. But with 100 pixels of zeros around a plate that's 512 wide in all, only 36 of 100 stars were listed, and nothing warned of it. The alternative is to mask any flat area that reaches the border.
 - **Does the archive have plates whose sky was subtracted and then cut off at 0?** It's taken not to. Their noise reads as almost none, so they get thousands of false sources. The alternative is to measure the noise from the upper half of the sky alone.
 - **Do the references come with errors of their own?** It's taken that they don't. So once the references disagree, they all count about the same, and a well measured one can be outvoted by two faint ones. With three or fewer that are each off by 0.1, the zero point's error is 2 to 8 times too small. The alternative is a `magnitude_error` column, and a fit that's weighted by it.
-- **Should a source that's much longer than the other stars be flagged?** It's taken not to be. So two stars with no dip between them are one unflagged source, which can set the scale.
 
 ## Rules that must always hold
 1. Each detected pixel belongs to exactly one source.
@@ -29,6 +24,7 @@
 - A dip also has to be 3 times its own noise to split a blend. The minimum area applies before splitting, so a part may be smaller.
 - Sources are listed in the order of their patches' first pixels, row by row. Within a blend, the highest peak comes first.
 - In a source's circle, a pixel that's outside the image, masked or another source's is replaced by the one opposite it. If that can't be read either, both are left out.
+- Two stars with no dip between them can set the scale, since they're one unflagged source.
 - A reference goes to the nearest source, even a flagged one. If several go to one source, they are ambiguous, and none is used.
 - A reference is outlying if it's further from the median zero point than both 3 sigmas and 0.3 magnitudes divided by the number of usable references.
 - If references are given and none is usable, nothing is written.
