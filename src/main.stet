@@ -8,6 +8,7 @@ import ./field { Field }
 import ./grid { Grid }
 import ./grid_reader { GridError, GridReader }
 import ./image { Image, apply_mask }
+import ./padding { mask_padding }
 import ./references { Reference, parse_references }
 import ./report
 import ./scale { Scale, calibrate }
@@ -18,6 +19,7 @@ data Options {
   image: cli.FileOrDash,  // a line of numbers for each row of pixels, or - for standard input
   references: cli.File?,  // a CSV of x, y and magnitude, which sets the brightness scale
   mask: cli.File?,  // a grid of the same size, which is 0 for each good pixel
+  padding: F64?,  // the count of a blank frame, which is masked where it's joined to the border
   map: cli.File?,  // where to save a grid that has the id of each pixel's source
   saturation: F64 = 65535.0,  // the count from which a pixel is saturated
   tile: TileSize = 64,  // the widest that a sky tile may be, in pixels
@@ -38,6 +40,7 @@ Options is cli.Cli {
   image as "IMAGE",
   references as "--references FILE",
   mask as "--mask FILE",
+  padding as "--padding COUNT",
   map as "--map FILE",
   saturation as "--saturation COUNT"
 }
@@ -73,6 +76,9 @@ fn read_grid(path: Path?, name: Str) -> Grid<F64> {
 
 fn read_image(options: Options) -> Image {
   var counts = read_grid(options.image.path(), options.image.text())
+
+  // This comes first, since padding is joined to the border even through what the mask covers.
+  if options.padding is some(count) { mask_padding(edit counts, count) }
   if options.mask is some(file) {
     mask = read_grid(file.path(), file.text())
     apply_mask(edit counts, mask) catch e { fail bad_input(file.text(), "{e}") }

@@ -18,6 +18,16 @@ pub fn parse_grid(text: Str) -> Grid<F64> {
   reader.finish()
 }
 
+pub fn grid_text(grid: Grid<F64>) -> Text {
+  var text = ""
+  for y in 0..grid.height {
+    for x in 0..grid.width { text.add("{grid.at(Pixel { x, y })} ") }
+    text.add("\n")
+  }
+
+  text
+}
+
 // A star with a round Gaussian profile.
 pub data Star { x: F64, y: F64, flux: F64, sigma: F64 = 1.5 }
 
