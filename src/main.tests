@@ -247,6 +247,7 @@ test "a plate whose lines end in CR alone has the same catalog" with scenarios {
 }
 
 const framed: Str = embed "../test/plates/framed.txt"
+const thin_frame: Str = embed "../test/plates/thin_frame.txt"
 const padded_at_sky_level: Str = embed "../test/plates/padded_at_sky_level.txt"
 
 fn catalog_of(rows: [Str]) -> Text { "{header}{rows.join("\n")}\n" }
@@ -344,5 +345,22 @@ test "--padding gives the same run as a mask of the same pixels" (
     expect run_command("plate --radius 2 --padding {count} --mask mask --map first")
       == run_command("plate --radius 2 --mask both --map second")
     expect read_file("first") == read_file("second")
+  })
+}
+
+fn flat_border_warning(count: Str) -> Text {
+  "starcat: the border is flat at {count}; if that's padding, pass --padding {count}\n"
+}
+
+test "a frame that isn't masked gets a warning, and the same catalog" with scenarios {
+  with_tool(() => {
+    expect run_command("-", input: thin_frame) == CommandResult {
+      stdout: catalog_of([
+        "1,19.307,14.202,0.0523,0.0506,,,4744.614,184,400.613,23,1.17,1.14,56.1,0,",
+        "2,33.604,19.488,0.0314,0.0325,,,8839.324,195,400.731,32,1.26,1.25,-40.9,0,",
+        "3,25.232,29.569,0.0625,0.0667,,,3679.874,181,400.9776,20,1.24,1.01,-47.1,0,",
+      ]),
+      stderr: flat_border_warning("0"),
+    }
   })
 }
