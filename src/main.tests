@@ -364,3 +364,105 @@ test "a frame that isn't masked gets a warning, and the same catalog" with scena
     }
   })
 }
+
+test "no frame loses a star without a warning, and its advice brings them all back" with scenarios {
+  set_time_limit(120s)
+  count = each("0", "-32768", "65535", "0.1", "1e100", "1.2345678901234567e-30")
+  (left, top, right, bottom) =
+    each((20, 20, 20, 20), (20, 0, 0, 0), (0, 20, 0, 0), (0, 0, 20, 0), (0, 0, 0, 1))
+
+  blank = count.to_float() else panic("not a number")
+  var rng = random.new(3)
+  stars = [27.0, 40.0, 53.0].map(place => Star { x: place, y: place, flux: 6000.0 })
+  counts = Grid.from_pixels(80, 80, pixel => {
+    if not (left <= pixel.x < 80 - right and top <= pixel.y < 80 - bottom) { return blank }
+    (400.0 + starlight(stars, pixel) + 20.0 * rng.normal()).round()
+  })
+
+  with_tool(() => {
+    write_file("plate", grid_text(counts))
+    warnings = run_command("plate").stderr
+    expect warnings.contains("--padding ")
+    advised =
+      run_command("plate --padding {warnings.cut_text("--padding ").1?.cut('\n').0 else ""}")
+    expect advised.stderr == "" and column_of("flags", advised) == ["", "", ""]
+  })
+}
+
+// A plain model of the warning. It tries every stretch of the border, from the longest down.
+fn flat_border_by_definition(counts: Grid<F64>) -> F64? {
+  (width, height) = (counts.width, counts.height)
+  var middle = List<F64>()
+  for y in 0..height {
+    for x in 0..width {
+      if 3 * (x + 1) > width and 3 * x < 2 * width and 3 * (y + 1) > height and 3 * y < 2 * height {
+        middle.push(counts.at(Pixel { x, y }))
+      }
+    }
+  }
+
+  rows = [0, height - 1].map(y => List.filled_by(width, x => counts.at(Pixel { x, y })))
+  columns = [0, width - 1].map(x => List.filled_by(height, y => counts.at(Pixel { x, y })))
+  lines = rows + columns
+  for length in reverse 20..=max(width, height) {
+    for line in lines {
+      for start in 0..=line.size - length {
+        count = line[start]
+        is_flat = line[start..start + length].all(other => other == count)
+        if is_flat and 10 * middle.count(other => other == count) <= middle.size { return count }
+      }
+    }
+  }
+
+  none
+}
+
+// A noisy sky, with flat stretches of about 20 pixels on its border. About a tenth of the rest is
+// -5, and hardly any of it has the stretches' other counts.
+fn plate_with_flat_stretches(edit rng: random.Rng) -> Grid<F64> {
+  sides: List<Size> = [1, 2, 19, 20, 21, 25, 30, 44]
+  (width, height) = (sides[rng.below(sides.size)], sides[rng.below(sides.size)])
+  var counts = Grid.from_pixels(width, height, _ => {
+    if rng.chance(0.1) { -5.0 } else { F64(100 + rng.below(50)) }
+  })
+
+  for _ in 0..rng.below(6) {
+    count = [-5.0, 0.0, 7.5, 120.0, F64.nan()][rng.below(5)]
+    (is_row, is_far, start) = (rng.chance(0.5), rng.chance(0.5), rng.below(12) - 3)
+    for along in start..start + 19 + rng.below(5) {
+      pixel = if is_row {
+        Pixel { x: along, y: if is_far { height - 1 } else { 0 } }
+      } else {
+        Pixel { x: if is_far { width - 1 } else { 0 }, y: along }
+      }
+
+      if counts.has(pixel) { counts.set(pixel, count) }
+    }
+  }
+
+  counts
+}
+
+test "the warning names the longest flat stretch that's left after masking" with scenarios {
+  set_time_limit(120s)
+  var rng = random.new(each(0..300))
+  counts = plate_with_flat_stretches(edit rng)
+  mask =
+    Grid.from_pixels(counts.width, counts.height, _ => if rng.chance(0.01) { 1.0 } else { 0.0 })
+  (option, padding) = if rng.chance(0.3) {
+    ("--padding 0", padding_by_definition(counts, 0.0))
+  } else {
+    ("", Set<Pixel>())
+  }
+
+  left = Grid.from_pixels(counts.width, counts.height, pixel => {
+    if mask.at(pixel) != 0.0 or padding.has(pixel) { F64.nan() } else { counts.at(pixel) }
+  })
+
+  with_tool(() => {
+    write_file("mask", grid_text(mask))
+    messages = run_command("- --mask mask {option}", input: grid_text(counts)).stderr.lines()
+    expect messages.filter(line => line.contains("border")).map(line => "{line}\n").join("")
+      == (flat_border_by_definition(left).map(count => flat_border_warning("{count}")) else "")
+  })
+}
