@@ -2,7 +2,6 @@
 
 ## Open questions about the spec
 - **What makes the catalog "searchable"?** It's taken to mean a table that other tools can query, so the command writes CSV, and has no search of its own.
-- **Should blank padding be masked without being asked?** It's taken not to be, since a flat area can be real sky. But with 100 pixels of zeros around a plate that's 512 wide in all, only 36 of 100 stars were listed, and nothing warned of it. The alternative is to mask any flat area that reaches the border.
 - **Does the archive have plates whose sky was subtracted and then cut off at 0?** It's taken not to. Their noise reads as almost none, so they get thousands of false sources. The alternative is to measure the noise from the upper half of the sky alone.
 - **Do the references come with errors of their own?** It's taken that they don't. So once the references disagree, they all count about the same, and a well measured one can be outvoted by two faint ones. With three or fewer that are each off by 0.1, the zero point's error is 2 to 8 times too small. The alternative is a `magnitude_error` column, and a fit that's weighted by it.
 
@@ -13,6 +12,8 @@
 4. A flagged star never sets the brightness scale.
 5. Every entry has an uncertainty, and it's about as large as the real error.
 6. A slope in the sky, or a star in a tile, isn't mistaken for a source's light or for noise.
+7. A run with `--padding` gives the same catalog and map as one whose mask covers the same pixels.
+8. A warning changes neither the catalog nor the exit code.
 
 ## Other rules
 - Each tile's sky is a sloping plane. It leaves out masked and saturated pixels, those more than 3 sigmas from the plane, and those within 2 pixels of a bright outlier.
@@ -29,4 +30,5 @@
 - A reference is outlying if it's further from the median zero point than both 3 sigmas and 0.3 magnitudes divided by the number of usable references.
 - If references are given and none is usable, nothing is written.
 - There's a warning if three or more detected pixels share the highest count, and it's below the saturation level.
+- For the flat border's warning, the middle third takes in each pixel that's even partly in it. A masked pixel there adds to its size, and has no count. Of runs that are equally long, the first is named, going by the top row, the bottom row, the left column and the right column.
 - These are refused: a count beyond 1e100, a reference magnitude outside -50 to 50, an image with no pixel that's neither masked nor saturated, and a map that would replace an input or the catalog, even one that's redirected with `<` or `>`.

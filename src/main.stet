@@ -8,7 +8,7 @@ import ./field { Field }
 import ./grid { Grid }
 import ./grid_reader { GridError, GridReader }
 import ./image { Image, apply_mask }
-import ./padding { mask_padding }
+import ./padding { flat_border, mask_padding }
 import ./references { Reference, parse_references }
 import ./report
 import ./scale { Scale, calibrate }
@@ -87,6 +87,12 @@ fn read_image(options: Options) -> Image {
   Image(counts, options.saturation)
 }
 
+fn warn_about_sky(image: Image) {
+  if flat_border(image.counts) is some(count) {
+    Log.line("starcat: the border is flat at {count}; if that's padding, pass --padding {count}")
+  }
+}
+
 fn read_references(file: cli.File) -> List<Reference> {
   text = io.read_text(file.path()) catch e { fail unreadable(e) }
   parse_references(text) catch e { fail bad_input(file.text(), "{e}") }
@@ -147,6 +153,7 @@ fn run(options: Options) {
   references = options.references.map(file => read_references(file))
   image = read_image(options)
   sky = Sky.estimate(image, options.tile) catch e { fail bad_input(options.image.text(), "{e}") }
+  warn_about_sky(image)
   field = Field { image, sky, threshold: options.threshold, gain: options.gain }
   settings = Settings {
     min_area: options.min_area,

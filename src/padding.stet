@@ -1,6 +1,12 @@
 // Padding is the blank frame around a scan: pixels of one count that reach the image's border.
 import ./grid { Grid, Pixel }
 
+// The fewest equal pixels in a row that look like padding.
+const min_flat_pixels = 20
+
+// Consecutive pixels of the border that share a count.
+data Run { count: F64, length: Size }
+
 // Masks each pixel that has `count`, and is on the border or is joined to it by others that do.
 pub fn mask_padding(edit counts: Grid<F64>, count: F64) {
   // Spreading a step at a time keeps only the padding's rim in memory.
@@ -19,6 +25,40 @@ fn mask_rim(edit counts: Grid<F64>, count: F64, rim: [Pixel]) -> List<Pixel> {
   }
 
   next
+}
+
+// The count of the longest run on the border that looks like padding, if there is one.
+pub fn flat_border(counts: Grid<F64>) -> F64? {
+  var runs = border_lines(counts).flat_map(line => long_runs(counts, line))
+
+  // At most nine counts can be common, so the middle is read at most ten times.
+  loop {
+    count = (try runs.max_by(run => run.length)).count
+    if not is_common_in_middle(counts, count) { return count }
+    runs.retain(run => run.count != count)
+  }
+}
+
+// A masked pixel's NaN equals nothing, so it ends a run and is never part of a long one.
+fn long_runs(counts: Grid<F64>, line: [Pixel]) -> List<Run> {
+  line
+    .chunks_by(pixel => counts.at(pixel))
+    .filter(pixels => pixels.size >= min_flat_pixels)
+    .map(pixels => Run { count: counts.at(pixels[0]), length: pixels.size })
+}
+
+// Whether over a tenth of the image's middle third, both ways, has the count, as a flat sky does.
+fn is_common_in_middle(counts: Grid<F64>, count: F64) -> Bool {
+  (left, top) = (counts.width / 3, counts.height / 3)
+  (right, bottom) = (counts.width - left, counts.height - top)
+  var matching = 0
+  for y in top..bottom {
+    for x in left..right {
+      if counts.at(Pixel { x, y }) == count { matching += 1 }
+    }
+  }
+
+  10 * matching > (right - left) * (bottom - top)
 }
 
 // The top row, the bottom row, the left column and the right column.
