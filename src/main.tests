@@ -248,6 +248,7 @@ test "a plate whose lines end in CR alone has the same catalog" with scenarios {
 
 const framed: Str = embed "../test/plates/framed.txt"
 const thin_frame: Str = embed "../test/plates/thin_frame.txt"
+const four_stars: Str = embed "../test/plates/four_stars.txt"
 const padded_at_sky_level: Str = embed "../test/plates/padded_at_sky_level.txt"
 
 fn catalog_of(rows: [Str]) -> Text { "{header}{rows.join("\n")}\n" }
@@ -464,5 +465,43 @@ test "the warning names the longest flat stretch that's left after masking" with
     messages = run_command("- --mask mask {option}", input: grid_text(counts)).stderr.lines()
     expect messages.filter(line => line.contains("border")).map(line => "{line}\n").join("")
       == (flat_border_by_definition(left).map(count => flat_border_warning("{count}")) else "")
+  })
+}
+
+fn run_with_references(rows: Str) -> CommandResult {
+  write_file("known", "x,y,magnitude,magnitude_error\n{rows}")
+  run_command("- --references known", input: four_stars)
+}
+
+test "no magnitude is surer than the one reference that it rests on" with scenarios {
+  with_tool(() => {
+    run = run_with_references("8.3,8.4,12.1,0.1\n")
+    expect run.exit_code == 0
+      and run.stdout == catalog_of([
+        "1,24.556,8.169,0.0361,0.0364,12.5594,0.106,5975.131,153,199.8459,31,1.28,1.23,30.1,0,",
+        "2,8.299,8.377,0.0271,0.0252,12.1000,0.104,9122.599,163,199.6673,35,1.30,1.28,1.8,1,",
+        "3,8.728,22.458,0.0576,0.0507,12.9748,0.109,4075.556,146,200.4825,26,1.28,1.14,12.8,0,",
+        "4,24.081,22.793,0.0309,0.0316,12.3837,0.105,7025.011,156,200.6976,32,1.27,1.25,25.8,0,",
+      ])
+  })
+}
+
+test "a poor reference counts for little, and isn't an outlier" with scenarios {
+  with_tool(() => {
+    run = run_with_references("8.3,8.4,12.11,\n24.6,8.2,12.56,0.02\n8.7,22.5,13.39,0.25\n")
+    expect run.exit_code == 0
+      and run.stdout == catalog_of([
+        "1,24.556,8.169,0.0361,0.0364,12.5689,0.0338,5975.131,153,199.8459,31,1.28,1.23,30.1,1,",
+        "2,8.299,8.377,0.0271,0.0252,12.1095,0.0273,9122.599,163,199.6673,35,1.30,1.28,1.8,1,",
+        "3,8.728,22.458,0.0576,0.0507,12.9843,0.0435,4075.556,146,200.4825,26,1.28,1.14,12.8,1,",
+        "4,24.081,22.793,0.0309,0.0316,12.3932,0.0308,7025.011,156,200.6976,32,1.27,1.25,25.8,0,",
+      ])
+  })
+}
+
+test "a reference's error has to be a number from 0 to 10" with scenarios {
+  with_tool(() => {
+    expect run_with_references("8.3,8.4,12.1,-0.1\n")
+      == refusal(2, "known: magnitude_error: has to be from 0 to 10, on line 2")
   })
 }
