@@ -1,6 +1,7 @@
+import random
 import ./flags { Flag }
-import ./references { Magnitude }
-import ./samples { entry_at, is_within }
+import ./references { Magnitude, parse_references }
+import ./samples { entry_at, is_within, root_mean_square }
 
 // Calibrates a row of stars that have 10000 counts each, so a magnitude of 15 gives a zero point
 // of 25.
@@ -93,4 +94,46 @@ test "any usable references give a scale that's within their own" (
   expect magnitudes.any(magnitude => magnitude + 10.0 <= zero_point.value + 1e-9)
   expect magnitudes.any(magnitude => magnitude + 10.0 >= zero_point.value - 1e-9)
   expect zero_point.error > 0.0 and zero_point.error.is_finite()
+}
+
+// A star of this magnitude, measured to 1% on a plate whose zero point is 25.
+fn observed(x: F64, magnitude: F64, edit rng: random.Rng) -> Entry {
+  entry_at(x, 0.0, F64(10).pow(0.4 * (25.0 - magnitude)) * (1.0 + 0.01 * rng.normal()))
+}
+
+// How far off another star's magnitude is, in units of its stated error, where the references
+// really are off by as much as they say.
+fn score_with(stated_errors: [F64], edit rng: random.Rng) -> F64 {
+  var entries = List<Entry>(), text = "x,y,magnitude,magnitude_error\n"
+  for at, error in stated_errors {
+    entries.push(observed(10.0 * F64(at), 15.0, edit rng))
+    text.add("{10 * at},0,{15.0 + error * rng.normal()},{error}\n")
+  }
+
+  scale = calibrate(entries, parse_references(text), 2.0).scale else panic("no scale")
+  magnitude = scale.magnitude_of(observed(-10.0, 12.0, edit rng).light) else panic("no magnitude")
+  (magnitude.value - 12.0) / magnitude.error
+}
+
+// The real errors over the stated ones, where `size` references take theirs from `errors` in turn.
+fn error_ratio(size: Size, errors: [F64]) -> F64 {
+  stated_errors = List.filled_by(size, at => errors[at % errors.size])
+  var rng = random.new(4), scores = List<F64>()
+  for _ in 0..1000 { scores.push(score_with(stated_errors, edit rng)) }
+  root_mean_square(scores)
+}
+
+test "the magnitudes' errors match the real ones, however few or poor the references are" {
+  set_time_limit(120s)
+  (size, error) = (each(1, 2, 3, 4, 5, 10, 30), each(0.1, 0.0, 0.02, 1.0))
+  expect is_within(error_ratio(size, [error]), 1.0, 0.15)
+}
+
+test "a mix of good and poor references never makes the magnitudes too sure" {
+  set_time_limit(120s)
+  size = each(2, 3, 4, 5, 10, 30)
+  errors: List<F64> = each([0.02, 0.3], [0.3, 0.02], [0.0, 0.2, 0.2], [0.03, 0.1, 0.3])
+
+  // No reference counts as better than the scatter of them all, so here the errors are too large.
+  expect 0.55 <= error_ratio(size, errors) <= 1.0
 }
