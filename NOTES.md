@@ -2,15 +2,15 @@
 
 ## Open questions about the spec
 - **What makes the catalog "searchable"?** It's taken to mean a table that other tools can query, so the command writes CSV, and has no search of its own.
+- **Should the scatter of poor references still count against a good one?** The fit is kept as the owner asked, so it does. But where good and poor references are mixed, that makes the magnitudes' errors too large, which strains rule 5: about 1.5 times for errors of 0.02 and 0.3, and over 3 times for 0 and 5. The alternative is to count only the scatter that the stated errors don't explain.
 - **Does the archive have plates whose sky was subtracted and then cut off at 0?** It's taken not to. Their noise reads as almost none, so they get thousands of false sources. The alternative is to measure the noise from the upper half of the sky alone.
-- **Do the references come with errors of their own?** It's taken that they don't. So once the references disagree, they all count about the same, and a well measured one can be outvoted by two faint ones. With three or fewer that are each off by 0.1, the zero point's error is 2 to 8 times too small. The alternative is a `magnitude_error` column, and a fit that's weighted by it.
 
 ## Rules that must always hold
 1. Each detected pixel belongs to exactly one source.
 2. Splitting a blend loses no pixel.
 3. A source that touches the edge, a masked pixel or a saturated pixel is always flagged.
 4. A flagged star never sets the brightness scale.
-5. Every entry has an uncertainty, and it's about as large as the real error.
+5. Every entry has an uncertainty, and it's about as large as the real error. For magnitudes, that holds however few references there are, so long as their stated errors are true.
 6. A slope in the sky, or a star in a tile, isn't mistaken for a source's light or for noise.
 7. A run with `--padding` gives the same catalog and map as one whose mask covers the same pixels.
 8. A warning changes neither the catalog nor the exit code.
@@ -27,6 +27,7 @@
 - In a source's circle, a pixel that's outside the image, masked or another source's is replaced by the one opposite it. If that can't be read either, both are left out.
 - Two stars with no dip between them can set the scale, since they're one unflagged source.
 - A reference goes to the nearest source, even a flagged one. If several go to one source, they are ambiguous, and none is used.
+- In the fit, a reference's sigma is its own error or the scatter of all the usable references, whichever is larger. So poor references can outvote a good one.
 - A reference is outlying if it's further from the median zero point than both 3 sigmas and 0.3 magnitudes divided by the number of usable references.
 - If references are given and none is usable, nothing is written.
 - There's a warning if three or more detected pixels share the highest count, and it's below the saturation level.

@@ -15,6 +15,19 @@ test "a reference needs a place and a real magnitude" {
   ) fails csv.RecordError { .. }
 }
 
+test "a reference may state an error, from 0 to 10" {
+  references =
+    parse_references("magnitude_error,x,y,magnitude\n0,1,2,9\n 10 ,1,2,9\n,1,2,9\n ,1,2,9\n")
+  expect references.map(reference => reference.magnitude_error) == [0.0, 10.0, none, none]
+}
+
+test "any other error is refused, with its column and line" {
+  cell = each("-0.001", "10.001", "99", "nan", "inf", "1e999", "none", "null", "NA", "-", "0.1mag")
+  expect parse_references(
+    "x,y,magnitude,magnitude_error\n1,2,9,0.1\n1,2,9,{cell}\n"
+  ) fails csv.RecordError { column: "magnitude_error", line: 3, .. }
+}
+
 type Place = Int where 0 <= it < 8
 
 test "matching agrees with a search of every entry" (

@@ -57,10 +57,14 @@ fn places_of(entries: [Entry]) -> List<Point> { entries.map(entry => entry.centr
 fn matches_of(points: [Point], references: [Reference], match_radius: F64) -> List<Match> {
   claim result.size == references.size
   claim every at, reference in references { identical(result[at].magnitude, reference.magnitude) }
+  claim every at, reference in references {
+    identical(result[at].magnitude_error, reference.magnitude_error else 0.0)
+  }
 
   nearest = nearest_points(points, references, match_radius)
   List.filled_by(references.size, at => {
-    Match { index: nearest[at], magnitude: references[at].magnitude }
+    Reference { magnitude, magnitude_error, .. } = references[at]
+    Match { index: nearest[at], magnitude, magnitude_error: magnitude_error else 0.0 }
   })
 }
 
@@ -81,7 +85,10 @@ fn instrumental_magnitude(light: Photometry) -> Estimate {
 // The zero point that one standard gives by itself.
 fn zero_point_of(standard: Standard) -> Estimate {
   raw = instrumental_magnitude(standard.entry.light)
-  Estimate { value: standard.magnitude - raw.value, error: raw.error }
+  Estimate {
+    value: standard.magnitude - raw.value,
+    error: raw.error.hypot(standard.magnitude_error),
+  }
 }
 
 fn fit_scale(standards: [Standard]) -> Scale {
@@ -99,7 +106,7 @@ fn fit_scale(standards: [Standard]) -> Scale {
   for standard in standards {
     own = zero_point_of(standard)
 
-    // The scatter shows errors that the counts don't, such as those of the reference magnitudes.
+    // The scatter shows errors that neither the counts nor the references give.
     error = max(own.error, scatter)
     if (own.value - center).abs() > max(outlier_sigmas * error, least_outlier) { continue }
     kept.push(Estimate { value: own.value, error })

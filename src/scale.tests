@@ -4,11 +4,16 @@ import ./references { Magnitude, parse_references }
 import ./samples { entry_at, is_within, root_mean_square }
 
 // Calibrates a row of stars that have 10000 counts each, so a magnitude of 15 gives a zero point
-// of 25.
-fn scale_for(magnitudes: [F64]) -> Scale {
+// of 25. The first references state these errors.
+fn scale_for(magnitudes: [F64], errors: [F64] = []) -> Scale {
   entries = List.filled_by(magnitudes.size, at => entry_at(10.0 * F64(at), 0.0, 10000.0))
   references = List.filled_by(magnitudes.size, at => {
-    Reference { x: 10.0 * F64(at), y: 0.0, magnitude: magnitudes[at] }
+    Reference {
+      x: 10.0 * F64(at),
+      y: 0.0,
+      magnitude: magnitudes[at],
+      magnitude_error: errors.get(at),
+    }
   })
 
   calibrate(entries, references, 2.0).scale else panic("no scale")
@@ -94,6 +99,25 @@ test "any usable references give a scale that's within their own" (
   expect magnitudes.any(magnitude => magnitude + 10.0 <= zero_point.value + 1e-9)
   expect magnitudes.any(magnitude => magnitude + 10.0 >= zero_point.value - 1e-9)
   expect zero_point.error > 0.0 and zero_point.error.is_finite()
+}
+
+test "a stated error of 0 is the same as none" (first: Magnitude, rest: List<Magnitude>) {
+  magnitudes = [first] + rest
+  expect scale_for(magnitudes, magnitudes.map(_ => 0.0)) == scale_for(magnitudes)
+}
+
+test "a reference's stated error and its measured one add in quadrature, for its weight too" {
+  // With the stated error, the second reference has twice the error, and a quarter of the weight.
+  measured = 0.025 / F64(10).ln()
+  zero_point = scale_for([15.0, 15.01], [0.0, measured * F64(3).sqrt()]).zero_point
+  expect is_within(zero_point.value, 25.002, 1e-9)
+  expect is_within(zero_point.error, measured / F64(1.25).sqrt(), 1e-9)
+}
+
+test "a reference that states an error is an outlier only beyond 3 of its own sigmas" {
+  // Its own error is 0.2003.
+  expect scale_for([15.6, 15.0, 15.0], [0.2]).set_by == Set.of([0, 1, 2])
+  expect scale_for([15.602, 15.0, 15.0], [0.2]).set_by == Set.of([1, 2])
 }
 
 // A star of this magnitude, measured to 1% on a plate whose zero point is 25.

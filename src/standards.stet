@@ -1,6 +1,6 @@
 // Decides which reference stars may set the brightness scale.
 import ./catalog { Entry }
-import ./references { Magnitude }
+import ./references { Magnitude, MagnitudeError }
 
 // An entry whose magnitude is known. The scale is fitted to these and to nothing else, and only
 // this module can make one.
@@ -8,11 +8,12 @@ pub type Standard {
   pub readonly index: Int,
   pub readonly entry: Entry,
   pub readonly magnitude: Magnitude,
+  pub readonly magnitude_error: MagnitudeError,
 }
   claim @entry.flags.is_empty()
 
-// A reference star's magnitude, and the index of the entry that's at its place.
-pub data Match { index: Int?, magnitude: Magnitude }
+// A reference star's magnitude and its stated error, and the index of the entry at its place.
+pub data Match { index: Int?, magnitude: Magnitude, magnitude_error: MagnitudeError }
 
 // The standards, and how many references were passed over for each reason.
 pub data Selection { standards: List<Standard>, unmatched: Int, flagged: Int, ambiguous: Int }
@@ -28,7 +29,11 @@ pub spec fn is_usable(entries: [Entry], matches: [Match], candidate: Match) -> B
 // Whether the standards are the usable matches, all of them and in order, each with its entry.
 pub spec fn are_standards_of(standards: [Standard], entries: [Entry], matches: [Match]) -> Bool {
   identical(
-    standards.map(standard => Match { index: standard.index, magnitude: standard.magnitude }),
+    standards.map(standard => Match {
+      index: standard.index,
+      magnitude: standard.magnitude,
+      magnitude_error: standard.magnitude_error,
+    }),
     matches.filter(each => is_usable(entries, matches, each)),
   )
     and every standard in standards {
@@ -51,7 +56,7 @@ pub fn select_standards(entries: [Entry], matches: [Match]) -> Selection {
   }
 
   var selection = Selection { standards: [], unmatched: 0, flagged: 0, ambiguous: 0 }
-  for Match { index: found, magnitude } in matches {
+  for Match { index: found, magnitude, magnitude_error } in matches {
     invariant every standard in selection.standards {
       0 <= standard.index < entries.size and identical(standard.entry, entries[standard.index])
     }
@@ -60,7 +65,10 @@ pub fn select_standards(entries: [Entry], matches: [Match]) -> Selection {
       none => selection.unmatched += 1
       some(index) if not entries[index].flags.is_empty() => selection.flagged += 1
       some(index) if match_counts[index] > 1 => selection.ambiguous += 1
-      some(index) => selection.standards.push(Standard { index, entry: entries[index], magnitude })
+      some(index) => {
+        standard = Standard { index, entry: entries[index], magnitude, magnitude_error }
+        selection.standards.push(standard)
+      }
     }
   }
 
