@@ -249,6 +249,7 @@ test "a plate whose lines end in CR alone has the same catalog" with scenarios {
 const framed: Str = embed "../test/plates/framed.txt"
 const thin_frame: Str = embed "../test/plates/thin_frame.txt"
 const four_stars: Str = embed "../test/plates/four_stars.txt"
+const cut_off: Str = embed "../test/plates/cut_off.txt"
 const padded_at_sky_level: Str = embed "../test/plates/padded_at_sky_level.txt"
 
 fn catalog_of(rows: [Str]) -> Text { "{header}{rows.join("\n")}\n" }
@@ -503,5 +504,19 @@ test "a reference's error has to be a number from 0 to 10" with scenarios {
   with_tool(() => {
     expect run_with_references("8.3,8.4,12.1,-0.1\n")
       == refusal(2, "known: magnitude_error: has to be from 0 to 10, on line 2")
+  })
+}
+
+const cut_off_warning = "starcat: over a quarter of the pixels are 0; "
+  + "if the sky was cut off there, sources may be false\n"
+
+test "a sky that was cut off at 0 gets a warning, and the same catalog" with scenarios {
+  with_tool(() => {
+    expect run_command("-", input: cut_off) == CommandResult {
+      stdout: catalog_of([
+        "1,11.354,12.271,0.0385,0.0402,,,2978.91,83.7,6.900406,29,1.26,1.20,-56.0,0,",
+      ]),
+      stderr: cut_off_warning,
+    }
   })
 }
