@@ -520,3 +520,53 @@ test "a sky that was cut off at 0 gets a warning, and the same catalog" with sce
     }
   })
 }
+
+test "a subtracted sky gets a warning if it was cut off, and has no sources if not" with scenarios {
+  set_time_limit(120s)
+  (mean, noise, step) = (each(-1.0, 0.0, 0.2, 0.5), each(3.0, 10.0, 1000.0), each(1.0, 0.125))
+  var rng = random.new(2)
+  whole = Grid.from_pixels(48, 48, _ => step * (noise * (mean + rng.normal()) / step).round())
+  cut = Grid.from_pixels(48, 48, pixel => max(whole.at(pixel), 0.0))
+  with_tool(() => {
+    expect run_command("-", input: grid_text(whole)) == CommandResult { stdout: header }
+    expect run_command("-", input: grid_text(cut)).stderr.contains(cut_off_warning)
+  })
+}
+
+test "that warning goes by the counts that are left after masking" with scenarios {
+  set_time_limit(120s)
+  var rng = random.new(each(0..300))
+  (width, height) = (1 + rng.below(6), 1 + rng.below(4))
+  choices = [0.0, 0.0, -0.0, -0.001, F64.nan(), 0.001, 1.0, 1.0, 2.0, 3.0, 4.0, 65535.0]
+  counts = Grid.from_pixels(width, height, _ => choices[rng.below(choices.size)])
+  mask = Grid.from_pixels(width, height, _ => if rng.chance(0.2) { 1.0 } else { 0.0 })
+  padding_count = [0.0, -0.001, 9.0][rng.below(3)]
+  padding = padding_by_definition(counts, padding_count)
+  left = List
+    .filled_by(width * height, at => Pixel { x: at % width, y: at / width })
+    .filter(pixel => mask.at(pixel) == 0.0 and not padding.has(pixel))
+    .map(pixel => counts.at(pixel))
+    .filter(count => not count.is_nan())
+
+  // An image that has no usable pixel is refused instead.
+  is_expected = left.any(count => count < 65535.0)
+    and left.all(count => count >= 0.0)
+    and F64(left.count(count => count == 0.0)) / F64(left.size) > 0.25
+  with_tool(() => {
+    write_file("mask", grid_text(mask))
+    run = run_command("- --mask mask --padding {padding_count}", input: grid_text(counts))
+    expect run.stderr.contains(cut_off_warning) == is_expected
+  })
+}
+
+test "that warning is left out if the flat border's names 0, and only then" with scenarios {
+  // Each plate has three rows of zeros in nine, and none of them is in its middle third.
+  (zeros, sky) = ("0 ".repeat(20) + "\n", "4 5 ".repeat(10) + "\n")
+  plate = zeros.repeat(2) + sky.repeat(4) + zeros + sky
+  with_tool(() => {
+    expect run_command("-", input: plate + sky).stderr == flat_border_warning("0")
+    expect run_command("-", input: sky + plate).stderr == cut_off_warning
+    expect run_command("-", input: "3 ".repeat(20) + "\n" + plate).stderr
+      == flat_border_warning("3") + cut_off_warning
+  })
+}
