@@ -3,7 +3,6 @@
 ## Open questions about the spec
 - **What makes the catalog "searchable"?** It's taken to mean a table that other tools can query, so the command writes CSV, and has no search of its own.
 - **Should the scatter of poor references still count against a good one?** The fit is kept as the owner asked, so it does. But where good and poor references are mixed, that makes the magnitudes' errors too large, which strains rule 5: about 1.5 times for errors of 0.02 and 0.3, and over 3 times for 0 and 5. The alternative is to count only the scatter that the stated errors don't explain.
-- **Does the archive have plates whose sky was subtracted and then cut off at 0?** It's taken not to. Their noise reads as almost none, so they get thousands of false sources. The alternative is to measure the noise from the upper half of the sky alone.
 
 ## Rules that must always hold
 1. Each detected pixel belongs to exactly one source.

@@ -34,6 +34,8 @@ pub fn Grid.set<T: Copy>(edit self, pixel: Pixel, take value: T) {
 
 pub fn Grid.all<T>(self, passes: fn(T) -> Bool) -> Bool { @cells.all(passes) }
 
+pub fn Grid.count<T>(self, passes: fn(T) -> Bool) -> Int { @cells.count(passes) }
+
 // Whether two pixels are the same one, or share a side or a corner.
 pub spec fn are_adjacent(a: Pixel, b: Pixel) -> Bool {
   -1 <= a.x - b.x <= 1 and -1 <= a.y - b.y <= 1

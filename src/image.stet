@@ -86,6 +86,12 @@ pub fn Image.is_saturated(self, pixel: Pixel) -> Bool {
   @counts.has(pixel) and @counts.at(pixel) >= @saturation
 }
 
+// Whether no unmasked count is below 0 and over a quarter are 0, as when a sky was cut off there.
+pub fn Image.looks_cut_off(self) -> Bool {
+  @counts.all(count => count.is_nan() or count >= 0.0)
+    and 4 * @counts.count(count => count == 0.0) > @counts.count(count => not count.is_nan())
+}
+
 // Digits beyond a count's twelfth are ignored, since a decimal fraction is never exact as a float.
 fn last_place_of(counts: Grid<F64>) -> F64 {
   var step = 1.0

@@ -18,3 +18,8 @@ test "the resolution is the last decimal place that's used" {
   expect Image(parse_grid("0 100.0 nan -7"), 1e9).resolution == 1.0
   expect Image(parse_grid("0.3 100.07"), 1e9).resolution.is_near(0.01, 1e-9)
 }
+
+test "an image looks cut off if over a quarter of its unmasked counts are 0, and none is lower" {
+  expect Image(parse_grid("0 0 1 2 3 4 5 nan nan"), 1e9).looks_cut_off()
+  expect not Image(parse_grid(each("0 0 1 2 3 4 5 6", "0 0 0 -0.001", "nan")), 1e9).looks_cut_off()
+}

@@ -88,8 +88,15 @@ fn read_image(options: Options) -> Image {
 }
 
 fn warn_about_sky(image: Image) {
-  if flat_border(image.counts) is some(count) {
+  border = flat_border(image.counts)
+  if border is some(count) {
     Log.line("starcat: the border is flat at {count}; if that's padding, pass --padding {count}")
+  }
+
+  // A frame of zeros would explain them, and has just been reported.
+  if border != 0.0 and image.looks_cut_off() {
+    doubt: LogLine = "if the sky was cut off there, sources may be false"
+    Log.line("starcat: over a quarter of the pixels are 0; {doubt}")
   }
 }
 
