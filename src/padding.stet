@@ -1,5 +1,7 @@
 // Padding is the blank frame around a scan: pixels of one count that reach the image's border.
-import ./grid { Grid, Pixel }
+part proofs/padding
+
+import ./grid { Grid, Pixel, are_adjacent }
 
 // The fewest equal pixels in a row that look like padding.
 const min_flat_pixels = 20
@@ -9,15 +11,57 @@ data Run { count: F64, length: Size }
 
 // Masks each pixel that has `count`, and is on the border or is joined to it by others that do.
 pub fn mask_padding(edit counts: Grid<F64>, count: F64) {
+  claim only_masks(counts, old counts, count)
+  claim spares_the_rest(counts, old counts, count)
+
+  // No padding is left.
+  claim every pixel: Pixel {
+    if has_count(counts, pixel, count) { not is_reached(counts, old counts, count, pixel) }
+  }
+
   // Spreading a step at a time keeps only the padding's rim in memory.
-  var rim = border_lines(counts).flat_map(line => line)
-  while not rim.is_empty() { rim = mask_rim(edit counts, count, rim) }
+  var rim = border_pixels(counts)
+  while not rim.is_empty() {
+    invariant only_masks(counts, old counts, count)
+    invariant spares_the_rest(counts, old counts, count)
+    invariant every pixel: Pixel {
+      if has_count(counts, pixel, count) {
+        rim.has(pixel) == is_reached(counts, old counts, count, pixel)
+      }
+    }
+
+    rim = mask_rim(edit counts, count, rim)
+  }
 }
 
 // Masks those of the pixels that have `count`, and returns their neighbors.
 fn mask_rim(edit counts: Grid<F64>, count: F64, rim: [Pixel]) -> List<Pixel> {
+  claim only_masks(counts, old counts, count)
+  claim every pixel: Pixel {
+    was_masked(counts, old counts, count, pixel)
+      == (rim.has(pixel) and has_count(old counts, pixel, count))
+  }
+
+  claim every pixel: Pixel {
+    result.has(pixel) == any other: Pixel {
+      other != pixel and are_adjacent(other, pixel) and was_masked(counts, old counts, count, other)
+    }
+  }
+
   var next = List<Pixel>()
-  for pixel in rim {
+  for at, pixel in rim {
+    invariant only_masks(counts, old counts, count)
+    invariant every each: Pixel {
+      was_masked(counts, old counts, count, each)
+        == (rim[..at].has(each) and has_count(old counts, each, count))
+    }
+
+    invariant every each: Pixel {
+      next.has(each) == any other: Pixel {
+        other != each and are_adjacent(other, each) and was_masked(counts, old counts, count, other)
+      }
+    }
+
     if counts.has(pixel) and counts.at(pixel) == count {
       counts.set(pixel, F64.nan())
       next.extend(pixel.neighbors())
@@ -25,6 +69,24 @@ fn mask_rim(edit counts: Grid<F64>, count: F64, rim: [Pixel]) -> List<Pixel> {
   }
 
   next
+}
+
+fn border_pixels(counts: Grid<F64>) -> List<Pixel> {
+  claim every pixel: Pixel {
+    if counts.has(pixel) { result.has(pixel) == is_outermost(counts, pixel) }
+  }
+
+  lines = border_lines(counts)
+  prove every pixel: Pixel {
+    if counts.has(pixel) and is_outermost(counts, pixel) {
+      lines[0][pixel.x] == pixel
+        or lines[1][pixel.x] == pixel
+        or lines[2][pixel.y] == pixel
+        or lines[3][pixel.y] == pixel
+    }
+  }
+
+  lines.flat_map(line => line)
 }
 
 // The count of the longest run on the border that looks like padding, if there is one.
