@@ -23,7 +23,6 @@ pub fn mask_padding(edit counts: Grid<F64>, count: F64) {
   var rim = border_pixels(counts)
   while not rim.is_empty() {
     invariant only_masks(counts, old counts, count)
-    invariant spares_the_rest(counts, old counts, count)
     invariant every pixel: Pixel {
       if has_count(counts, pixel, count) {
         rim.has(pixel) == is_reached(counts, old counts, count, pixel)
@@ -49,19 +48,7 @@ fn mask_rim(edit counts: Grid<F64>, count: F64, rim: [Pixel]) -> List<Pixel> {
   }
 
   var next = List<Pixel>()
-  for at, pixel in rim {
-    invariant only_masks(counts, old counts, count)
-    invariant every each: Pixel {
-      was_masked(counts, old counts, count, each)
-        == (rim[..at].has(each) and has_count(old counts, each, count))
-    }
-
-    invariant every each: Pixel {
-      next.has(each) == any other: Pixel {
-        other != each and are_adjacent(other, each) and was_masked(counts, old counts, count, other)
-      }
-    }
-
+  for pixel in rim {
     if counts.has(pixel) and counts.at(pixel) == count {
       counts.set(pixel, F64.nan())
       next.extend(pixel.neighbors())

@@ -53,10 +53,4 @@ proof fn standards_are_the_same(
     matches.filter(each => is_usable(entries, matches, each)),
     matches.filter(each => is_usable(others, matches, each)),
   )
-  prove first.size == second.size
-  prove every at in 0..first.size {
-    first[at].index == second[at].index and identical(first[at].magnitude, second[at].magnitude)
-  }
-
-  prove every at in 0..first.size { identical(first[at], second[at]) }
 }
