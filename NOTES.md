@@ -2,7 +2,7 @@
 
 ## Open questions about the spec
 - **What makes the catalog "searchable"?** It's taken to mean a table that other tools can query, so the command writes CSV, and has no search of its own.
-- **Should the scatter of poor references still count against a good one?** The fit is kept as the owner asked, so it does. But where good and poor references are mixed, that makes the magnitudes' errors too large, which strains rule 5: about 1.5 times for errors of 0.02 and 0.3, and over 3 times for 0 and 5. The alternative is to count only the scatter that the stated errors don't explain.
+- **Should the scatter of poor references still count against a good one?** The fit is kept as the owner asked, so it does. But where good and poor references are mixed, that makes the magnitudes' errors too large, which strains rule 5: about 1.5 times for errors of 0.02 and 0.3, and up to 3.5 times for 0 and 5. The alternative is to count only the scatter that the stated errors don't explain.
 
 ## Rules that must always hold
 1. Each detected pixel belongs to exactly one source.
