@@ -1,8 +1,7 @@
 # Notes
 
 ## Open questions about the spec
-- **What makes the catalog "searchable"?** It's taken to mean a table that other tools can query, so the command writes CSV, and has no search of its own.
-- **Should the scatter of poor references still count against a good one?** The fit is kept as the owner asked, so it does. But where good and poor references are mixed, that makes the magnitudes' errors too large, which strains rule 5: about 1.5 times for errors of 0.02 and 0.3, and up to 3.5 times for 0 and 5. The alternative is to count only the scatter that the stated errors don't explain.
+- **Is a catalog that's named twice searched twice?** Rule 11 is taken to say no, so a file is searched once, under the first of its names. A copy of it is another catalog.
 
 ## Rules that must always hold
 1. Each detected pixel belongs to exactly one source.
@@ -13,6 +12,9 @@
 6. A slope in the sky, or a star in a tile, isn't mistaken for a source's light or for noise.
 7. A run with `--padding` gives the same catalog and map as one whose mask covers the same pixels.
 8. A warning changes neither the catalog nor the exit code.
+9. A flagged star never sets the sky coordinates.
+10. `position_error` is about as large as the real error, anywhere on the sky, for an undistorted image.
+11. A search lists each entry that passes exactly once, and no other, also across `ra` 0 and at the poles.
 
 ## Other rules
 - Each tile's sky is a sloping plane. It leaves out masked and saturated pixels, those more than 3 sigmas from the plane, and those within 2 pixels of a bright outlier.
@@ -26,9 +28,17 @@
 - In a source's circle, a pixel that's outside the image, masked or another source's is replaced by the one opposite it. If that can't be read either, both are left out.
 - Two stars with no dip between them can set the scale, since they're one unflagged source.
 - A reference goes to the nearest source, even a flagged one. If several go to one source, they are ambiguous, and none is used.
-- In the fit, a reference's sigma is its own error or the scatter of all the usable references, whichever is larger. So poor references can outvote a good one.
+- In the scale's fit, a reference's sigma is its own error or the scatter of all the usable references, whichever is larger. So poor references can outvote a good one.
 - A reference is outlying if it's further from the median zero point than both 3 sigmas and 0.3 magnitudes divided by the number of usable references.
 - If references are given and none is usable, nothing is written.
+- A reference that has a `dec` and no `ra` is bad input, even if no reference has an `ra`.
+- In the sky fit's first round, a reference that has only `x` and `y` is matched too, so it can make another one ambiguous.
+- A reference that was misplaced in the first round is tried again in the second, at its own `x` and `y`. Only the second round's are counted as misplaced, and the zero point's line leaves them out of its counts.
+- A reference without `x` is unmatched if it's 90 degrees or more from the image's center.
+- References that can't be fitted at all, as when one is on the far side of the sky, count as having an infinite scatter.
+- The references' number and their distance from a line are checked before each refit, since a fit that fails either can't tell which is misplaced.
+- A search compares distances to a millionth of an arcsecond, so that rounding neither breaks a tie nor loses an entry that's exactly at the limit.
+- A search takes only files whose header is just what this program writes, and checks every cell of every row, even of one that it wouldn't list.
 - There's a warning if three or more detected pixels share the highest count, and it's below the saturation level.
 - For the flat border's warning, the middle third takes in each pixel that's even partly in it. A masked pixel there adds to its size, and has no count. Of runs that are equally long, the first is named, going by the top row, the bottom row, the left column and the right column.
 - These are refused: a count beyond 1e100, a reference magnitude outside -50 to 50, an image with no pixel that's neither masked nor saturated, and a map that would replace an input or the catalog, even one that's redirected with `<` or `>`.
