@@ -11,6 +11,7 @@ import ./photometry { Photometry }
 import ./shape { Centroid, Point, Shape }
 import ./sky { Sky }
 import ./sources { Source }
+import ./sphere { SkyPlace }
 
 pub fn parse_grid(text: Str) -> Grid<F64> {
   var reader = GridReader.new()
@@ -84,4 +85,9 @@ pub fn entry_at(x: F64, y: F64, flux: F64, flags: List<Flag> = []) -> Entry {
     light: Photometry { flux, flux_error: flux.abs() / 100.0, sky: 0.0 },
     flags,
   }
+}
+
+// Anywhere on the sky, with equal chances for equal areas.
+pub fn random_place(edit rng: random.Rng) -> SkyPlace {
+  SkyPlace { ra: 360.0 * rng.float(), dec: (2.0 * rng.float() - 1.0).asin().to_degrees() }
 }
