@@ -28,6 +28,49 @@ test "any other error is refused, with its column and line" {
   ) fails csv.RecordError { column: "magnitude_error", line: 3, .. }
 }
 
+test "a reference gives x and y, or ra and dec, or all four" {
+  cells = ["1", "2", "3", "4"].map(cell => each("", cell))
+  text = "x,y,ra,dec,magnitude\n1,2,,,9\n\n,,,,\n{cells.join(",")},9\n"
+  missing = match cells.join("") {
+    "12" | "34" | "1234" => ""
+    "" | "2" | "234" => "x"
+    "1" | "134" => "y"
+    "4" | "14" | "24" | "124" => "ra"
+    else => "dec"
+  }
+
+  references = parse_references(text) catch e {
+    expect "{e}".starts_with("{missing}: ") and "{e}".ends_with("on line 5")
+    return
+  }
+
+  expect missing == "" and references.size == 2
+}
+
+test "without an ra, the columns x and y are still needed" {
+  expect parse_references(each("", "magnitude\n", "y,dec,magnitude\n")) fails csv.RecordError {
+    column: "x",
+    line: 1,
+    ..,
+  }
+}
+
+test "references may do without the columns x and y" {
+  expect parse_references("dec,ra,magnitude\n-90,0,9\n 90 , 360 ,9\n") == [
+    Reference { ra: 0.0, dec: -90.0, magnitude: 9.0 },
+    Reference { ra: 360.0, dec: 90.0, magnitude: 9.0 },
+  ]
+}
+
+test "a place that isn't on the sky is refused, with its column and line" {
+  expect parse_references(
+    "ra,dec,magnitude\n{each("-0.001", "360.001", "nan", "inf", "5:34:32")},0,9\n"
+  ) fails csv.RecordError { column: "ra", line: 2, .. }
+  expect parse_references(
+    "ra,dec,magnitude\n0,{each("-90.001", "90.001", "nan")},9\n"
+  ) fails csv.RecordError { column: "dec", line: 2, .. }
+}
+
 type Place = Int where 0 <= it < 8
 
 test "matching agrees with a search of every entry" (
