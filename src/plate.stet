@@ -49,6 +49,14 @@ fn Layout.leverage(self, point: Point) -> F64 {
   1.0 / @size + @offset(point).dot(@slope_weights(point))
 }
 
+// The rms distance of the anchors' centers from the straight line that's nearest to them.
+pub fn distance_from_line(anchors: [Anchor]) -> F64 {
+  Layout { size, xx, xy, yy, .. } = Layout.of(anchors)
+
+  // For a straight line, rounding can leave the difference just below 0.
+  (max((xx + yy) / 2.0 - ((xx - yy) / 2.0).hypot(xy), 0.0) / size).sqrt()
+}
+
 // A linear map from the image to a plane. It takes the layout's mean to `middle`.
 type Mapping {
   plane: TangentPlane,
@@ -88,16 +96,16 @@ fn Mapping.variance_of(self, centroid: Centroid) -> F64 {
   (@per_x * centroid.x_error).length_squared() + (@per_y * centroid.y_error).length_squared()
 }
 
-// A plane in the midst of the anchors, however far off a few of them are.
-fn plane_amid(anchors: [Anchor]) -> TangentPlane {
+// A place in the midst of the anchors, however far off a few of them are.
+pub fn place_amid(anchors: [Anchor]) -> SkyPlace {
   along = [0, 1, 2].map(axis => median(anchors.map(anchor => anchor.direction.component(axis))))
-  TangentPlane.at(SkyPlace.toward(vec3(along[0], along[1], along[2])))
+  SkyPlace.toward(vec3(along[0], along[1], along[2]))
 }
 
 // The plane has to touch where the fit puts `center`, and the fit depends on the plane.
 fn centered_mapping(anchors: [Anchor], center: Point) -> Mapping? {
   layout = Layout.of(anchors)
-  var plane = plane_amid(anchors)
+  var plane = TangentPlane.at(place_amid(anchors))
   for _ in 0..max_moves {
     mapping = try Mapping.fit(anchors, layout, plane)
     spot = mapping.spot_of(center)
@@ -143,4 +151,10 @@ pub fn Plate.point_of(self, direction: Direction) -> Point? {
   offset = vec2(step.cross(per_y), per_x.cross(step)) / per_x.cross(per_y)
   if not offset.is_finite() { return none }
   Point { x: layout.mean.x + offset.x, y: layout.mean.y + offset.y }
+}
+
+// How much the sum of the squared misses would fall without this anchor, if the plane stayed put.
+pub fn Plate.saving_without(self, anchor: Anchor) -> F64 {
+  // If the others are on one line, the fit goes right through this one, and both sides are about 0.
+  @mapping.squared_miss(anchor) / max(1.0 - @mapping.layout.leverage(anchor.centroid.point), 1e-9)
 }
