@@ -3,9 +3,10 @@ part proofs/scale
 
 import ./catalog { Entry }
 import ./photometry { Photometry }
-import ./references { Reference, nearest_points }
-import ./shape { Point }
-import ./standards { Match, Selection, Standard, are_standards_of, is_usable, select_standards }
+import ./references { Reference }
+import ./standards {
+  Match, Selection, Standard, are_standards_of, is_usable, matches_of, places_of, select_standards,
+}
 import ./stats { median, robust_sigma }
 
 const outlier_sigmas = 3.0
@@ -48,24 +49,6 @@ pub fn calibrate(entries: [Entry], references: [Reference], match_radius: F64) -
   selection = select_standards(entries, matches_of(places_of(entries), references, match_radius))
   scale = if selection.standards.is_empty() { none } else { some(fit_scale(selection.standards)) }
   Calibration { scale, selection }
-}
-
-// Flagged entries take part in matching, or a flagged star's magnitude could be given to its
-// neighbor.
-fn places_of(entries: [Entry]) -> List<Point> { entries.map(entry => entry.centroid.point) }
-
-fn matches_of(points: [Point], references: [Reference], match_radius: F64) -> List<Match> {
-  claim result.size == references.size
-  claim every at, reference in references { identical(result[at].magnitude, reference.magnitude) }
-  claim every at, reference in references {
-    identical(result[at].magnitude_error, reference.magnitude_error else 0.0)
-  }
-
-  nearest = nearest_points(points, references, match_radius)
-  List.filled_by(references.size, at => {
-    Reference { magnitude, magnitude_error, .. } = references[at]
-    Match { index: nearest[at], magnitude, magnitude_error: magnitude_error else 0.0 }
-  })
 }
 
 // A source with no flux has no magnitude.

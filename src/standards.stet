@@ -1,22 +1,55 @@
-// Decides which reference stars may set the brightness scale.
+// Decides which reference stars may set the brightness scale and the sky coordinates.
 import ./catalog { Entry }
-import ./references { Magnitude, MagnitudeError }
+import ./references { Magnitude, MagnitudeError, Reference, nearest_points }
+import ./shape { Point }
+import ./sphere { SkyPlace }
 
-// An entry whose magnitude is known. The scale is fitted to these and to nothing else, and only
-// this module can make one.
+// An entry whose magnitude is known, and maybe its place on the sky. The scale and the sky
+// coordinates are fitted to these and to nothing else, and only this module can make one.
 pub type Standard {
   pub readonly index: Int,
   pub readonly entry: Entry,
   pub readonly magnitude: Magnitude,
   pub readonly magnitude_error: MagnitudeError,
+  pub readonly place: SkyPlace?,
 }
   claim @entry.flags.is_empty()
 
-// A reference star's magnitude and its stated error, and the index of the entry at its place.
-pub data Match { index: Int?, magnitude: Magnitude, magnitude_error: MagnitudeError }
+// What's known of a reference star, and the index of the entry that it falls on.
+pub data Match {
+  index: Int?,
+  magnitude: Magnitude,
+  magnitude_error: MagnitudeError,
+  place: SkyPlace?,
+}
 
 // The standards, and how many references were passed over for each reason.
 pub data Selection { standards: List<Standard>, unmatched: Int, flagged: Int, ambiguous: Int }
+
+// Flagged entries take part in matching, or a flagged star's magnitude could be given to its
+// neighbor.
+pub fn places_of(entries: [Entry]) -> List<Point> { entries.map(entry => entry.centroid.point) }
+
+pub fn matches_of(points: [Point], references: [Reference], match_radius: F64) -> List<Match> {
+  claim result.size == references.size
+  claim every at, reference in references { identical(result[at].magnitude, reference.magnitude) }
+  claim every at, reference in references {
+    identical(result[at].magnitude_error, reference.magnitude_error else 0.0)
+  }
+
+  claim every at, reference in references { identical(result[at].place, reference.place()) }
+
+  nearest = nearest_points(points, references, match_radius)
+  List.filled_by(references.size, at => {
+    Reference { magnitude, magnitude_error, .. } = references[at]
+    Match {
+      index: nearest[at],
+      magnitude,
+      magnitude_error: magnitude_error else 0.0,
+      place: references[at].place(),
+    }
+  })
+}
 
 // Whether a reference falls on an unflagged entry, and no other reference does.
 pub spec fn is_usable(entries: [Entry], matches: [Match], candidate: Match) -> Bool {
@@ -33,6 +66,7 @@ pub spec fn are_standards_of(standards: [Standard], entries: [Entry], matches: [
       index: standard.index,
       magnitude: standard.magnitude,
       magnitude_error: standard.magnitude_error,
+      place: standard.place,
     }),
     matches.filter(each => is_usable(entries, matches, each)),
   )
@@ -56,7 +90,7 @@ pub fn select_standards(entries: [Entry], matches: [Match]) -> Selection {
   }
 
   var selection = Selection { standards: [], unmatched: 0, flagged: 0, ambiguous: 0 }
-  for Match { index: found, magnitude, magnitude_error } in matches {
+  for Match { index: found, magnitude, magnitude_error, place } in matches {
     invariant every standard in selection.standards {
       0 <= standard.index < entries.size and identical(standard.entry, entries[standard.index])
     }
@@ -66,7 +100,7 @@ pub fn select_standards(entries: [Entry], matches: [Match]) -> Selection {
       some(index) if not entries[index].flags.is_empty() => selection.flagged += 1
       some(index) if match_counts[index] > 1 => selection.ambiguous += 1
       some(index) => {
-        standard = Standard { index, entry: entries[index], magnitude, magnitude_error }
+        standard = Standard { index, entry: entries[index], magnitude, magnitude_error, place }
         selection.standards.push(standard)
       }
     }

@@ -1,0 +1,58 @@
+// Finds where the image lies on the sky, and with that, where the references lie in the image.
+import ./catalog { Entry }
+import ./misplaced { Fit, fit_anchors }
+import ./plate { Anchor, Plate }
+import ./references { Reference }
+import ./shape { Point }
+import ./standards { Standard, matches_of, places_of, select_standards }
+
+// `references` are those that may set the scale: all but the misplaced, with pixels for each that
+// can have them.
+pub data Solution { fit: Fit, references: List<Reference> }
+
+// `center` is the image's.
+pub fn solve(
+  entries: [Entry],
+  references: [Reference],
+  center: Point,
+  match_radius: F64,
+) -> Solution {
+  points = places_of(entries)
+  first_matches = matches_of(points, references, match_radius)
+  first = fit_standards(select_standards(entries, first_matches).standards, center, match_radius)
+
+  placed = references.map(reference => with_pixels(reference, first.plate))
+  matches = matches_of(points, placed, match_radius)
+  fit = fit_standards(select_standards(entries, matches).standards, center, match_radius)
+
+  // A misplaced reference was its entry's only match, so leaving it out changes no other's use.
+  var kept = List<Reference>()
+  for at, reference in placed {
+    if not (matches[at].index is some(index) and fit.misplaced.has(index)) { kept.push(reference) }
+  }
+
+  Solution { fit, references: kept }
+}
+
+// The fit's `misplaced` has the indexes of entries.
+fn fit_standards(standards: [Standard], center: Point, match_radius: F64) -> Fit {
+  var anchors = List<Anchor>(), indexes = List<Int>()
+  for standard in standards {
+    place = standard.place else continue
+    anchors.push(Anchor { centroid: standard.entry.centroid, direction: place.direction() })
+    indexes.push(standard.index)
+  }
+
+  fit = fit_anchors(anchors, center, match_radius)
+  Fit { ..fit, misplaced: Set.of(fit.misplaced.map(at => indexes[at])) }
+}
+
+fn with_pixels(reference: Reference, plate: Plate) -> Reference {
+  if reference.x is none
+      and reference.place() is some(place)
+      and plate.point_of(place.direction()) is some(point) {
+    return Reference { ..reference, x: point.x, y: point.y }
+  }
+
+  reference
+}
