@@ -2,6 +2,7 @@
 import cli
 import io
 import system
+import ./astrometry { Solution, solve }
 import ./catalog { Entry, Settings, flat_top, make_catalog }
 import ./deblend { Fraction }
 import ./field { Field }
@@ -12,12 +13,13 @@ import ./padding { flat_border, mask_padding }
 import ./references { Reference, parse_references }
 import ./report
 import ./scale { Scale, calibrate }
+import ./shape { Point }
 import ./sky { Sky, TileSize }
 
 // Finds the stars in a grid of pixel counts, and prints a catalog of them as CSV.
 data Options {
   image: cli.FileOrDash,  // a line of numbers for each row of pixels, or - for standard input
-  references: cli.File?,  // a CSV of x, y, magnitude and any magnitude_error, to set the scale
+  references: cli.File?,  // a CSV of stars' magnitude, and their x and y, ra and dec, or both
   mask: cli.File?,  // a grid of the same size, which is 0 for each good pixel
   padding: F64?,  // the count of a blank frame, which is masked where it's joined to the border
   map: cli.File?,  // where to save a grid that has the id of each pixel's source
@@ -47,6 +49,7 @@ Options is cli.Cli {
 
 table Problem | exit_code: u8 {
   no_scale    | 1
+  no_sky_fit  | 1
   bad_input   | 2
   output_lost | 3
 }
@@ -105,6 +108,23 @@ fn read_references(file: cli.File) -> List<Reference> {
   parse_references(text) catch e { fail bad_input(file.text(), "{e}") }
 }
 
+// There's none if no reference has a place on the sky.
+fn fit_sky(
+  entries: [Entry],
+  references: [Reference],
+  image: Image,
+  match_radius: F64,
+) -> Solution? {
+  if references.all(reference => reference.ra is none) { return none }
+  center = Point { x: F64(image.counts.width - 1) / 2.0, y: F64(image.counts.height - 1) / 2.0 }
+  solution = solve(entries, references, center, match_radius) catch e {
+    fail Failure { problem: :no_sky_fit, message: report.no_fit_summary(e) }
+  }
+
+  Log.line("starcat: {system.unquoted_line(report.fit_summary(solution.fit))}")
+  solution
+}
+
 fn set_scale(entries: [Entry], references: [Reference], match_radius: F64) -> Scale {
   calibration = calibrate(entries, references, match_radius)
   summary = report.calibration_summary(calibration)
@@ -142,7 +162,7 @@ fn save_map(path: Path, entries: [Entry], image: Image) {
 fn run(options: Options) {
   // The rules are proved of `make_catalog` and `calibrate`, so nothing may come between those and
   // what's written.
-  claim before report.catalog_csv(entries, scale) {
+  claim before report.catalog_csv(entries, scale, _) {
     any make_catalog returned made { identical(entries, made) }
       and (scale is none or any calibrate(given, _, _) returned calibration {
         identical(given, entries) and identical(calibration.scale, scale)
@@ -153,7 +173,7 @@ fn run(options: Options) {
     any make_catalog returned made { identical(entries, made) }
   }
 
-  claim before report.catalog_csv(_, scale) { (scale is none) == (options.references is none) }
+  claim before report.catalog_csv(_, scale, _) { (scale is none) == (options.references is none) }
   claim before io.save(_, _) { check_map_name returned _ }
 
   check_map_name(options)
@@ -173,9 +193,12 @@ fn run(options: Options) {
     Log.line("starcat: stars are flat at {count}; if they're saturated, pass --saturation {count}")
   }
 
-  scale = references.map(stars => set_scale(entries, stars, options.match_radius))
+  solution = fit_sky(entries, references else [], field.image, options.match_radius)
+  scale = references.map(
+    stars => set_scale(entries, solution?.references else stars, options.match_radius)
+  )
   if options.map is some(file) { save_map(file.path(), entries, field.image) }
-  io.with_stdout(add => add(report.catalog_csv(entries, scale))) catch e {
+  io.with_stdout(add => add(report.catalog_csv(entries, scale, solution?.fit.plate))) catch e {
     fail Failure { problem: :output_lost, message: "the catalog is incomplete: {e}" }
   }
 }

@@ -570,3 +570,129 @@ test "that warning is left out if the flat border's names 0, and only then" with
       == flat_border_warning("3") + cut_off_warning
   })
 }
+
+const ten_stars: Str = embed "../test/plates/ten_stars.txt"
+const across_ra_0: Str = embed "../test/catalogs/across_ra_0.csv"
+const around_pole: Str = embed "../test/catalogs/around_pole.csv"
+const one_misplaced: Str = embed "../test/catalogs/one_misplaced.csv"
+
+fn run_with_places(rows: Str, options: Str = "") -> CommandResult {
+  write_file("known", "x,y,ra,dec,magnitude\n{rows}\n")
+  run_command("- --references known --saturation 20000 {options}", input: ten_stars)
+}
+
+test "each entry gets its place on the sky, also across ra 0" with scenarios {
+  references = """
+    9,9,0.018203,20.498456,12.11
+    61,9,359.995342,20.48653,11.8
+    11,46,0.008115,20.513503,12.39
+    61,46,359.986453,20.501516,12.75
+    36,27,0.001423,20.499142,7.99
+    69,27,359.986948,20.492404,12.55
+    34,46,,,12.24
+    """
+  with_tool(() => {
+    expect run_with_places(references) == CommandResult {
+      stdout: across_ra_0,
+      stderr: "starcat: sky fit from 4 reference stars, scatter 0.0416 arcseconds (0 misplaced)\n"
+        + "starcat: zero point 21.9881 +/- 0.01 from 5 reference stars "
+        + "(0 unmatched, 2 flagged, 0 ambiguous, 0 outlying)\n",
+    }
+  })
+}
+
+test "references without pixels are placed, and set the scale too, also around a pole"
+    with scenarios {
+  references = """
+    9,9,28.11084,89.983932,12.11
+    61,9,127.9537,89.978645,11.8
+    11,46,298.473084,89.986528,12.39
+    61,46,186.601562,89.980274,12.75
+    ,,87.323145,89.987045,12.55
+    ,,2.614094,89.995588,12.99
+    ,,231.026345,89.990524,12.24
+    ,,140.406002,89.995597,7.99
+    ,,334.142224,-89.987677,13.31
+    ,,155.652333,89.93241,11
+    """
+  with_tool(() => {
+    expect run_with_places(references) == CommandResult {
+      stdout: around_pole,
+      stderr: "starcat: sky fit from 7 reference stars, scatter 0.284 arcseconds (0 misplaced)\n"
+        + "starcat: zero point 21.9918 +/- 0.0091 from 7 reference stars "
+        + "(2 unmatched, 1 flagged, 0 ambiguous, 0 outlying)\n",
+    }
+  })
+}
+
+test "a misplaced reference sets neither the sky coordinates nor the scale" with scenarios {
+  references = """
+    9,9,83.811456,-5.38714,12.11
+    35,8,83.818346,-5.384781,12.55
+    61,9,83.825354,5.383084,11.8
+    11,46,83.814935,-5.397001,12.39
+    61,46,83.828193,-5.392765,12.75
+    34,46,83.821243,-5.395026,12.24
+    """
+  with_tool(() => {
+    expect run_with_places(references) == CommandResult {
+      stdout: one_misplaced,
+      stderr: "starcat: sky fit from 5 reference stars, scatter 0.0314 arcseconds (1 misplaced)\n"
+        + "starcat: zero point 21.9923 +/- 0.019 from 5 reference stars "
+        + "(0 unmatched, 0 flagged, 0 ambiguous, 0 outlying)\n",
+    }
+  })
+}
+
+test "nothing is written if too few references give both pixels and places" with scenarios {
+  references = """
+    9,9,83.811574,-5.386812,12.11
+    61,9,83.825619,-5.383296,11.8
+    11,46,83.814667,-5.3968,12.39
+    36,27,83.820174,-5.389896,7.99
+    ,,83.81855,-5.384721,12.55
+    ,,83.828079,-5.393079,12.75
+    ,,83.821047,-5.39507,12.24
+    """
+  with_tool(() => {
+    expect run_with_places(references, "--map map")
+      == refusal(1, "no sky fit from 3 usable reference stars, since it needs 4 (0 misplaced)")
+    expect read_file("map") is none
+  })
+}
+
+test "a reference with an ra needs a dec" with scenarios {
+  references = """
+    9,9,83.811574,-5.386812,12.11
+    61,9,83.825619,-5.383296,11.8
+    11,46,83.814667,-5.3968,12.39
+    61,46,83.828079,,12.75
+    34,46,83.821047,-5.39507,12.24
+    """
+  with_tool(() => {
+    expect run_with_places(references) == refusal(2, "known: dec: is needed with ra, on line 5")
+  })
+}
+
+test "references whose stars are in a line give no catalog" with scenarios {
+  sky = "1 ".repeat(25) + "\n"
+  stars = [900, 800, 700, 600].map(peak => "1 1 90 {peak} 90 1 ").join("")
+  image = sky.repeat(3) + "1 {stars}\n" + sky.repeat(3)
+  with_tool(() => {
+    write_file("known", "x,y,ra,dec,magnitude\n4,3,1,0,9\n10,3,2,0,9\n16,3,3,0,9\n22,3,4,0,9\n")
+    expect run_command("- --radius 2 --references known", input: image) == refusal(
+      1,
+      "no sky fit from 4 usable reference stars, since they're within a pixel of a straight line "
+        + "(0 misplaced)",
+    )
+  })
+}
+
+test "columns for places change nothing while they're empty" with scenarios {
+  with_tool(() => {
+    write_file("pixels", "x,y,magnitude\n9,9,12.11\n")
+    run = run_with_places("9,9,,,12.11")
+    expect run.stdout.starts_with(header)
+    expect run == run_command("- --references pixels --saturation 20000", input: ten_stars)
+  })
+}

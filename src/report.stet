@@ -3,14 +3,18 @@ import csv
 import printf
 import ./catalog { Entry }
 import ./grid { Pixel }
+import ./misplaced { Fit, NoFit }
 import ./photometry { Photometry }
+import ./plate { Plate, Position }
 import ./scale { Calibration, Estimate, Scale }
 import ./sources { Owners }
 
 // The significant digits of a count, unless its error calls for more.
 const count_digits = 7
 
-type Column =
+const degree_places = 7
+
+pub type Column =
   | id
   | x
   | y
@@ -27,19 +31,25 @@ type Column =
   | angle
   | sets_scale
   | flags
+  | ra
+  | dec
+  | position_error
 
-// Entries are numbered from 1. Without a scale, their magnitudes are left empty.
-pub fn catalog_csv(entries: [Entry], scale: Scale?) -> Text {
+// Entries are numbered from 1. Without a scale, their magnitudes are left empty. Without a plate,
+// the columns end with the flags.
+pub fn catalog_csv(entries: [Entry], scale: Scale?, plate: Plate? = none) -> Text {
+  columns = Column.all.filter(column => plate is not none or Int(column) <= Int(Column.flags))
   var writer = csv.Writer.for_programs(',', line_ending: :lf)
-  writer.write_row(Column.all.map(column => "{column.name}"))
+  writer.write_row(columns.map(column => "{column.name}"))
   for index, entry in entries {
-    writer.write_row(Column.all.map(column => cell(column, index, entry, scale)))
+    position = plate.map(known => known.position_of(entry.centroid))
+    writer.write_row(columns.map(column => cell(column, index, entry, scale, position)))
   }
 
   writer.take_text()
 }
 
-fn cell(column: Column, index: Int, entry: Entry, scale: Scale?) -> Text {
+fn cell(column: Column, index: Int, entry: Entry, scale: Scale?, position: Position?) -> Text {
   magnitude = if scale is some(known) { known.magnitude_of(entry.light) } else { none }
   match column {
     :id => "{index + 1}"
@@ -58,6 +68,9 @@ fn cell(column: Column, index: Int, entry: Entry, scale: Scale?) -> Text {
     :angle => fixed(entry.shape.angle, 1)
     :sets_scale => if scale is some(known) and known.set_by.has(index) { "1" } else { "0" }
     :flags => entry.flags.map(flag => "{flag.name}").join(" ")
+    :ra => position.map(known => ra_text(known.place.ra)) else ""
+    :dec => position.map(known => fixed(known.place.dec, degree_places)) else ""
+    :position_error => position.map(known => error_text(known.error)) else ""
   }
 }
 
@@ -88,6 +101,26 @@ pub fn calibration_summary(calibration: Calibration) -> Text {
   "zero point {zero_point} from {used} ({passed_over}, {outlying} outlying)"
 }
 
+pub fn fit_summary(fit: Fit) -> Text {
+  "sky fit from {fit.used} reference stars, scatter {error_text(fit.plate.scatter)} arcseconds "
+    + "({fit.misplaced.size} misplaced)"
+}
+
+pub fn no_fit_summary(no_fit: NoFit) -> Text {
+  usable = no_fit.left.with_noun("usable reference star", "usable reference stars")
+  reason = match no_fit.shortfall {
+    :too_few => "it needs 4"
+    :in_line => "they're within a pixel of a straight line"
+  }
+
+  "no sky fit from {usable}, since {reason} ({no_fit.misplaced} misplaced)"
+}
+
+// Rounding comes first, since it can reach 360.
+fn ra_text(ra: F64) -> Text {
+  fixed(ra.round_to(degree_places).floor_mod(360.0), degree_places)
+}
+
 // Uses more than `least_places` if the error is smaller than the last of them.
 fn measured(value: F64, error: F64, least_places: Int) -> Text {
   fixed(value, (-error.log10()).ceil().to_int_clamped(least_places, 15))
@@ -107,3 +140,4 @@ fn error_text(error: F64) -> Text { printf.format_double(error, 'g', 3) }
 fn fixed(value: F64, places: Int) -> Text { (value.round_to(places) + 0.0).to_fixed(places) }
 
 expect fixed(-0.001, 1) == "0.0"
+expect ra_text(359.99999994) == "359.9999999" and ra_text(359.99999996) == "0.0000000"
