@@ -4,6 +4,7 @@ import io
 import system
 import ./astrometry { Solution, solve }
 import ./catalog { Entry, Settings, flat_top, make_catalog }
+import ./catalog_reader { CatalogError, CatalogReader, Row }
 import ./deblend { Fraction }
 import ./field { Field }
 import ./grid { Grid }
@@ -13,12 +14,14 @@ import ./padding { flat_border, mask_padding }
 import ./references { Reference, parse_references }
 import ./report
 import ./scale { Scale, calibrate }
+import ./search { Cone, Hit, Query, hits_in, sort_nearest_first, write_hits }
 import ./shape { Point }
 import ./sky { Sky, TileSize }
+import ./sphere { SkyPlace }
 
 // Finds the stars in a grid of pixel counts, and prints a catalog of them as CSV.
 data Options {
-  image: cli.FileOrDash,  // a line of numbers for each row of pixels, or - for standard input
+  image: cli.FileOrDash?,  // a line of numbers for each row of pixels, or - for standard input
   references: cli.File?,  // a CSV of stars' magnitude, and their x and y, ra and dec, or both
   mask: cli.File?,  // a grid of the same size, which is 0 for each good pixel
   padding: F64?,  // the count of a blank frame, which is masked where it's joined to the border
@@ -31,6 +34,7 @@ data Options {
   radius: Positive = 5.0,  // the radius of the circle that light is measured in, in pixels
   gain: Positive = 1.0,  // electrons for each count
   match_radius: Positive = 2.0,  // how far a reference star may be from its source, in pixels
+  command: Command?,
 }
 
 type Area = Int where it >= 1
@@ -44,8 +48,36 @@ Options is cli.Cli {
   mask as "--mask FILE",
   padding as "--padding COUNT",
   map as "--map FILE",
-  saturation as "--saturation COUNT"
+  saturation as "--saturation COUNT",
+  command as "COMMAND"
 }
+
+type Command =
+  | search(catalogs: Catalogs, SearchOptions)  // search saved catalogs (see search --help)
+
+type Catalogs = List<cli.File> where it.size > 0
+
+data SearchOptions {
+  near: SkyPlace?,      // the place to search around, in degrees
+  within: Arcseconds?,  // how far from that place an entry may be
+  brighter_than: F64?,  // the magnitude that an entry has to be below
+  unflagged: Bool,      // list only entries that have no flags
+} where (near is none) == (within is none), "--near and --within each need the other"
+
+type Arcseconds = F64 where it > 0.0, "has to be above 0"
+
+SearchOptions is cli.Cli {
+  near as "--near RA,DEC",
+  within as "--within ARCSECONDS",
+  brighter_than as "--brighter-than MAGNITUDE"
+}
+
+type SearchAlone =
+  | search(catalogs: Names, SearchOptions)  // Lists the saved entries that pass every option given.
+
+type Names = List<Text> where it.size > 0
+
+SearchAlone is cli.Cli
 
 table Problem | exit_code: u8 {
   no_scale    | 1
@@ -77,8 +109,8 @@ fn read_grid(path: Path?, name: Str) -> Grid<F64> {
   }
 }
 
-fn read_image(options: Options) -> Image {
-  var counts = read_grid(options.image.path(), options.image.text())
+fn read_image(image_file: cli.FileOrDash, options: Options) -> Image {
+  var counts = read_grid(image_file.path(), image_file.text())
 
   // This comes first, since padding is joined to the border even through what the mask covers.
   if options.padding is some(count) { mask_padding(edit counts, count) }
@@ -133,22 +165,22 @@ fn set_scale(entries: [Entry], references: [Reference], match_radius: F64) -> Sc
   scale
 }
 
-fn is_an_input(output: Path, options: Options) -> Bool {
-  io.is_same_file(output, options.image.path() else "/dev/stdin")
+fn is_an_input(output: Path, image_file: cli.FileOrDash, options: Options) -> Bool {
+  io.is_same_file(output, image_file.path() else "/dev/stdin")
     or (options.mask is some(mask) and io.is_same_file(output, mask.path()))
     or (options.references is some(references) and io.is_same_file(output, references.path()))
 }
 
 // What saving the map at `path` would destroy. A pipe or a device is written to, and not replaced.
-fn lost_to_map(path: Path, options: Options) -> Str? {
+fn lost_to_map(path: Path, image_file: cli.FileOrDash, options: Options) -> Str? {
   if io.stat(path)?.kind != :file { return none }
-  if is_an_input(path, options) { return "an input" }
+  if is_an_input(path, image_file, options) { return "an input" }
   if io.is_same_file(path, "/dev/stdout") { "the catalog" } else { none }
 }
 
-fn check_map_name(options: Options) {
+fn check_map_name(image_file: cli.FileOrDash, options: Options) {
   file = options.map else return
-  lost = lost_to_map(file.path(), options) catch e { fail unreadable(e) }
+  lost = lost_to_map(file.path(), image_file, options) catch e { fail unreadable(e) }
   if lost is some(what) { fail bad_input(file.text(), "the map would replace {what}") }
 }
 
@@ -159,7 +191,7 @@ fn save_map(path: Path, entries: [Entry], image: Image) {
   }
 }
 
-fn run(options: Options) {
+fn run(image_file: cli.FileOrDash, options: Options) {
   // The rules are proved of `make_catalog` and `calibrate`, so nothing may come between those and
   // what's written.
   claim before report.catalog_csv(entries, scale, _) {
@@ -176,10 +208,10 @@ fn run(options: Options) {
   claim before report.catalog_csv(_, scale, _) { (scale is none) == (options.references is none) }
   claim before io.save(_, _) { check_map_name returned _ }
 
-  check_map_name(options)
+  check_map_name(image_file, options)
   references = options.references.map(file => read_references(file))
-  image = read_image(options)
-  sky = Sky.estimate(image, options.tile) catch e { fail bad_input(options.image.text(), "{e}") }
+  image = read_image(image_file, options)
+  sky = Sky.estimate(image, options.tile) catch e { fail bad_input(image_file.text(), "{e}") }
   warn_about_sky(image)
   field = Field { image, sky, threshold: options.threshold, gain: options.gain }
   settings = Settings {
@@ -203,10 +235,72 @@ fn run(options: Options) {
   }
 }
 
+fn read_catalog(file: cli.File) -> List<Row> {
+  var reader = CatalogReader.new()
+  {
+    io.reader(file.path()).each_line(line => reader.add_line(line))
+    reader.finish()
+  } catch e {
+    fail match e {
+      CatalogError(damage) => bad_input(file.text(), "{damage}")
+      io.Error(failure) => unreadable(failure)
+    }
+  }
+}
+
+fn SearchOptions.cone(self) -> Cone? { Cone { center: try @near, radius: try @within } }
+
+fn run_search(catalogs: [cli.File], options: SearchOptions) {
+  query = Query {
+    cone: options.cone(),
+    brighter_than: options.brighter_than,
+    unflagged: options.unflagged,
+  }
+
+  var hits = List<Hit>(), searched = Set<(Int, Int)>()
+  for at, file in catalogs {
+    // A file that's named twice would have its entries listed twice.
+    stat = io.stat(file.path()) catch e { fail unreadable(e) }
+    if stat is some(found) and not searched.add((found.device, found.inode)) { continue }
+    hits.append(hits_in(at, read_catalog(file), query))
+  }
+
+  sort_nearest_first(edit hits)
+  names = catalogs.map(file => "{file.text()}")
+  io.with_stdout(add => write_hits(hits, names, row => add(system.raw_name_bytes(row)))) catch e {
+    fail Failure { problem: :output_lost, message: "the list is incomplete: {e}" }
+  }
+}
+
+fn run_command_line() {
+  // `Options` would let a search have the image's options, and would show them in its help.
+  words = Env.args()
+  is_search = words.first() is some(word) and word == "search"
+  if is_search {
+    _ = cli.parse<SearchAlone>("starcat", words.map(word => word[..]))
+  }
+
+  options = cli.read<Options>("starcat")
+  if options.command is some(:search(catalogs, search_options)) {
+    if not is_search {
+      fail cli.invalid("starcat", "search has to come before any option")
+    }
+
+    run_search(catalogs, search_options)
+  } else {
+    image_file =
+      options.image else fail cli.invalid("starcat", "too few arguments for IMAGE: expected 1")
+    run(image_file, options)
+  }
+}
+
 fn main() -> u8 {
-  options = cli.read<Options>("starcat") catch e { return cli.report(e) }
-  run(options) catch e {
-    return io.report(e.problem.exit_code, "starcat: {system.unquoted_line(e.message)}")
+  run_command_line() catch e {
+    return match e {
+      cli.Error(mistake) => cli.report(mistake)
+      Failure { problem, message } =>
+        io.report(problem.exit_code, "starcat: {system.unquoted_line(message)}")
+    }
   }
 
   0

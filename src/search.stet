@@ -1,5 +1,7 @@
 // Chooses the entries that a search lists, and their order.
+import csv
 import ./catalog_reader { Row }
+import ./report { Column }
 import ./sphere { SkyPlace }
 
 // Distances are compared in whole steps. Otherwise rounding would break ties, and lose entries that
@@ -46,4 +48,17 @@ fn steps_in(arcseconds: F64) -> Int {
 // Hits that are equally near, or have no distance, keep their order.
 pub fn sort_nearest_first(edit hits: List<Hit>) {
   hits.sort_by_int(hit => steps_in(hit.distance else 0.0))
+}
+
+// Passes the CSV to `add` a row at a time. `names` are the catalogs'.
+pub fn write_hits<E>(hits: [Hit], names: [Text], add: fn(Str) fails E) {
+  var writer = csv.Writer.for_programs(',', line_ending: :lf)
+  writer.write_row(["catalog", "distance"] + Column.all.map(column => "{column.name}"))
+  add(writer.take_text())
+  for hit in hits {
+    writer.write_cell(names[hit.catalog])
+    writer.write_cell(hit.distance.map(distance => distance.to_fixed(3)) else "")
+    for cell in hit.cells.split(',') { writer.write_cell(cell) }
+    add(writer.take_text())
+  }
 }

@@ -7,6 +7,22 @@ pub type Declination = F64 where -90.0 <= it <= 90.0, "has to be from -90 to 90"
 // Both are in degrees.
 pub data SkyPlace { ra: RightAscension, dec: Declination }
 
+pub SkyPlace is Shown {
+  fn text(self) -> Text { "{@ra},{@dec}" }
+}
+
+pub SkyPlace is FromText {
+  misfit = "has to be RA,DEC in degrees, from 0 to 360 and from -90 to 90"
+
+  fn read(text: Str) -> SkyPlace? {
+    (ra, dec) = text.cut(',')
+    SkyPlace {
+      ra: try RightAscension.of(try ra.trim().to_float()),
+      dec: try Declination.of(try dec?.trim().to_float()),
+    }
+  }
+}
+
 // A vector from the center of the sphere. Its length doesn't matter.
 pub type Direction = Vec3<F64>
 
