@@ -1,10 +1,13 @@
 // Finds where the image lies on the sky, and with that, where the references lie in the image.
+part proofs/astrometry
+
 import ./catalog { Entry }
 import ./misplaced { Fit, fit_anchors }
 import ./plate { Anchor, Plate }
 import ./references { Reference }
+import ./scale { differ_only_where_flagged, standards_are_the_same }
 import ./shape { Point }
-import ./standards { Standard, matches_of, places_of, select_standards }
+import ./standards { Match, Standard, matches_of, places_of, select_standards }
 
 // `references` are those that may set the scale: all but the misplaced, with pixels for each that
 // can have them.

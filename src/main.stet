@@ -192,13 +192,19 @@ fn save_map(path: Path, entries: [Entry], image: Image) {
 }
 
 fn run(image_file: cli.FileOrDash, options: Options) {
-  // The rules are proved of `make_catalog` and `calibrate`, so nothing may come between those and
-  // what's written.
+  // The rules are proved of `make_catalog`, `solve` and `calibrate`, so nothing may come between
+  // those and what's written.
   claim before report.catalog_csv(entries, scale, _) {
     any make_catalog returned made { identical(entries, made) }
       and (scale is none or any calibrate(given, _, _) returned calibration {
         identical(given, entries) and identical(calibration.scale, scale)
       })
+  }
+
+  claim before report.catalog_csv(entries, _, plate) {
+    plate is none or any solve(given, _, _, _) returned solution {
+      identical(given, entries) and identical(some(solution.fit.plate), plate)
+    }
   }
 
   claim before report.source_map(entries, _, _) {

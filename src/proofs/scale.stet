@@ -34,7 +34,7 @@ pub proof fn flagged_stars_never_move_the_scale(
   }
 }
 
-proof fn standards_are_the_same(
+pub proof fn standards_are_the_same(
   entries: [Entry],
   others: [Entry],
   matches: [Match],
