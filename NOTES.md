@@ -1,6 +1,7 @@
 # Notes
 
 ## Open questions about the spec
+- **Should a sky fit that nothing checks be refused?** The ticket's rules are followed, and with few references they can break rule 10. With four that are poorer than their centers, the real errors are about twice the stated ones. Worse, a reference that's degrees off is kept if the others are nearly in a line, and two that are wrong alike can push out good ones (about 1 fit in 40, for two of six or eight). The catalog is then far off, with exit code 0. The alternatives are to ask for more references, or to refuse a fit whose pixels are far from square.
 - **Is a catalog that's named twice searched twice?** Rule 11 is taken to say no, so a file is searched once, under the first of its names. A copy of it is another catalog.
 
 ## Rules that must always hold
@@ -38,6 +39,7 @@
 - References that can't be fitted at all, as when one is on the far side of the sky, count as having an infinite scatter.
 - The references' number and their distance from a line are checked before each refit, since a fit that fails either can't tell which is misplaced.
 - A search compares distances to a millionth of an arcsecond, so that rounding neither breaks a tie nor loses an entry that's exactly at the limit.
+- `search` has to be the first argument, and takes none of the image's options.
 - A search takes only files whose header is just what this program writes, and checks every cell of every row, even of one that it wouldn't list.
 - There's a warning if three or more detected pixels share the highest count, and it's below the saturation level.
 - For the flat border's warning, the middle third takes in each pixel that's even partly in it. A masked pixel there adds to its size, and has no count. Of runs that are equally long, the first is named, going by the top row, the bottom row, the left column and the right column.
