@@ -22,7 +22,7 @@ import ./sphere { SkyPlace }
 // Finds the stars in a grid of pixel counts, and prints a catalog of them as CSV.
 data Options {
   image: cli.FileOrDash?,  // a line of numbers for each row of pixels, or - for standard input
-  references: cli.File?,  // a CSV of stars' magnitude, and their x and y, ra and dec, or both
+  references: cli.File?,  // a CSV of x,y or ra,dec or both, magnitude and any magnitude_error
   mask: cli.File?,  // a grid of the same size, which is 0 for each good pixel
   padding: F64?,  // the count of a blank frame, which is masked where it's joined to the border
   map: cli.File?,  // where to save a grid that has the id of each pixel's source
