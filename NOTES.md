@@ -1,8 +1,7 @@
 # Notes
 
 ## Open questions about the spec
-- **Should a sky fit that nothing checks be refused?** The ticket's rules are followed, and with few references they can break rule 10. With four that are poorer than their centers, the real errors are about twice the stated ones. Worse, a reference that's degrees off is kept if the others are nearly in a line, and two that are wrong alike can push out good ones (about 1 fit in 40, for two of six or eight). The catalog is then far off, with exit code 0. The alternatives are to ask for more references, or to refuse a fit whose pixels are far from square.
-- **Is a catalog that's named twice searched twice?** Rule 11 is taken to say no, so a file is searched once, under the first of its names. A copy of it is another catalog.
+None.
 
 ## Rules that must always hold
 1. Each detected pixel belongs to exactly one source.
@@ -16,12 +15,16 @@
 9. A flagged star never sets the sky coordinates.
 10. `position_error` is about as large as the real error, anywhere on the sky, for an undistorted image.
 11. A search lists each entry that passes exactly once, and no other, also across `ra` 0 and at the poles.
+12. A flat that's 1 everywhere gives the same catalog and map as no flat.
+13. With a true flat, equally bright unflagged stars get the same flux, within their errors, wherever they fall.
 
 ## Other rules
 - Each tile's sky is a sloping plane. It leaves out masked and saturated pixels, those more than 3 sigmas from the plane, and those within 2 pixels of a bright outlier.
 - A tile takes its sky from the nearest good one if it has less than half as many usable pixels as the best tile, or over twice the median noise of the tiles around it. Its error grows with the distance to that one.
 - The sky's noise is never less than that of rounding the counts, which is 0.29 of the step that they go in. That step is their last decimal place, unless the sky flickers by more.
 - The sky flickers if at least 10 pixels each differ from eight equal neighbors, and hardly any neighbors (1 in 100 of those that differ) differ by less than they do.
+- Saturation, padding, the warnings and the counts' step go by the counts as they were recorded, and not as a flat corrects them. The step is then divided by the sensitivity: a tile's median one for its noise, and a pixel's own for its flicker.
+- A flat is applied after `--padding` and `--mask`, so it can't take a masked pixel's count beyond 1e100.
 - Grain, which is noise that pixels up to 10 apart share, is measured once for the whole image, as a share of the sky's noise. It can widen the errors of a flux and a center, and never shrinks one. It doesn't change what's detected.
 - Pixels connect by their corners too, but never through a masked pixel. So a bad column can cut a star into two sources, which are both flagged.
 - A dip also has to be 3 times its own noise to split a blend. The minimum area applies before splitting, so a part may be smaller.
@@ -38,6 +41,7 @@
 - A reference without `x` is unmatched if it's 90 degrees or more from the image's center.
 - References that can't be fitted at all, as when one is on the far side of the sky, count as having an infinite scatter.
 - The references' number and their distance from a line are checked before each refit, since a fit that fails either can't tell which is misplaced.
+- A sky fit is refused if the second round's makes a pixel over twice as long in some direction as in another. The first round's may be any shape.
 - A search compares distances to a millionth of an arcsecond, so that rounding neither breaks a tie nor loses an entry that's exactly at the limit.
 - `search` has to be the first argument, and takes none of the image's options.
 - A search takes only files whose header is just what this program writes, and checks every cell of every row, even of one that it wouldn't list.
