@@ -2,12 +2,15 @@
 part proofs/astrometry
 
 import ./catalog { Entry }
-import ./misplaced { Fit, fit_anchors }
+import ./misplaced { Fit, NoFit, fit_anchors }
 import ./plate { Anchor, Plate }
 import ./references { Reference }
 import ./scale { differ_only_where_flagged, standards_are_the_same }
 import ./shape { Point }
 import ./standards { Match, Standard, matches_of, places_of, select_standards }
+
+// Pixels that are further from square than this suggest that a wrong reference has bent the fit.
+const max_stretch = 2.0
 
 // `references` are those that may set the scale: all but the misplaced, with pixels for each that
 // can have them.
@@ -27,6 +30,9 @@ pub fn solve(
   placed = references.map(reference => with_pixels(reference, first.plate))
   matches = matches_of(points, placed, match_radius)
   fit = fit_standards(select_standards(entries, matches).standards, center, match_radius)
+  if fit.plate.stretch() > max_stretch {
+    fail NoFit { shortfall: :stretched, left: fit.used, misplaced: fit.misplaced.size }
+  }
 
   // A misplaced reference was its entry's only match, so leaving it out changes no other's use.
   var kept = List<Reference>()

@@ -1,6 +1,5 @@
 import ./camera { Camera, image_center }
 import ./flags { Flag }
-import ./misplaced { NoFit }
 import ./samples { entry_at, is_within }
 import ./scale { calibrate }
 
@@ -91,4 +90,47 @@ test "a flagged star never sets the sky coordinates" (flag: Flag) {
   var entries = clean_entries()
   entries[4].flags = [flag]
   expect solve_with([each(in_both(4, 1.0), on_sky(4, 1.0))], entries) == solve_with([])
+}
+
+test "a fit is refused if its pixels are over twice as long one way as another" {
+  (stretch, is_refused) = each((0.499, true), (0.501, false), (1.999, false), (2.001, true))
+  camera = Camera { ..view, stretch: stretch * each(1.0, -1.0) }
+  references = spots.map(((x, y)) => {
+    place = camera.place_at(Point { x, y })
+    Reference { x, y, ra: place.ra, dec: place.dec, magnitude: 15.0 }
+  })
+
+  if is_refused {
+    expect solve(clean_entries(), references, image_center, 2.0) fails NoFit {
+      shortfall: :stretched,
+      left: 6,
+      misplaced: 0,
+    }
+  } else {
+    expect solve(clean_entries(), references, image_center, 2.0).fit.used == 6
+  }
+}
+
+test "only the second round's finished fit has to be near square" {
+  // This one stretches the fit until it's dropped.
+  expect solve_with([in_both(4), in_both(5, 50000.0)]).0.misplaced == Set.of([5])
+
+  // The inner four make a pixel 2.02 times as high as it's wide, and the outer four 1.98 times.
+  var entries = List<Entry>(), references = List<Reference>()
+  for (y, is_inner) in [(280.0, true), (320.0, true), (250.0, false), (350.0, false)] {
+    for x in [400.0, 600.0] {
+      camera = Camera { ..view, stretch: if is_inner { 2.02 } else { 1.98 } }
+      place = camera.place_at(Point { x, y })
+      reference = Reference { ra: place.ra, dec: place.dec, magnitude: 15.0 }
+      entries.push(entry_at(x, y, 10000.0))
+      references.push(if is_inner { Reference { ..reference, x, y } } else { reference })
+    }
+  }
+
+  expect solve(entries, references[..4], image_center, 2.0) fails NoFit {
+    shortfall: :stretched,
+    ..,
+  }
+
+  expect solve(entries, references, image_center, 2.0).fit.used == 8
 }

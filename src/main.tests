@@ -688,6 +688,47 @@ test "references whose stars are in a line give no catalog" with scenarios {
   })
 }
 
+const vignetted: Str = embed "../test/plates/vignetted.txt"
+const three_in_a_row: Str = embed "../test/plates/three_in_a_row.txt"
+const oblong_pixels: Str = embed "../test/catalogs/oblong_pixels.csv"
+
+test "a sky fit whose pixels are near enough to square is kept" with scenarios {
+  references = """
+    x,y,ra,dec,magnitude
+    8,8,83.814613,-5.39349,12.0
+    35,8,83.826507,-5.388607,12.0
+    22,17,83.817565,-5.383063,12.0
+    9,28,83.808428,-5.376157,12.0
+    35,28,83.820229,-5.372263,12.0
+    """
+  with_tool(() => {
+    write_file("known", references)
+    run = run_command("- --references known", input: vignetted)
+    expect run.exit_code == 0 and run.stdout == oblong_pixels
+    expect run.stderr.contains("sky fit from 5 reference stars")
+  })
+}
+
+test "nothing is written if a reference that nothing checks stretches the pixels" with scenarios {
+  // The last is a degree off.
+  references = """
+    x,y,ra,dec,magnitude
+    8,8,83.815625,-5.396259,12.0
+    22,8,83.821598,-5.394095,12.0
+    35,8,83.827704,-5.391882,12.0
+    22,28,83.81839,-4.385458,12.0
+    """
+  with_tool(() => {
+    write_file("known", references)
+    expect run_command("- --references known --map map", input: three_in_a_row) == refusal(
+      1,
+      "no sky fit from 4 usable reference stars, since they make a pixel far from square: "
+        + "over twice as long one way as another (0 misplaced)",
+    )
+    expect read_file("map") is none
+  })
+}
+
 test "columns for places change nothing while they're empty" with scenarios {
   with_tool(() => {
     write_file("pixels", "x,y,magnitude\n9,9,12.11\n")

@@ -12,7 +12,7 @@ const refit_budget = 10_000
 // `misplaced` has the positions of the anchors that were left out.
 pub data Fit { plate: Plate, used: Int, misplaced: Set<Int> }
 
-pub type Shortfall = too_few | in_line
+pub type Shortfall = too_few | in_line | stretched
 pub data NoFit { shortfall: Shortfall, left: Int, misplaced: Int }
 
 pub fn fit_anchors(anchors: [Anchor], center: Point, match_radius: F64) -> Fit {

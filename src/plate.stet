@@ -153,6 +153,16 @@ pub fn Plate.point_of(self, direction: Direction) -> Point? {
   Point { x: layout.mean.x + offset.x, y: layout.mean.y + offset.y }
 }
 
+// The longest step in the plane that a step of one pixel makes, as a multiple of the shortest.
+pub fn Plate.stretch(self) -> F64 {
+  // A linear map is the sum of one that turns and one that mirrors. They add up in one direction,
+  // and oppose each other in another.
+  Mapping { per_x, per_y, .. } = @mapping
+  turning = (per_x.x + per_y.y).hypot(per_x.y - per_y.x)
+  mirroring = (per_x.x - per_y.y).hypot(per_x.y + per_y.x)
+  (turning + mirroring) / (turning - mirroring).abs()
+}
+
 // How much the sum of the squared misses would fall without this anchor, if the plane stayed put.
 pub fn Plate.saving_without(self, anchor: Anchor) -> F64 {
   // If the others are on one line, the fit goes right through this one, and both sides are about 0.

@@ -93,3 +93,24 @@ test "a few poor references show their errors only roughly" {
   (size, limit) = each((4, 2.5), (5, 1.6), (6, 1.6), (8, 1.25))
   expect 0.85 < error_ratio(60.0, size, each(0.1, 0.5, 2.0)) < limit
 }
+
+test "the stretch is the longest step on the sky over the shortest, in whichever directions" {
+  var rng = random.new(each(0..30))
+  camera = camera_at(10.0, 70.0, 1.0, edit rng)
+  shear = 2.0 * rng.float() - 1.0
+  plate = fitted(List.filled_by(6, _ => {
+    point = random_point(edit rng)
+    sheared = Point { ..point, x: point.x + shear * (point.y - image_center.y) }
+    Anchor { ..camera.anchor_at(point), direction: camera.place_at(sheared).direction() }
+  }))
+
+  steps = List
+    .filled_by(180, degrees => {
+      (across, down) = (F64(degrees).to_radians().cos(), F64(degrees).to_radians().sin())
+      end = Point { x: image_center.x + across + shear * down, y: image_center.y + down }
+      camera.place_at(image_center).arcseconds_to(camera.place_at(end))
+    })
+    .sorted()
+
+  expect is_within(plate.stretch(), steps[179] / steps[0], 0.005)
+}

@@ -111,6 +111,7 @@ pub fn no_fit_summary(no_fit: NoFit) -> Text {
   reason = match no_fit.shortfall {
     :too_few => "it needs 4"
     :in_line => "they're within a pixel of a straight line"
+    :stretched => "they make a pixel far from square: over twice as long one way as another"
   }
 
   "no sky fit from {usable}, since {reason} ({no_fit.misplaced} misplaced)"
