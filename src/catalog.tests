@@ -215,3 +215,57 @@ test "the errors of a center match the real ones, however sharp or bright the st
 
   expect is_within(root_mean_square(scores.x + scores.y), 1.0, margin)
 }
+
+// A flat that falls from `middle` to `corner`, with the square of the distance.
+fn vignette(side: Size, middle: F64, corner: F64) -> Grid<F64> {
+  half = F64(side - 1) / 2.0
+  Grid.from_pixels(side, side, pixel => {
+    outward = ((F64(pixel.x) - half).powi(2) + (F64(pixel.y) - half).powi(2)) / (2.0 * half * half)
+    middle + (corner - middle) * outward
+  })
+}
+
+// A sky of 400, with the noise of the photons that each pixel catches.
+fn observe_through(
+  flat: Grid<F64>,
+  stars: [Star],
+  tile_size: Int,
+  edit rng: random.Rng,
+) -> List<Entry> {
+  counts = Grid.from_pixels(flat.width, flat.height, pixel => {
+    caught = (400.0 + starlight(stars, pixel)) * flat.at(pixel)
+    (caught + caught.sqrt() * rng.normal()).round()
+  })
+
+  make_catalog(field_of(counts, flat, tile_size), settings)
+}
+
+test "with a true flat, stars get their flux within their errors, in the middle and the corners" {
+  set_time_limit(120s)
+
+  // A tile has one noise, so a steep flat needs smaller tiles.
+  (middle, corner, tile_size) = each((1.0, 0.75, 64), (1.0, 0.3, 32), (4.0, 2.0, 64))
+  flux = each(3000.0, 30000.0)
+  flat = vignette(128, middle, corner)
+  var rng = random.new(5), inner = Scores {}, outer = Scores {}
+  for _ in 0..50 {
+    stars = star_rows(4, flux, edit rng)
+    entries = observe_through(flat, stars, tile_size, edit rng)
+    inner.add([5, 6, 9, 10].map(at => stars[at]), entries)
+    outer.add([0, 3, 12, 15].map(at => stars[at]), entries)
+  }
+
+  inner.expect_honest()
+  outer.expect_honest()
+}
+
+test "a flat makes no sources of a quiet sky's rounding or flicker" {
+  (step, middle, is_dark) = (each(1.0, 16.0), each(0.1, 1.0, 3.0), each(false, true))
+  flat = vignette(96, middle, 0.75 * middle)
+  var rng = random.new(1)
+  counts = Grid.from_pixels(96, 96, pixel => {
+    step * if is_dark { F64(Int(rng.chance(0.05))) } else { (100.0 * flat.at(pixel)).round() }
+  })
+
+  expect make_catalog(field_of(counts, flat), settings).size == 0
+}

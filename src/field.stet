@@ -1,6 +1,6 @@
 // An image together with its sky, which is what sources are found in and measured on.
 import ./grid { Pixel }
-import ./image { Image, is_inside }
+import ./image { Image, is_inside, sensitivity_of }
 import ./sky { Sky }
 
 pub data Field {
@@ -8,30 +8,34 @@ pub data Field {
   sky: Sky,
   // How many times its noise a pixel has to rise above the sky.
   threshold: F64,
-  // Electrons for each count, which sets the noise of a source's own light.
+  // Electrons for each recorded count, which sets the noise of a source's own light.
   gain: F64,
 }
 
-// The counts above the sky. It's NaN for a masked pixel.
-pub fn Field.light(self, pixel: Pixel) -> F64 { @image.counts.at(pixel) - @sky.level(pixel) }
+// The corrected counts above the sky. It's NaN for a masked pixel.
+pub fn Field.light(self, pixel: Pixel) -> F64 { @image.corrected(pixel) - @sky.level(pixel) }
+
+// Electrons for each corrected count.
+pub fn Field.gain_at(self, pixel: Pixel) -> F64 { @gain * @image.sensitivity(pixel) }
 
 // The variance of `light`.
 pub fn Field.variance(self, pixel: Pixel) -> F64 {
-  @sky.noise(pixel).powi(2) + max(@light(pixel), 0.0) / @gain
+  @sky.noise(pixel).powi(2) + max(@light(pixel), 0.0) / @gain_at(pixel)
 }
 
 // The counts above the detection threshold. In a sky that flickers, a single step can be several
 // times the noise, so a pixel has to be above the threshold even if it was rounded up.
 pub fn Field.excess(self, pixel: Pixel) -> F64 {
-  @light(pixel) - (@threshold * @sky.noise(pixel) + @image.flicker / 2.0)
+  flicker = @image.flicker / @image.sensitivity(pixel)
+  @light(pixel) - (@threshold * @sky.noise(pixel) + flicker / 2.0)
 }
 
 pub fn Field.is_bright(self, pixel: Pixel) -> Bool {
   // A masked pixel's count is NaN, which is above nothing.
   claim result
     == (is_inside(@image, pixel)
-      and @image.counts.at(pixel) - @sky.level(pixel)
-        > @threshold * @sky.noise(pixel) + @image.flicker / 2.0)
+      and @image.counts.at(pixel) / sensitivity_of(@image, pixel) - @sky.level(pixel)
+        > @threshold * @sky.noise(pixel) + @image.flicker / sensitivity_of(@image, pixel) / 2.0)
 
   @image.has_count(pixel) and @excess(pixel) > 0.0
 }

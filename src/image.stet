@@ -3,8 +3,11 @@ import ./flicker { flicker_of }
 import ./grid { Grid, Pixel }
 
 pub type Image {
-  // A masked pixel's count is NaN.
+  // The counts as they were recorded. A masked pixel's is NaN.
   pub readonly counts: Grid<F64>,
+  // Each pixel's sensitivity. It's above 0 unless the pixel is masked.
+  pub readonly flat: Grid<F64>?,
+  // This and the steps below are in recorded counts too.
   pub readonly saturation: F64,
   // The step that the sky flickers by, or 0 if it doesn't.
   pub readonly flicker: F64,
@@ -20,12 +23,13 @@ MaskSizeError is Shown {
   }
 }
 
-pub fn Image.new(take counts: Grid<F64>, saturation: F64) -> Image {
+pub fn Image.new(take counts: Grid<F64>, saturation: F64, take flat: Grid<F64>? = none) -> Image {
   claim identical(result.counts, counts) and identical(result.saturation, saturation)
+  claim identical(result.flat, flat)
 
   flicker = flicker_of(counts)
   resolution = max(last_place_of(counts), flicker)
-  Image { counts, saturation, flicker, resolution }
+  Image { counts, flat, saturation, flicker, resolution }
 }
 
 // Masks each pixel that isn't 0 in `mask`.
@@ -75,6 +79,16 @@ spec fn has_mask_applied(
 pub spec fn is_inside(image: Image, pixel: Pixel) -> Bool {
   0 <= pixel.x < image.counts.width and 0 <= pixel.y < image.counts.height
 }
+
+// They use this in place of `Image.sensitivity`, for the same reason.
+pub spec fn sensitivity_of(image: Image, pixel: Pixel) -> F64 {
+  if image.flat is some(flat) { flat.at(pixel) } else { 1.0 }
+}
+
+pub fn Image.sensitivity(self, pixel: Pixel) -> F64 { @flat?.at(pixel) else 1.0 }
+
+// The count that the pixel would have if its sensitivity were 1.
+pub fn Image.corrected(self, pixel: Pixel) -> F64 { @counts.at(pixel) / @sensitivity(pixel) }
 
 pub fn Image.is_masked(self, pixel: Pixel) -> Bool {
   @counts.has(pixel) and @counts.at(pixel).is_nan()

@@ -23,3 +23,10 @@ test "an image looks cut off if over a quarter of its unmasked counts are 0, and
   expect Image(parse_grid("0 0 1 2 3 4 5 nan nan"), 1e9).looks_cut_off()
   expect not Image(parse_grid(each("0 0 1 2 3 4 5 6", "0 0 0 -0.001", "nan")), 1e9).looks_cut_off()
 }
+
+test "saturation goes by the recorded count, whatever a flat makes of it" {
+  image = Image(parse_grid("100 99"), 100.0, parse_grid("2 0.5"))
+  (first, second) = (Pixel { x: 0, y: 0 }, Pixel { x: 1, y: 0 })
+  expect image.corrected(first) == 50.0 and image.is_saturated(first)
+  expect image.corrected(second) == 198.0 and not image.is_saturated(second)
+}

@@ -29,7 +29,7 @@ pub fn measure_light(field: Field, circle: Circle, is_neighbors: fn(Pixel) -> Bo
     noise = weight * field.sky.noise(pixel)
     flux += weight * light
     sky_variance += noise * noise
-    light_variance += weight * weight * light / field.gain
+    light_variance += weight * weight * light / field.gain_at(pixel)
     noises.push(WeightedNoise { pixel, noise })
   }
 

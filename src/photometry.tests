@@ -38,3 +38,17 @@ test "the error includes that of the sky's level, which all of the circle's pixe
   expected = pixel_variance.sqrt().hypot(circle.area() * 10.0 / 16.0)
   expect is_within(measure_light(field, circle, _ => false).flux_error, expected, 0.5)
 }
+
+test "each pixel's light has the noise of its own gain" {
+  // The corrected light is 3600 and 200, with variances of 3600 / 0.25 and 200 / 2.
+  var counts = Grid.from_pixels(9, 9, _ => 0.0), flat = Grid.from_pixels(9, 9, _ => 1.0)
+  for (x, count, sensitivity) in [(4, 900.0, 0.25), (5, 400.0, 2.0)] {
+    counts.set(Pixel { x, y: 4 }, count)
+    flat.set(Pixel { x, y: 4 }, sensitivity)
+  }
+
+  circle = Circle { center: Point { x: 4.0, y: 4.0 }, radius: 2.0 }
+  light = measure_light(field_of(counts, flat), circle, _ => false)
+  expect is_within(light.flux, 3800.0, 1e-9)
+  expect is_within(light.flux_error, F64(14500).sqrt(), 0.02)
+}

@@ -70,9 +70,13 @@ pub fn picture(text: Str) -> Grid<F64> {
   Grid.from_pixels(hundreds.width, hundreds.height, pixel => 1000.0 + 100.0 * hundreds.at(pixel))
 }
 
-pub fn field_of(take counts: Grid<F64>) -> Field {
-  image = Image(counts, 10000.0)
-  sky = Sky.estimate(image, 64)
+pub fn field_of(
+  take counts: Grid<F64>,
+  take flat: Grid<F64>? = none,
+  tile_size: Int = 64,
+) -> Field {
+  image = Image(counts, 10000.0, flat)
+  sky = Sky.estimate(image, tile_size)
   Field { image, sky, threshold: 3.0, gain: 1.0 }
 }
 

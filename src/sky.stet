@@ -35,7 +35,7 @@ pub fn Sky.estimate(image: Image, tile_size: TileSize) -> Sky {
     // A sky that's taken from another tile may be off all over, which would look like grain.
     place = Pixel { x: columns.tile_of(pixel.x), y: rows.tile_of(pixel.y) }
     if trusted.at(place) is none { return F64.nan() }
-    (image.counts.at(pixel) - sky.level(pixel)) / sky.noise(pixel)
+    (image.corrected(pixel) - sky.level(pixel)) / sky.noise(pixel)
   })
 
   Sky { ..sky, grain }
@@ -90,8 +90,14 @@ fn fit_tiles(image: Image, columns: Axis, rows: Axis) -> Grid<Tile?> {
   if most == 0 { fail NoUsablePixels {} }
   Grid.from_pixels(columns.tiles, rows.tiles, place => {
     samples = usable_samples(image, columns, rows, place)
-    if 2 * samples.size < most { none } else { Tile.fit(samples, image.resolution) }
+    if 2 * samples.size < most { return none }
+    Tile.fit(samples, image.resolution / median_sensitivity(image, samples))
   })
+}
+
+fn median_sensitivity(image: Image, samples: [Sample]) -> F64 {
+  flat = image.flat else return 1.0
+  median(samples.map(sample => flat.at(sample.pixel)))
 }
 
 fn usable_samples(image: Image, columns: Axis, rows: Axis, place: Pixel) -> List<Sample> {
@@ -100,7 +106,7 @@ fn usable_samples(image: Image, columns: Axis, rows: Axis, place: Pixel) -> List
     for x in columns.start_of(place.x)..columns.start_of(place.x + 1) {
       pixel = Pixel { x, y }
       if image.is_masked(pixel) or image.is_saturated(pixel) { continue }
-      samples.push(Sample { pixel, count: image.counts.at(pixel) })
+      samples.push(Sample { pixel, count: image.corrected(pixel) })
     }
   }
 
