@@ -2,7 +2,7 @@
 import ./grid { Grid }
 
 // Measuring squares and sums the counts, which would overflow if they were much larger than this.
-const max_count = 1e100
+pub const max_count = 1e100
 
 pub type GridError =
   | empty
@@ -22,10 +22,13 @@ GridError is Shown {
   }
 }
 
-pub type GridReader { cells: List<F64>, width: Size, height: Size, line_number: Int }
+// `row_lines` has the number of the line that each row was on.
+pub data GridFile { grid: Grid<F64>, row_lines: List<Int> }
+
+pub type GridReader { cells: List<F64>, width: Size, row_lines: List<Int>, line_number: Int }
 
 pub fn GridReader.new() -> GridReader {
-  GridReader { cells: [], width: 0, height: 0, line_number: 0 }
+  GridReader { cells: [], width: 0, row_lines: [], line_number: 0 }
 }
 
 // Takes the text up to an LF or a CR LF. That's several rows in an old file, where CR ends a line.
@@ -44,15 +47,15 @@ fn GridReader.add_row(edit self, line: [u8]) {
     @cells.push(parse_count(word.trim(), @line_number, index + 1))
   }
 
-  if @height == 0 { @width = words.size }
+  if @row_lines.is_empty() { @width = words.size }
   if words.size != @width { fail GridError.uneven_row(@line_number, words.size, @width) }
-  @height += 1
+  @row_lines.push(@line_number)
 }
 
 // Returns the grid, in which a pixel that has no value is NaN.
-pub fn GridReader.finish(take self) -> Grid<F64> {
-  if @height == 0 { fail GridError.empty }
-  Grid.of(@width, @height, @cells)
+pub fn GridReader.finish(take self) -> GridFile {
+  if @row_lines.is_empty() { fail GridError.empty }
+  GridFile { grid: Grid.of(@width, @row_lines.size, @cells), row_lines: @row_lines }
 }
 
 fn parse_count(word: [u8], line: Int, column: Int) -> F64 {

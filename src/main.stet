@@ -7,8 +7,9 @@ import ./catalog { Entry, Settings, flat_top, make_catalog }
 import ./catalog_reader { CatalogError, CatalogReader, Row }
 import ./deblend { Fraction }
 import ./field { Field }
+import ./flat { mask_dead_pixels }
 import ./grid { Grid }
-import ./grid_reader { GridError, GridReader }
+import ./grid_reader { GridError, GridFile, GridReader }
 import ./image { Image, apply_mask }
 import ./padding { flat_border, mask_padding }
 import ./references { Reference, parse_references }
@@ -24,6 +25,7 @@ data Options {
   image: cli.FileOrDash?,  // a line of numbers for each row of pixels, or - for standard input
   references: cli.File?,  // a CSV of x,y or ra,dec or both, magnitude and any magnitude_error
   mask: cli.File?,  // a grid of the same size, which is 0 for each good pixel
+  flat: cli.File?,  // a grid of the same size, with the sensitivity that each count is divided by
   padding: F64?,  // the count of a blank frame, which is masked where it's joined to the border
   map: cli.File?,  // where to save a grid that has the id of each pixel's source
   saturation: F64 = 65535.0,  // the count from which a pixel is saturated
@@ -46,6 +48,7 @@ Options is cli.Cli {
   image as "IMAGE",
   references as "--references FILE",
   mask as "--mask FILE",
+  flat as "--flat FILE",
   padding as "--padding COUNT",
   map as "--map FILE",
   saturation as "--saturation COUNT",
@@ -96,7 +99,7 @@ fn unreadable(failure: io.Error) -> Failure {
   Failure { problem: :bad_input, message: "{failure.unquoted()}" }
 }
 
-fn read_grid(path: Path?, name: Str) -> Grid<F64> {
+fn read_grid(path: Path?, name: Str) -> GridFile {
   var reader = GridReader.new()
   {
     io.reader_or_stdin(path).each_line(line => reader.add_line(line))
@@ -110,16 +113,31 @@ fn read_grid(path: Path?, name: Str) -> Grid<F64> {
 }
 
 fn read_image(image_file: cli.FileOrDash, options: Options) -> Image {
-  var counts = read_grid(image_file.path(), image_file.text())
+  var counts = read_grid(image_file.path(), image_file.text()).grid
 
   // This comes first, since padding is joined to the border even through what the mask covers.
   if options.padding is some(count) { mask_padding(edit counts, count) }
   if options.mask is some(file) {
-    mask = read_grid(file.path(), file.text())
+    mask = read_grid(file.path(), file.text()).grid
     apply_mask(edit counts, mask) catch e { fail bad_input(file.text(), "{e}") }
   }
 
-  Image(counts, options.saturation)
+  flat = if options.flat is some(file) { some(read_flat(file, edit counts)) } else { none }
+  Image(counts, options.saturation, flat)
+}
+
+// Also masks the counts of the flat's dead pixels.
+fn read_flat(file: cli.File, edit counts: Grid<F64>) -> Grid<F64> {
+  GridFile { grid, row_lines } = read_grid(file.path(), file.text())
+  mask_dead_pixels(edit counts, grid) catch e {
+    fail bad_input(file.text(), match e {
+      :wrong_size => "the flat has to be {counts.width} x {counts.height} pixels, as the image is"
+      :too_large(pixel) =>
+        "line {row_lines[pixel.y]}, column {pixel.x + 1}: it takes the pixel's count beyond 1e100"
+    })
+  }
+
+  grid
 }
 
 fn warn_about_sky(image: Image) {
@@ -168,6 +186,7 @@ fn set_scale(entries: [Entry], references: [Reference], match_radius: F64) -> Sc
 fn is_an_input(output: Path, image_file: cli.FileOrDash, options: Options) -> Bool {
   io.is_same_file(output, image_file.path() else "/dev/stdin")
     or (options.mask is some(mask) and io.is_same_file(output, mask.path()))
+    or (options.flat is some(flat) and io.is_same_file(output, flat.path()))
     or (options.references is some(references) and io.is_same_file(output, references.path()))
 }
 

@@ -16,7 +16,7 @@ import ./sphere { SkyPlace }
 pub fn parse_grid(text: Str) -> Grid<F64> {
   var reader = GridReader.new()
   for line in text.lines() { reader.add_line(line) }
-  reader.finish()
+  reader.finish().grid
 }
 
 pub fn grid_text(grid: Grid<F64>) -> Text {

@@ -8,6 +8,7 @@ import tempfile
 FILES = {
     "plate": "0 0 0 0 0\n0 0 0 0 0\n0 90 99 90 0\n0 0 0 0 0\n0 0 0 0 0\n",
     "mask": "0 0 0 0 0\n" * 5,
+    "flat": "1 1 1 1 1\n" * 5,
     "known": "x,y,magnitude\n2,2,12\n",
     "catalog": "An earlier run's rows\n",
     "spare": "An earlier run's map\n",
@@ -16,13 +17,14 @@ MAP = FILES["plate"].replace("90", "1").replace("99", "1")
 REFUSALS = {
     "plate": "the map would replace an input",
     "mask": "the map would replace an input",
+    "flat": "the map would replace an input",
     "known": "the map would replace an input",
     "catalog": "the map would replace the catalog",
 }
 
 
 def starcat(arguments):
-    command = f'"$PROGRAM" {arguments} --mask mask --references known --radius 2'
+    command = f'"$PROGRAM" {arguments} --mask mask --flat flat --references known --radius 2'
     return subprocess.run(command, shell=True, text=True, capture_output=True)
 
 
