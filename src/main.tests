@@ -341,13 +341,17 @@ test "--padding gives the same run as a mask of the same pixels" (
   mask = Grid.from_pixels(width, height, _ => if rng.chance(0.1) { 1.0 } else { 0.0 })
   both =
     Grid.from_pixels(width, height, pixel => if padding.has(pixel) { 1.0 } else { mask.at(pixel) })
+  flat = Grid.from_pixels(width, height, _ => if rng.chance(0.1) { 0.0 } else { 0.5 + rng.float() })
   with_tool(() => {
     write_file("plate", grid_text(counts))
     write_file("mask", grid_text(mask))
     write_file("both", grid_text(both))
-    expect run_command("plate --radius 2 --padding {count} --mask mask --map first")
-      == run_command("plate --radius 2 --mask both --map second")
-    expect read_file("first") == read_file("second")
+    write_file("flat", grid_text(flat))
+    for option in ["", "--flat flat"] {
+      expect run_command("plate --radius 2 --padding {count} --mask mask --map first {option}")
+        == run_command("plate --radius 2 --mask both --map second {option}")
+      expect read_file("first") == read_file("second")
+    }
   })
 }
 
@@ -816,6 +820,63 @@ test "a star by a dead pixel is flagged as one by a masked pixel is, and sets no
         "4,34.813,27.701,0.0273,0.0262,11.9740,0.0344,9369.898,210,400.1225,26,1.12,1.08,-35.5,0,masked",
         "5,8.618,28.107,0.0253,0.0237,12.0100,0.035,9064.521,209,400.0157,24,1.09,1.03,16.8,0,masked",
       ])
+  })
+}
+
+test "a flat of ones gives the same run as no flat" (width: Side, height: Side, seed: Int)
+    with scenarios {
+  (step, noise) = (sim.one_of([1.0, 16.0, 0.01, 1e-120, 1e96]), sim.one_of([0.0, 0.3, 5.0]))
+  options = "--radius 2 --tile {sim.one_of([4, 64])} --saturation {900.0 * step}"
+  var rng = random.new(seed)
+  stars = List.filled_by(4, _ => Star {
+    x: 28.0 * rng.float(),
+    y: 28.0 * rng.float(),
+    flux: 15000.0 * rng.float(),
+  })
+
+  counts = Grid.from_pixels(2 * width, 2 * height, pixel => {
+    if rng.chance(0.01) { return F64.nan() }
+    step * (starlight(stars, pixel) + noise * rng.normal()).round()
+  })
+
+  with_tool(() => {
+    write_file("plate", grid_text(counts))
+    write_file("flat", even_flat(counts.width, counts.height, 1.0))
+    expect run_command("plate {options} --flat flat --map first")
+      == run_command("plate {options} --map second")
+    expect read_file("first") == read_file("second")
+  })
+}
+
+test "a flat neither hides a saturated star nor makes one" with scenarios {
+  sensitivity = each(0.001, 0.5, 2.0)
+  (saturation, flags) = each((610, "saturated"), (611, ""))
+  with_tool(() => {
+    write_file("flat", even_flat(9, 7, sensitivity))
+    run = run_command("star --radius 2 --flat flat --saturation {saturation}")
+    expect column_of("flags", run) == [flags]
+  })
+}
+
+test "the warnings go by the recorded counts, so a flat hides none" with scenarios {
+  plate: Text = each("{thin_frame}", "{cut_off}", one_star.replace("610", "410"))
+  counts = parse_grid(plate)
+  var rng = random.new(1)
+  flat = Grid.from_pixels(counts.width, counts.height, _ => 0.8 + 0.01 * rng.float())
+  with_tool(() => {
+    write_file("flat", grid_text(flat))
+    warnings = run_command("-", input: plate).stderr
+    expect warnings != "" and run_command("- --flat flat", input: plate).stderr == warnings
+  })
+}
+
+test "a flat can't take a masked count too far, and may leave no pixel at all" with scenarios {
+  with_tool(() => {
+    write_file("flat", "1 1e-200")
+    write_file("mask", "0 1")
+    expect run_command("pair --flat flat --mask mask") == CommandResult { stdout: header }
+    write_file("flat", "0 nan")
+    expect run_command("pair --flat flat") == refusal(2, "pair: every pixel is masked or saturated")
   })
 }
 
