@@ -1,7 +1,7 @@
 # Notes
 
 ## Open questions about the spec
-None.
+- **Should the sky's noise follow each pixel's sensitivity?** The ticket's cases give every pixel its tiles' noise. In a small, deep shadow that breaks rules 5 and 13: real errors were twice the stated ones at a fifth of the light. So errors are widened below half of the tiles' sensitivity, which leaves those cases as they are. Shallower shadows keep errors that are a little too small, and deep ones still give false sources. Scaling the noise everywhere, for detection too, would mend both, and change the cases' errors.
 
 ## Rules that must always hold
 1. Each detected pixel belongs to exactly one source.
@@ -24,6 +24,7 @@ None.
 - The sky's noise is never less than that of rounding the counts, which is 0.29 of the step that they go in. That step is their last decimal place, unless the sky flickers by more.
 - The sky flickers if at least 10 pixels each differ from eight equal neighbors, and hardly any neighbors (1 in 100 of those that differ) differ by less than they do.
 - Saturation, padding, the warnings and the counts' step go by the counts as they were recorded, and not as a flat corrects them. The step is then divided by the sensitivity: a tile's median one for its noise, and a pixel's own for its flicker.
+- A pixel with under half of its tiles' median sensitivity widens the errors of a flux and a center. For n times less, the part of the sky's variance that its level and the gain explain is n times as large, and the rest n² times. It doesn't change what's detected or split.
 - A flat is applied after `--padding` and `--mask`, so it can't take a masked pixel's count beyond 1e100.
 - Grain, which is noise that pixels up to 10 apart share, is measured once for the whole image, as a share of the sky's noise. It can widen the errors of a flux and a center, and never shrinks one. It doesn't change what's detected.
 - Pixels connect by their corners too, but never through a masked pixel. So a bad column can cut a star into two sources, which are both flagged.

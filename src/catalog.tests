@@ -231,10 +231,11 @@ fn observe_through(
   stars: [Star],
   tile_size: Int,
   edit rng: random.Rng,
+  read_noise: F64 = 0.0,
 ) -> List<Entry> {
   counts = Grid.from_pixels(flat.width, flat.height, pixel => {
     caught = (400.0 + starlight(stars, pixel)) * flat.at(pixel)
-    (caught + caught.sqrt() * rng.normal()).round()
+    (caught + caught.sqrt().hypot(read_noise) * rng.normal()).round()
   })
 
   make_catalog(field_of(counts, flat, tile_size), settings)
@@ -257,6 +258,25 @@ test "with a true flat, stars get their flux within their errors, in the middle 
 
   inner.expect_honest()
   outer.expect_honest()
+}
+
+test "the errors of a star in a small, deep shadow are as large as its real ones" {
+  set_time_limit(120s)
+  (depth, read_noise) = each((0.4, 0.0), (0.2, 0.0), (0.45, 30.0))
+  flat = Grid.from_pixels(64, 64, pixel => {
+    if (pixel.x - 15).abs() <= 7 and (pixel.y - 15).abs() <= 7 { depth } else { 1.0 }
+  })
+
+  // The shadow's noise gives some of its stars false neighbors, which flag them.
+  var rng = random.new(5), scores = Scores {}
+  for _ in 0..300 {
+    stars = star_rows(1, 8000.0, edit rng)
+    entries = observe_through(flat, stars, 64, edit rng, read_noise)
+    if entries.all(entry => entry.flags.is_empty()) { scores.add(stars, entries) }
+  }
+
+  expect scores.flux.size >= 100
+  scores.expect_honest()
 }
 
 test "a flat makes no sources of a quiet sky's rounding or flicker" {

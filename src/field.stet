@@ -3,6 +3,9 @@ import ./grid { Pixel }
 import ./image { Image, is_inside, sensitivity_of }
 import ./sky { Sky }
 
+// A pixel is in a deep shadow if those of its tiles are over this many times as sensitive.
+const deep_shadow_ratio = 2.0
+
 pub data Field {
   image: Image,
   sky: Sky,
@@ -21,6 +24,19 @@ pub fn Field.gain_at(self, pixel: Pixel) -> F64 { @gain * @image.sensitivity(pix
 // The variance of `light`.
 pub fn Field.variance(self, pixel: Pixel) -> F64 {
   @sky.noise(pixel).powi(2) + max(@light(pixel), 0.0) / @gain_at(pixel)
+}
+
+// What a deep shadow adds to the sky's variance, which the tiles are too wide to show. Dimming the
+// light n times makes the variance of its photons n times as large, and that of other noise n².
+pub fn Field.shadow_variance(self, pixel: Pixel) -> F64 {
+  flat = @image.flat else return 0.0
+  usual = @sky.sensitivity(pixel)
+  dimming = usual / flat.at(pixel)
+  if dimming <= deep_shadow_ratio { return 0.0 }
+
+  whole = @sky.noise(pixel).powi(2)
+  of_photons = (@sky.level(pixel) / usual / @gain).clamp(0.0, whole)
+  (dimming - 1.0) * (whole + (whole - of_photons) * dimming)
 }
 
 // The counts above the detection threshold. In a sky that flickers, a single step can be several

@@ -28,7 +28,7 @@ pub fn measure_light(field: Field, circle: Circle, is_neighbors: fn(Pixel) -> Bo
     light = field.light(pixel)
     noise = weight * field.sky.noise(pixel)
     flux += weight * light
-    sky_variance += noise * noise
+    sky_variance += noise * noise + weight * weight * field.shadow_variance(pixel)
     light_variance += weight * weight * light / field.gain_at(pixel)
     noises.push(WeightedNoise { pixel, noise })
   }

@@ -51,6 +51,11 @@ pub fn Sky.level_error(self, pixel: Pixel) -> F64 {
 // The standard deviation of an empty pixel's count.
 pub fn Sky.noise(self, pixel: Pixel) -> F64 { @blend(pixel, tile => tile.noise) }
 
+// The sensitivity that `noise` is true of. It's blended as the noise of photons would be.
+pub fn Sky.sensitivity(self, pixel: Pixel) -> F64 {
+  (1.0 / @blend(pixel, tile => 1.0 / tile.sensitivity.sqrt())).powi(2)
+}
+
 fn Sky.blend(self, pixel: Pixel, value_of: fn(Tile) -> F64) -> F64 {
   (left, right, across) = @columns.tiles_around(pixel.x)
   (top, bottom, down) = @rows.tiles_around(pixel.y)
@@ -91,7 +96,7 @@ fn fit_tiles(image: Image, columns: Axis, rows: Axis) -> Grid<Tile?> {
   Grid.from_pixels(columns.tiles, rows.tiles, place => {
     samples = usable_samples(image, columns, rows, place)
     if 2 * samples.size < most { return none }
-    Tile.fit(samples, image.resolution / median_sensitivity(image, samples))
+    Tile.fit(samples, image.resolution, median_sensitivity(image, samples))
   })
 }
 

@@ -24,6 +24,8 @@ pub type Tile {
   pub readonly noise: F64,
   // The standard error of the plane's level.
   pub readonly level_error: F64,
+  // The sensitivity of the pixels that the noise was measured on.
+  pub readonly sensitivity: F64,
 }
 
 pub fn Tile.level_at(self, pixel: Pixel) -> F64 { @plane.at(pixel) }
@@ -37,10 +39,11 @@ pub fn Tile.extended_to(self, pixel: Pixel) -> Tile {
   Tile { ..self, level_error: @noise * (1.0 / size + leverage).sqrt() }
 }
 
-// `resolution` is the step that the counts were rounded to.
-pub fn Tile.fit(samples: [Sample], resolution: F64) -> Tile {
+// `step` is what the counts were rounded to, before they were divided by about `sensitivity`.
+pub fn Tile.fit(samples: [Sample], step: F64, sensitivity: F64 = 1.0) -> Tile {
   require samples.size > 0
 
+  resolution = step / sensitivity
   var plane = Plane { x: 0.0, y: 0.0, level: 0.0, slope_x: 0.0, slope_y: 0.0 }
   for _ in 0..clip_rounds { plane = fit_plane(clip(samples, plane, resolution).kept) }
   kept = without_wings(clip(samples, plane, resolution))
@@ -51,7 +54,13 @@ pub fn Tile.fit(samples: [Sample], resolution: F64) -> Tile {
 
   // However flat the image is, its counts are only known to within their rounding.
   noise = max(variance.sqrt(), resolution / F64(12).sqrt())
-  Tile { plane, spread: spread_of(kept, plane.x, plane.y), noise, level_error: noise / size.sqrt() }
+  Tile {
+    plane,
+    spread: spread_of(kept, plane.x, plane.y),
+    noise,
+    level_error: noise / size.sqrt(),
+    sensitivity,
+  }
 }
 
 fn Plane.at(self, pixel: Pixel) -> F64 {
