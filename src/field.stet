@@ -6,6 +6,10 @@ import ./sky { Sky }
 // A pixel is in a deep shadow if those of its tiles are over this many times as sensitive.
 const deep_shadow_ratio = 2.0
 
+// A pixel whose count is 0 may have any sensitivity, however small. These keep its errors finite.
+const min_gain = 1e-150
+const max_dimming = 1e40
+
 pub data Field {
   image: Image,
   sky: Sky,
@@ -19,7 +23,7 @@ pub data Field {
 pub fn Field.light(self, pixel: Pixel) -> F64 { @image.corrected(pixel) - @sky.level(pixel) }
 
 // Electrons for each corrected count.
-pub fn Field.gain_at(self, pixel: Pixel) -> F64 { @gain * @image.sensitivity(pixel) }
+pub fn Field.gain_at(self, pixel: Pixel) -> F64 { max(@gain * @image.sensitivity(pixel), min_gain) }
 
 // The variance of `light`.
 pub fn Field.variance(self, pixel: Pixel) -> F64 {
@@ -31,7 +35,7 @@ pub fn Field.variance(self, pixel: Pixel) -> F64 {
 pub fn Field.shadow_variance(self, pixel: Pixel) -> F64 {
   flat = @image.flat else return 0.0
   usual = @sky.sensitivity(pixel)
-  dimming = usual / flat.at(pixel)
+  dimming = min(usual / flat.at(pixel), max_dimming)
   if dimming <= deep_shadow_ratio { return 0.0 }
 
   whole = @sky.noise(pixel).powi(2)

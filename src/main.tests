@@ -880,6 +880,19 @@ test "a flat can't take a masked count too far, and may leave no pixel at all" w
   })
 }
 
+test "a pixel that's all but dead gives its star a huge error, and not an infinite one"
+    with scenarios {
+  var counts = parse_grid(one_star), flat = Grid.from_pixels(9, 7, _ => 1.0)
+  counts.set(Pixel { x: 3, y: 2 }, 0.0)
+  flat.set(Pixel { x: 3, y: 2 }, 1e-200)
+  with_tool(() => {
+    write_file("flat", grid_text(flat))
+    write_file("known", "x,y,magnitude\n4,3,12\n")
+    run = run_command("- --radius 2 --flat flat --references known", input: grid_text(counts))
+    expect column_of("magnitude_error", run)[0].to_float() is some(error) and 100.0 < error < 1e100
+  })
+}
+
 test "a bad flat is refused, and nothing is written" with scenarios {
   (flat, reason) = each(
     ("1 1\n1 1\n1 1\n", "the flat has to be 3 x 2 pixels, as the image is"),

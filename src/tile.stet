@@ -43,7 +43,8 @@ pub fn Tile.extended_to(self, pixel: Pixel) -> Tile {
 pub fn Tile.fit(samples: [Sample], step: F64, sensitivity: F64 = 1.0) -> Tile {
   require samples.size > 0
 
-  resolution = step / sensitivity
+  // Only an absurd flat takes the step outside the range of the counts, where it can't be squared.
+  resolution = (step / sensitivity).clamp(1e-102, 1e102)
   var plane = Plane { x: 0.0, y: 0.0, level: 0.0, slope_x: 0.0, slope_y: 0.0 }
   for _ in 0..clip_rounds { plane = fit_plane(clip(samples, plane, resolution).kept) }
   kept = without_wings(clip(samples, plane, resolution))
