@@ -14,6 +14,8 @@ pub type Image {
   // The step that the counts were rounded to: the flicker, or else their last decimal place.
   pub readonly resolution: F64,
 }
+  where (flat?.width else counts.width) == counts.width
+    and (flat?.height else counts.height) == counts.height
 
 pub type MaskSizeError { width: Size, height: Size }
 
