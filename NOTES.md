@@ -1,7 +1,7 @@
 # Notes
 
 ## Open questions about the spec
-- **Should the sky's noise follow each pixel's sensitivity?** The ticket's cases give every pixel its tiles' noise. In a small, deep shadow that breaks rules 5 and 13: real errors were twice the stated ones at a fifth of the light. So errors are widened below half of the tiles' sensitivity, which leaves those cases as they are. Shallower shadows keep errors that are a little too small, and deep ones still give false sources. Scaling the noise everywhere, for detection too, would mend both, and change the cases' errors.
+- **Should the sky's noise follow each pixel's sensitivity?** The ticket's cases give every pixel its tiles' noise. In a small, deep shadow that breaks rules 5 and 13: real errors were twice the stated ones at a fifth of the light. So errors are widened below half of the tiles' sensitivity, which leaves those cases as they are. Shallower shadows keep errors that are too small, as README.md gives, and deep ones still give false sources. Scaling the noise everywhere, for detection too, would mend both, and change the cases' errors.
 
 ## Rules that must always hold
 1. Each detected pixel belongs to exactly one source.
