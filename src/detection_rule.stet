@@ -46,6 +46,7 @@ pub proof fn no_other_pixel_has_a_source(
 
   patches = bright_patches(field)
   if patches.first_where(patch => patch.size >= min_area and patch.has(pixel)) is some(home) {
+    // The pixel's own patch is the group that the claim asks for.
     prove every each in home { field.is_bright(each) }
     has_no_repeats(home)
   }
