@@ -693,6 +693,51 @@ test "references whose stars are in a line give no catalog" with scenarios {
   })
 }
 
+const two_long_rows: Str = embed "../test/plates/two_long_rows.txt"
+const two_long_rows_catalog: Str = embed "../test/catalogs/two_long_rows.csv"
+
+test "references with pixels at one end place the rest, and not the faint ones beside them"
+    with scenarios {
+  references = """
+    x,y,ra,dec,magnitude
+    12,12,83.7799911,-5.4094511,14.4
+    13,29,83.7787029,-5.4048913,14.3
+    27,11,83.7838024,-5.4083353,14.29
+    28,29,83.7826128,-5.4035918,15.18
+    44,10,83.7883369,-5.4070186,14.63
+    44,27,83.7868193,-5.4027275,15.02
+    ,,83.7922515,-5.4049068,14.43
+    ,,83.7905598,-5.4006641,15.14
+    ,,83.7969436,-5.4039499,15.38
+    ,,83.7954784,-5.3993954,15.02
+    ,,83.8012012,-5.4017693,14.92
+    ,,83.7997137,-5.3975771,14.5
+    ,,83.8047729,-5.4004086,14.49
+    ,,83.8037029,-5.3957606,14.91
+    ,,83.8093049,-5.3994229,15.13
+    ,,83.8074104,-5.3949671,14.57
+    ,,83.8131168,-5.3976407,14.86
+    ,,83.8116497,-5.3929131,14.69
+    ,,83.8175577,-5.3961599,14.48
+    ,,83.8156307,-5.3914133,15.34
+    ,,83.822003,-5.3942029,15.35
+    ,,83.8205826,-5.3901685,14.6
+    """
+  too_faint = """
+    ,,83.8151153,-5.3922406,19.5
+    ,,83.8214003,-5.3951181,19.5
+    ,,83.8199808,-5.3910979,19.5
+    """
+  (others, unmatched) = each(("", 0), (too_faint, 3))
+  with_tool(() => {
+    write_file("known", "{references}\n{others}")
+    run = run_command("- --references known", input: two_long_rows)
+    expect run.stderr.contains("sky fit from 22 reference stars")
+    expect run.stderr.contains("({unmatched} unmatched")
+    expect run.exit_code == 0 and run.stdout == two_long_rows_catalog
+  })
+}
+
 const vignetted: Str = embed "../test/plates/vignetted.txt"
 const three_in_a_row: Str = embed "../test/plates/three_in_a_row.txt"
 const oblong_pixels: Str = embed "../test/catalogs/oblong_pixels.csv"
