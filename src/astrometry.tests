@@ -1,6 +1,7 @@
-import ./camera { Camera, image_center }
+import random
+import ./camera { Camera, image_center, jittered, random_point }
 import ./flags { Flag }
-import ./samples { entry_at, is_within }
+import ./samples { entry_at, is_within, root_mean_square }
 import ./scale { calibrate }
 
 const view = Camera { ra: 0.0, dec: -40.0, turn: 1.0, stretch: -1.0 }
@@ -133,4 +134,103 @@ test "only the second round's finished fit has to be near square" {
   }
 
   expect solve(entries, references, image_center, 2.0).fit.used == 8
+}
+
+// A plate whose zero point is 25, and right references for it, which all give their true pixels.
+data Survey { stars: List<Point>, entries: List<Entry>, references: List<Reference> }
+
+// The stars are about 20 pixels apart, and `is_listed` says which have a reference. Each
+// reference's place is off by `error` pixels each way, and `faint` more are too faint to be seen.
+fn Survey.draw(
+  error: F64,
+  faint: Int,
+  edit rng: random.Rng,
+  is_listed: fn(Point) -> Bool,
+) -> Survey {
+  var survey = Survey { stars: [], entries: [], references: [] }
+  for at in 0..1500 {
+    cell = Point { x: F64(10 + at % 50 * 20), y: F64(10 + at / 50 * 20) }
+    (star, magnitude) = (jittered(cell, 2.0, 2.0, edit rng), 12.0 + 3.0 * rng.float())
+    center = jittered(star, 0.1, 0.1, edit rng)
+    flux = F64(10).pow(0.4 * (25.0 - magnitude)) * (1.0 + 0.01 * rng.normal())
+    survey.stars.push(star)
+    survey.entries.push(entry_at(center.x, center.y, flux))
+    if is_listed(star) {
+      survey.references.push(reference_at(star, magnitude, error, edit rng))
+    }
+  }
+
+  for _ in 0..faint {
+    point = random_point(edit rng)
+    survey.references.push(reference_at(point, 18.0 + 2.0 * rng.float(), error, edit rng))
+  }
+
+  survey
+}
+
+fn reference_at(point: Point, magnitude: F64, error: F64, edit rng: random.Rng) -> Reference {
+  place = view.place_at(jittered(point, error, error, edit rng))
+  Reference { x: point.x, y: point.y, ra: place.ra, dec: place.dec, magnitude }
+}
+
+// The references, of which only `count` keep their pixels. Those are of stars within 60 of `spot`.
+fn Survey.with_pixels_near(self, spot: Point, count: Int, edit rng: random.Rng) -> List<Reference> {
+  var near = List.filled_by(@references.size, at => at).filter(at => {
+    @references[at].magnitude < 18.0
+      and @references[at].point() is some(point)
+      and point.distance_to(spot) < 60.0
+  })
+
+  rng.shuffle(edit near)
+  var references = @references.map(reference => Reference { ..reference, x: none, y: none })
+  for at in near[..count] { references[at] = @references[at] }
+  references
+}
+
+// How many of their stated errors the positions (rms) and the zero point are off by.
+fn Survey.scores(self, solution: Solution) -> (F64, F64) {
+  misses = List.filled_by(@stars.size, at => {
+    position = solution.fit.plate.position_of(@entries[at].centroid)
+    position.place.arcseconds_to(view.place_at(@stars[at])) / position.error
+  })
+
+  scale = calibrate(@entries, solution.references, 2.0).scale else panic("no scale")
+  (root_mean_square(misses), (scale.zero_point.value - 25.0) / scale.zero_point.error)
+}
+
+test "references without pixels give what they would with their true ones" {
+  set_time_limit(120s)
+  (count, error, faint) = (each(4, 5, 8), each(0.1, 0.5), each(0, 6000))
+  var rng = random.new(each(0..6) + 10 * count)
+  survey = Survey.draw(error, faint, edit rng, _ => true)
+  references = survey.with_pixels_near(survey.stars[rng.below(1500)], count, edit rng)
+  ideal = solve(survey.entries, survey.references, image_center, 2.0)
+  solution = solve(survey.entries, references, image_center, 2.0)
+
+  // A faint reference's own error can take it across the match radius, either way.
+  expect is_within(F64(solution.fit.used), F64(ideal.fit.used), if faint > 0 { 40.0 } else { 2.0 })
+  (positions, zero_point) = survey.scores(solution)
+  expect is_within(positions, 1.0, 0.1) and zero_point.abs() < 4.0
+}
+
+test "where those references can't settle the fit, its errors show that" {
+  set_time_limit(120s)
+
+  // The stars from `gap` pixels away have references again, or none has but those in the corner.
+  (gap, faint) = each((600.0, 0), (600.0, 6000), (2000.0, 1500), (2000.0, 6000))
+  corner = Point { x: 50.0, y: 50.0 }
+  var positions = List<F64>(), zero_points = List<F64>()
+  for seed in 0..20 {
+    var rng = random.new(seed)
+    survey = Survey.draw(0.4, faint, edit rng, star => {
+      (star.x < 80.0 and star.y < 40.0) or star.distance_to(corner) > gap
+    })
+
+    references = survey.with_pixels_near(Point { x: 40.0, y: 20.0 }, 7, edit rng)
+    scores = survey.scores(solve(survey.entries, references, image_center, 2.0))
+    positions.push(scores.0)
+    zero_points.push(scores.1)
+  }
+
+  expect root_mean_square(positions) < 1.5 and root_mean_square(zero_points) < 1.5
 }
