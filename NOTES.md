@@ -17,6 +17,7 @@
 11. A search lists each entry that passes exactly once, and no other, also across `ra` 0 and at the poles.
 12. A flat that's 1 everywhere gives the same catalog and map as no flat.
 13. With a true flat, equally bright unflagged stars get the same flux, within their errors, wherever they fall.
+14. Right references, however faint, and with or without pixels, give positions and magnitudes within about their errors, or a refusal, within the limits in README.md.
 
 ## Other rules
 - Each tile's sky is a sloping plane. It leaves out masked and saturated pixels, those more than 3 sigmas from the plane, and those within 2 pixels of a bright outlier.
@@ -38,11 +39,13 @@
 - If references are given and none is usable, nothing is written.
 - A reference that has a `dec` and no `ra` is bad input, even if no reference has an `ra`.
 - In the sky fit's first round, a reference that has only `x` and `y` is matched too, so it can make another one ambiguous.
-- A reference that was misplaced in the first round is tried again in the second, at its own `x` and `y`. Only the second round's are counted as misplaced, and the zero point's line leaves them out of its counts.
+- A reference that was misplaced in the first round is tried again in the last, at its own `x` and `y`. Only the last round's are counted as misplaced, and the zero point's line leaves them out of its counts.
+- A round places the references without `x` where the fit's error is at most that of one reference. Only when that changes no match does it go further, as far as an error of the match radius. After 100 such rounds, the last round comes anyway.
+- The matches that are put down to chance are an eighth of the placed references that are 1 to 3 match radii from an unflagged source that has no match.
 - A reference without `x` is unmatched if it's 90 degrees or more from the image's center.
 - References that can't be fitted at all, as when one is on the far side of the sky, count as having an infinite scatter.
 - The references' number and their distance from a line are checked before each refit, since a fit that fails either can't tell which is misplaced.
-- A sky fit is refused if the second round's makes a pixel over twice as long in some direction as in another. The first round's may be any shape.
+- A sky fit is refused if the last round's makes a pixel over twice as long in some direction as in another. An earlier round's may be any shape.
 - A search compares distances to a millionth of an arcsecond, so that rounding neither breaks a tie nor loses an entry that's exactly at the limit.
 - `search` has to be the first argument, and takes none of the image's options.
 - A search takes only files whose header is just what this program writes, and checks every cell of every row, even of one that it wouldn't list.

@@ -3,10 +3,11 @@ part proofs/astrometry
 
 import ./catalog { Entry }
 import ./misplaced { Fit, NoFit, fit_anchors }
-import ./plate { Anchor, Plate }
+import ./placing { Targets, place_references }
+import ./plate { Anchor }
 import ./references { Reference }
 import ./scale { differ_only_where_flagged, standards_are_the_same }
-import ./shape { Point }
+import ./shape { Centroid, Point }
 import ./standards { Match, Standard, matches_of, places_of, select_standards }
 
 // Pixels that are further from square than this suggest that a wrong reference has bent the fit.
@@ -25,9 +26,15 @@ pub fn solve(
 ) -> Solution {
   points = places_of(entries)
   first_matches = matches_of(points, references, match_radius)
-  first = fit_standards(select_standards(entries, first_matches).standards, center, match_radius)
+  first_standards = select_standards(entries, first_matches).standards
+  first = fit_standards(first_standards, center, match_radius)
 
-  placed = references.map(reference => with_pixels(reference, first.plate))
+  targets = Targets { points, centroids: unflagged_centroids(entries), match_radius }
+  seeds = first_standards
+    .filter(standard => not first.misplaced.has(standard.index))
+    .filter_map(standard => anchor_of(standard))
+  placed = place_references(references, targets, seeds, first.plate, center)
+
   matches = matches_of(points, placed, match_radius)
   fit = fit_standards(select_standards(entries, matches).standards, center, match_radius)
   if fit.plate.stretch() > max_stretch {
@@ -47,8 +54,7 @@ pub fn solve(
 fn fit_standards(standards: [Standard], center: Point, match_radius: F64) -> Fit {
   var anchors = List<Anchor>(), indexes = List<Int>()
   for standard in standards {
-    place = standard.place else continue
-    anchors.push(Anchor { centroid: standard.entry.centroid, direction: place.direction() })
+    anchors.push(anchor_of(standard) else continue)
     indexes.push(standard.index)
   }
 
@@ -56,12 +62,10 @@ fn fit_standards(standards: [Standard], center: Point, match_radius: F64) -> Fit
   Fit { ..fit, misplaced: Set.of(fit.misplaced.map(at => indexes[at])) }
 }
 
-fn with_pixels(reference: Reference, plate: Plate) -> Reference {
-  if reference.x is none
-      and reference.place() is some(place)
-      and plate.point_of(place.direction()) is some(point) {
-    return Reference { ..reference, x: point.x, y: point.y }
-  }
+fn anchor_of(standard: Standard) -> Anchor? {
+  Anchor { centroid: standard.entry.centroid, direction: try standard.place?.direction() }
+}
 
-  reference
+fn unflagged_centroids(entries: [Entry]) -> List<Centroid?> {
+  entries.map(entry => if entry.flags.is_empty() { some(entry.centroid) } else { none })
 }

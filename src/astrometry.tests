@@ -58,8 +58,8 @@ test "a misplaced reference keeps its own pixels, and sets neither" {
   expect fit.used == 4 and fit.misplaced == Set.of([5]) and set_by == [0, 1, 2, 3, 4]
 }
 
-test "the second round decides, so it can take back a reference that the first dropped" {
-  // The first fit follows the last reference by under a quarter of its shift. The second is also
+test "the last round decides, so it can take back a reference that the first dropped" {
+  // The first fit follows the last reference by under a quarter of its shift. The final one is also
   // pulled that way by the newly placed one.
   expect solve_with([in_both(5, 2.7)]).0.misplaced == Set.of([5])
   (fit, set_by) = solve_with([on_sky(4, 1.9), in_both(5, 2.7)])
@@ -72,7 +72,7 @@ test "two references on one star are both left out, however each is given" {
   expect fit.used == 4 and set_by == [0, 1, 2, 3]
 }
 
-test "each round needs four references of its own" {
+test "the first round and the last each need four references of their own" {
   three = List.filled_by(3, at => in_both(at))
   others: List<Reference> = each(
     [on_sky(3), on_sky(4), on_sky(5)],
@@ -112,7 +112,7 @@ test "a fit is refused if its pixels are over twice as long one way as another" 
   }
 }
 
-test "only the second round's finished fit has to be near square" {
+test "only the last round's finished fit has to be near square" {
   // This one stretches the fit until it's dropped.
   expect solve_with([in_both(4), in_both(5, 50000.0)]).0.misplaced == Set.of([5])
 

@@ -144,6 +144,14 @@ pub fn Plate.position_of(self, centroid: Centroid) -> Position {
   }
 }
 
+// The fit's variance at this point, as a share of one anchor's.
+pub fn Plate.leverage(self, point: Point) -> F64 { @mapping.layout.leverage(point) }
+
+// The rms distance that each anchor is taken to be off by, in pixels.
+pub fn Plate.anchor_error(self) -> F64 {
+  (@anchor_variance / @mapping.per_x.cross(@mapping.per_y).abs()).sqrt()
+}
+
 // There's none for the far half of the sky, or if the fit squeezes the image onto a line.
 pub fn Plate.point_of(self, direction: Direction) -> Point? {
   Mapping { plane, layout, middle, per_x, per_y } = @mapping

@@ -15,6 +15,7 @@ pub proof fn flagged_stars_never_move_the_sky(
   }
 
   prove identical(places_of(entries), places_of(others))
+  prove identical(unflagged_centroids(entries), unflagged_centroids(others))
   prove every matches: List<Match> {
     if select_standards(entries, matches) returns first
         and select_standards(others, matches) returns second {

@@ -1,0 +1,95 @@
+// Gives pixels to the references that have none.
+//
+// A match that a fit has made can only agree with that fit, so a wrong one would never be found
+// out. The fit therefore grows outward, in rounds, and places references only where it's sure.
+import ./plate { Anchor, Plate }
+import ./references { Reference, nearest_points }
+import ./shape { Centroid, Point }
+
+// Matches that haven't settled by then are only trading a few that are at the match radius.
+const max_rounds = 100
+
+// References that miss a source by under this many match radii show how many match by chance.
+const near_miss_radii = 3.0
+const max_chance_share = 1.0 / 3.0
+
+// The catalog's sources. A flagged one takes part in matching, but has no centroid to be fitted.
+pub data Targets { points: List<Point>, centroids: List<Centroid?>, match_radius: F64 }
+
+// `first` is the fit to `seeds`, which are references that have pixels. A reference that can't be
+// placed is returned as it is.
+pub fn place_references(
+  references: [Reference],
+  targets: Targets,
+  seeds: [Anchor],
+  first: Plate,
+  center: Point,
+) -> List<Reference> {
+  var placed = copy references, found = List<Anchor>(), plate = first, reach = 1.0
+  if references.all(reference => reference.x is not none) { return placed }
+
+  for _ in 0..max_rounds {
+    placed = references.map(reference => with_pixels(reference, plate, reach))
+    anchors = new_anchors(references, placed, targets)
+    if anchors != found {
+      plate = Plate.fit(copy anchors + seeds, center) else break
+      found = anchors
+      reach = 1.0
+    } else {
+      // A few anchors can agree by chance, so their error is relied on only to cross a gap.
+      sure_reach = (targets.match_radius / plate.anchor_error()).powi(2)
+      if reach >= sure_reach { break }
+      reach = min(2.0 * reach, sure_reach)
+    }
+  }
+
+  is_chance = chance_matches(references, placed, targets) > max_chance_share * F64(found.size)
+  if is_chance { references } else { placed }
+}
+
+// `reach` is the highest leverage at which it may be placed. Up to 1, the fit is as sure as an
+// anchor.
+fn with_pixels(reference: Reference, plate: Plate, reach: F64) -> Reference {
+  if reference.x is none
+      and reference.place() is some(place)
+      and plate.point_of(place.direction()) is some(point)
+      and plate.leverage(point) <= reach {
+    return Reference { ..reference, x: point.x, y: point.y }
+  }
+
+  reference
+}
+
+// The references that had no pixels, and are now the only match of an unflagged source.
+fn new_anchors(references: [Reference], placed: [Reference], targets: Targets) -> List<Anchor> {
+  nearest = nearest_points(targets.points, placed, targets.match_radius)
+  var match_counts = List.filled(targets.points.size, 0), anchors = List<Anchor>()
+  for index in nearest.filter_map(index => index) { match_counts[index] += 1 }
+  for at, reference in references {
+    if reference.x is none
+        and nearest[at] is some(index)
+        and match_counts[index] == 1
+        and targets.centroids[index] is some(centroid)
+        and reference.place() is some(place) {
+      anchors.push(Anchor { centroid, direction: place.direction() })
+    }
+  }
+
+  anchors
+}
+
+// How many of the new anchors are likely to be another star's reference. That can only happen to a
+// source that has none of its own, and is as likely within the match radius as just beyond it.
+fn chance_matches(references: [Reference], placed: [Reference], targets: Targets) -> F64 {
+  Targets { points, centroids, match_radius } = targets
+  matched = Set.of(nearest_points(points, placed, match_radius).filter_map(index => index))
+  var near_misses = 0
+  for at, nearest in nearest_points(points, placed, near_miss_radii * match_radius) {
+    index = nearest else continue
+    if references[at].x is none and centroids[index] is not none and not matched.has(index) {
+      near_misses += 1
+    }
+  }
+
+  F64(near_misses) / (near_miss_radii.powi(2) - 1.0)
+}
