@@ -956,6 +956,21 @@ test "a bad flat is refused, and nothing is written" with scenarios {
   })
 }
 
+const darker_to_the_right: Str = embed "../test/plates/darker_to_the_right.txt"
+
+test "a small open area has its own sky, though a larger one is open too" with scenarios {
+  mask = Grid.from_pixels(192, 31, pixel => if pixel.x is 0..=31 | 147..=172 { 0.0 } else { 1.0 })
+  with_tool(() => {
+    write_file("mask", grid_text(mask))
+    expect run_command("- --mask mask --tile 32", input: darker_to_the_right) == CommandResult {
+      stdout: catalog_of([
+        "1,10.275,15.379,0.0315,0.0297,,,9217.483,234,596.3437,26,1.15,1.09,-0.9,0,",
+        "2,159.601,14.795,0.0282,0.0291,,,8778.498,217,401.8246,28,1.15,1.12,-62.3,0,",
+      ]),
+    }
+  })
+}
+
 const catalog_1931: Str = embed "../test/catalogs/1931.csv"
 const catalog_1954: Str = embed "../test/catalogs/1954.csv"
 const catalog_in_pixels: Str = embed "../test/catalogs/pixels.csv"
