@@ -326,3 +326,62 @@ test "a flat makes no sources of a quiet sky's rounding or flicker" {
 
   expect make_catalog(field_of(counts, flat), settings).size == 0
 }
+
+// A rectangle of pixels.
+data Area { left: Int, top: Int, width: Int, height: Int }
+
+fn Area.has(self, pixel: Pixel) -> Bool {
+  0 <= pixel.x - @left < @width and 0 <= pixel.y - @top < @height
+}
+
+// Anywhere in an image of 256 x 192.
+fn Area.draw(width: Int, height: Int, edit rng: random.Rng) -> Area {
+  Area { left: rng.below(257 - width), top: rng.below(193 - height), width, height }
+}
+
+// A star whose circle is inside the area.
+fn Area.star(self, flux: F64, edit rng: random.Rng) -> Star {
+  x = F64(@left) + 7.0 + F64(@width - 15) * rng.float()
+  y = F64(@top) + 7.0 + F64(@height - 15) * rng.float()
+  Star { x, y, flux, sigma: 1.2 }
+}
+
+// A plane that's fitted a tile away is off by about half of this sky's noise.
+fn curved_sky(pixel: Pixel) -> F64 {
+  1000.0 - 0.001 * F64((pixel.x - 100).pow(2) + (pixel.y - 80).pow(2))
+}
+
+// How many of its errors the star's flux is off by, and that error.
+fn flux_score(star: Star, entries: [Entry]) -> (F64, F64) {
+  place = Point { x: star.x, y: star.y }
+  found = entries.filter(entry => entry.centroid.point.distance_to(place) < 1.5)
+  expect found.size == 1
+  light = found[0].light
+  ((light.flux - star.flux) / light.flux_error, light.flux_error)
+}
+
+test "a star with open sky around it is measured within its errors, whatever else is open" {
+  set_time_limit(120s)
+  (width, height) = each((17, 17), (24, 30), (41, 41), (256, 20))
+  var rng = random.new(width), scores = List<F64>(), false_sources = 0
+  for _ in 0..100 {
+    own = Area.draw(width, height, edit rng)
+    others = List.filled_by(3, _ => Area.draw(1 + rng.below(100), 1 + rng.below(100), edit rng))
+    star = own.star(if rng.chance(0.5) { 2500.0 } else { 20000.0 }, edit rng)
+    counts = Grid.from_pixels(256, 192, pixel => {
+      if not own.has(pixel) and not others.any(other => other.has(pixel)) { return F64.nan() }
+      light = curved_sky(pixel) + starlight([star], pixel)
+      (light + light.sqrt() * rng.normal()).round()
+    })
+
+    entries = make_catalog(field_of(counts), settings)
+    (score, error) = flux_score(star, entries)
+
+    // The noise of the circle's own pixels is 350.
+    expect score.abs() < 4.0 and error < 600.0
+    scores.push(score)
+    false_sources += entries.size - 1
+  }
+
+  expect is_within(root_mean_square(scores), 1.0, 0.25) and false_sources <= 2
+}
