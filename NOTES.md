@@ -18,10 +18,13 @@
 12. A flat that's 1 everywhere gives the same catalog and map as no flat.
 13. With a true flat, equally bright unflagged stars get the same flux, within their errors, wherever they fall.
 14. Right references, however faint, and with or without pixels, give positions and magnitudes within about their errors, or a refusal, within the limits in README.md.
+15. A well-lit star with enough open sky around it is found and measured within its errors, whatever is masked or dark elsewhere.
 
 ## Other rules
 - Each tile's sky is a sloping plane. It leaves out masked and saturated pixels, those more than 3 sigmas from the plane, and those within 2 pixels of a bright outlier.
-- A tile takes its sky from the nearest good one if it has less than half as many usable pixels as the best tile, or over twice the median noise of the tiles around it. Its error grows with the distance to that one.
+- A tile has sky enough if it has 100 usable pixels and no more saturated ones than usable ones, or half as many usable pixels as the best tile. If it's mostly masked, and has some pixels left but fewer than 100, it takes in those within 8 pixels of it.
+- A tile takes its sky from the nearest good one if it hasn't sky enough, or has over twice the median noise of the tiles around it. Its error grows with the distance to that one.
+- A pixel's sky is a blend of the four tiles around it. A tile that's mostly masked fades from it with the distance from its own pixels. If it has no sky of its own, it counts only where the others don't.
 - The sky's noise is never less than that of rounding the counts, which is 0.29 of the step that they go in. That step is their last decimal place, unless the sky flickers by more.
 - The sky flickers if at least 10 pixels each differ from eight equal neighbors, and hardly any neighbors (1 in 100 of those that differ) differ by less than they do.
 - Saturation, padding, the warnings and the counts' step go by the counts as they were recorded, and not as a flat corrects them. The step is then divided by the sensitivity: a tile's median one for its noise, and a pixel's own for its flicker.

@@ -9,6 +9,15 @@ import ./tile { Sample, Tile }
 // A tile with this many times the noise of those around it is filled by one large object.
 const swamped_noise_ratio = 2.0
 
+// This many pixels are sky enough for a tile, however many another has.
+const min_sky_pixels = 100
+
+// A tile that's masked but for fewer than that takes in the pixels that are this near to it.
+const sliver_margin = 8
+
+// The weight of a masked tile, which only counts where none around it has a sky of its own.
+const last_resort = 1e-6
+
 pub type TileSize = Int where it >= 4
 
 pub type NoUsablePixels {}
@@ -20,7 +29,19 @@ NoUsablePixels is Shown {
 // How one side of the image is cut into tiles. They share it evenly, so none is a sliver.
 data Axis { pixels: Int, tiles: Size }
 
-pub type Sky { columns: Axis, rows: Axis, tiles: Grid<Tile>, pub readonly grain: Grain }
+// How much of its tile an estimate speaks for.
+type Coverage =
+  | whole   // At least half of the tile is unmasked.
+  | part    // Less is, but the estimate is of those pixels.
+  | masked  // Less is, and the estimate is another tile's.
+
+pub type Sky {
+  columns: Axis,
+  rows: Axis,
+  tiles: Grid<Tile>,
+  coverages: Grid<Coverage>,
+  pub readonly grain: Grain,
+}
 
 pub fn Sky.estimate(image: Image, tile_size: TileSize) -> Sky {
   columns = Axis { pixels: image.counts.width, tiles: image.counts.width.ceil_div(tile_size) }
@@ -30,11 +51,16 @@ pub fn Sky.estimate(image: Image, tile_size: TileSize) -> Sky {
     if is_swamped(fitted, place) { none } else { fitted.at(place) }
   })
 
-  sky = Sky { columns, rows, tiles: fill_gaps(trusted, columns, rows), grain: Grain.absent() }
+  coverages = Grid.from_pixels(columns.tiles, rows.tiles, place => {
+    if Window.of(columns, rows, place).is_half_open(image) { return Coverage.whole }
+    if trusted.at(place) is none { Coverage.masked } else { Coverage.part }
+  })
+
+  tiles = fill_gaps(trusted, coverages, columns, rows)
+  sky = Sky { columns, rows, tiles, coverages, grain: Grain.absent() }
   grain = Grain.measure(image.counts.width, image.counts.height, pixel => {
     // A sky that's taken from another tile may be off all over, which would look like grain.
-    place = Pixel { x: columns.tile_of(pixel.x), y: rows.tile_of(pixel.y) }
-    if trusted.at(place) is none { return F64.nan() }
+    if trusted.at(sky.place_of(pixel)) is none { return F64.nan() }
     (image.corrected(pixel) - sky.level(pixel)) / sky.noise(pixel)
   })
 
@@ -45,7 +71,12 @@ pub fn Sky.level(self, pixel: Pixel) -> F64 { @blend(pixel, tile => tile.level_a
 
 // The standard error of `level`.
 pub fn Sky.level_error(self, pixel: Pixel) -> F64 {
-  @blend(pixel, tile => tile.level_error) * @grain.error_ratio()
+  is_borrowed = @coverages.at(@place_of(pixel)) is :masked
+  @blend(pixel, tile => if is_borrowed {
+    tile.extended_to(pixel).level_error
+  } else {
+    tile.level_error
+  }) * @grain.error_ratio()
 }
 
 // The standard deviation of an empty pixel's count.
@@ -56,17 +87,39 @@ pub fn Sky.sensitivity(self, pixel: Pixel) -> F64 {
   (1.0 / @blend(pixel, tile => 1.0 / tile.sensitivity.sqrt())).powi(2)
 }
 
+// Which tile a pixel is in.
+fn Sky.place_of(self, pixel: Pixel) -> Pixel {
+  Pixel { x: @columns.tile_of(pixel.x), y: @rows.tile_of(pixel.y) }
+}
+
 fn Sky.blend(self, pixel: Pixel, value_of: fn(Tile) -> F64) -> F64 {
   (left, right, across) = @columns.tiles_around(pixel.x)
   (top, bottom, down) = @rows.tiles_around(pixel.y)
-  top_left = value_of(@tiles.at(Pixel { x: left, y: top }))
-  top_right = value_of(@tiles.at(Pixel { x: right, y: top }))
-  bottom_left = value_of(@tiles.at(Pixel { x: left, y: bottom }))
-  bottom_right = value_of(@tiles.at(Pixel { x: right, y: bottom }))
-  mix(mix(top_left, top_right, across), mix(bottom_left, bottom_right, across), down)
+  top_left = @term(Pixel { x: left, y: top }, pixel, value_of)
+  top_right = @term(Pixel { x: right, y: top }, pixel, value_of)
+  bottom_left = @term(Pixel { x: left, y: bottom }, pixel, value_of)
+  bottom_right = @term(Pixel { x: right, y: bottom }, pixel, value_of)
+  mix(mix(top_left, top_right, across), mix(bottom_left, bottom_right, across), down).value
 }
 
-fn mix(from: F64, to: F64, fraction: F64) -> F64 { from + (to - from) * fraction }
+// One tile's part in a blend. Its weight is above 0.
+data Term { value: F64, weight: F64 }
+
+fn Sky.term(self, place: Pixel, pixel: Pixel, value_of: fn(Tile) -> F64) -> Term {
+  tile = @tiles.at(place)
+  weight = match @coverages.at(place) {
+    :whole => 1.0
+    :part => tile.weight_at(pixel)
+    :masked => last_resort
+  }
+
+  Term { value: value_of(tile), weight }
+}
+
+fn mix(from: Term, to: Term, fraction: F64) -> Term {
+  weight = from.weight * (1.0 - fraction) + to.weight * fraction
+  Term { value: from.value + (to.value - from.value) * (to.weight * fraction / weight), weight }
+}
 
 fn Axis.start_of(self, tile: Int) -> Int { tile * @pixels / @tiles }
 
@@ -83,21 +136,69 @@ fn Axis.tiles_around(self, pixel: Int) -> (Int, Int, F64) {
   (before, min(before + 1, last), place - F64(before))
 }
 
-// Leaves out each tile that has less than half as many usable pixels as the best one has.
+// A rectangle of pixels, which ends just before `right` and `bottom`.
+data Window { left: Int, top: Int, right: Int, bottom: Int }
+
+fn Window.of(columns: Axis, rows: Axis, place: Pixel) -> Window {
+  Window {
+    left: columns.start_of(place.x),
+    top: rows.start_of(place.y),
+    right: columns.start_of(place.x + 1),
+    bottom: rows.start_of(place.y + 1),
+  }
+}
+
+fn Window.widened(self, image: Image) -> Window {
+  Window {
+    left: max(@left - sliver_margin, 0),
+    top: max(@top - sliver_margin, 0),
+    right: min(@right + sliver_margin, image.counts.width),
+    bottom: min(@bottom + sliver_margin, image.counts.height),
+  }
+}
+
+fn Window.count(self, passes: fn(Pixel) -> Bool) -> Int {
+  var count = 0
+  for y in @top..@bottom {
+    for x in @left..@right { count += Int(passes(Pixel { x, y })) }
+  }
+
+  count
+}
+
+fn Window.is_half_open(self, image: Image) -> Bool {
+  2 * @count(pixel => image.is_masked(pixel)) <= (@right - @left) * (@bottom - @top)
+}
+
+// Leaves out each tile that hasn't sky enough. Half as much as the best one has is always enough.
 fn fit_tiles(image: Image, columns: Axis, rows: Axis) -> Grid<Tile?> {
   var most = 0
   for y in 0..rows.tiles {
     for x in 0..columns.tiles {
-      most = max(most, usable_samples(image, columns, rows, Pixel { x, y }).size)
+      window = Window.of(columns, rows, Pixel { x, y })
+      most = max(most, window.count(pixel => is_usable(image, pixel)))
     }
   }
 
   if most == 0 { fail NoUsablePixels {} }
   Grid.from_pixels(columns.tiles, rows.tiles, place => {
-    samples = usable_samples(image, columns, rows, place)
-    if 2 * samples.size < most { return none }
+    window = sky_window(image, Window.of(columns, rows, place))
+    samples = usable_samples(image, window)
+    if 2 * samples.size < most and not has_sky_enough(image, window, samples.size) { return none }
     Tile.fit(samples, image.resolution, median_sensitivity(image, samples))
   })
+}
+
+// Where the tiles' borders cut a sliver off an open area, its sky is that of the area around it.
+fn sky_window(image: Image, tile: Window) -> Window {
+  if tile.is_half_open(image) { return tile }
+  is_sliver = 0 < tile.count(pixel => image.has_count(pixel)) < min_sky_pixels
+  if is_sliver { tile.widened(image) } else { tile }
+}
+
+// Where most pixels are saturated, the rest are a halo and not sky.
+fn has_sky_enough(image: Image, window: Window, usable: Int) -> Bool {
+  usable >= max(min_sky_pixels, window.count(pixel => image.is_saturated(pixel)))
 }
 
 fn median_sensitivity(image: Image, samples: [Sample]) -> F64 {
@@ -105,13 +206,18 @@ fn median_sensitivity(image: Image, samples: [Sample]) -> F64 {
   median(samples.map(sample => flat.at(sample.pixel)))
 }
 
-fn usable_samples(image: Image, columns: Axis, rows: Axis, place: Pixel) -> List<Sample> {
+fn is_usable(image: Image, pixel: Pixel) -> Bool {
+  not image.is_masked(pixel) and not image.is_saturated(pixel)
+}
+
+fn usable_samples(image: Image, window: Window) -> List<Sample> {
   var samples = List<Sample>()
-  for y in rows.start_of(place.y)..rows.start_of(place.y + 1) {
-    for x in columns.start_of(place.x)..columns.start_of(place.x + 1) {
+  for y in window.top..window.bottom {
+    for x in window.left..window.right {
       pixel = Pixel { x, y }
-      if image.is_masked(pixel) or image.is_saturated(pixel) { continue }
-      samples.push(Sample { pixel, count: image.corrected(pixel) })
+      if is_usable(image, pixel) {
+        samples.push(Sample { pixel, count: image.corrected(pixel) })
+      }
     }
   }
 
@@ -129,12 +235,23 @@ fn is_swamped(tiles: Grid<Tile?>, place: Pixel) -> Bool {
   tile.noise > swamped_noise_ratio * median(noises)
 }
 
-// Gives each missing tile the estimate of the nearest one that has its own.
-fn fill_gaps(take tiles: Grid<Tile?>, columns: Axis, rows: Axis) -> Grid<Tile> {
+// Gives each missing tile the estimate of the nearest one that has its own, and of those, a whole
+// one.
+fn fill_gaps(
+  take tiles: Grid<Tile?>,
+  coverages: Grid<Coverage>,
+  columns: Axis,
+  rows: Axis,
+) -> Grid<Tile> {
   var filled = Deque<Pixel>()
-  for y in 0..tiles.height {
-    for x in 0..tiles.width {
-      if tiles.at(Pixel { x, y }) is not none { filled.push_back(Pixel { x, y }) }
+  for coverage in [Coverage.whole, Coverage.part] {
+    for y in 0..tiles.height {
+      for x in 0..tiles.width {
+        place = Pixel { x, y }
+        if tiles.at(place) is not none and coverages.at(place) == coverage {
+          filled.push_back(place)
+        }
+      }
     }
   }
 

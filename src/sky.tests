@@ -94,14 +94,16 @@ test "each pixel is in the tile that it's said to be in" {
 }
 
 test "the error of a sky that's taken from another tile isn't mistaken for grain" {
-  // Only the first tile has enough pixels. In the others, the sky is higher by half of its noise.
+  // If they're mostly saturated, the other tiles take the first's sky. Theirs is higher by half of
+  // its noise.
+  blank = each(65535.0, F64.nan())
   var rng = random.new(6)
   counts = Grid.from_pixels(240, 48, pixel => {
-    level = if pixel.x < 48 { 1000.0 } else if pixel.y < 20 { 1005.0 } else { F64.nan() }
+    level = if pixel.x < 48 { 1000.0 } else if pixel.y < 20 { 1005.0 } else { blank }
     (level + noise * rng.normal()).round()
   })
 
-  expect Sky.estimate(Image(counts, 65535.0), 48).grain == Grain.absent()
+  expect Sky.estimate(Image(counts, 60000.0), 48).grain == Grain.absent()
 }
 
 test "a tile with over twice the noise of those around it takes its sky from them" {
@@ -139,4 +141,17 @@ test "the sky and its noise are found whatever steps the counts go in" {
     expect is_within(sky.level(pixel), level, 0.1 * scatter)
     expect is_within(sky.noise(pixel), scatter, 0.1 * scatter)
   }
+}
+
+test "an open area of 100 pixels has its own sky, wherever the tiles' borders cut it" {
+  (left, top) = (each(140, 150, 155, 159), each(5, 27, 31))
+  (has_corner, expected) = each((true, 400.0), (false, 600.0))
+  counts = Grid.from_pixels(192, 64, pixel => {
+    (x, y) = (pixel.x - left, pixel.y - top)
+    is_in_box = 0 <= x < 10 and 0 <= y < 10 and (has_corner or x + y > 0)
+    if pixel.x < 32 { 600.0 } else if is_in_box { 400.0 } else { F64.nan() }
+  })
+
+  sky = Sky.estimate(Image(counts, 65535.0), 32)
+  expect is_within(sky.level(Pixel { x: left + 5, y: top + 5 }), expected, 0.01)
 }

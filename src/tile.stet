@@ -9,6 +9,10 @@ const clip_rounds = 3
 // How many pixels a star's light is taken to reach beyond those that are clipped.
 const wing_reach = 2
 
+// A whole tile is blended as far as the centers of those around it. This is the square of the
+// furthest such distance, in standard deviations of its samples' places.
+const full_reach = 24.0
+
 pub data Sample { pixel: Pixel, count: F64 }
 
 // A sloping sky, whose count at (x, y) is `level`.
@@ -33,10 +37,20 @@ pub fn Tile.level_at(self, pixel: Pixel) -> F64 { @plane.at(pixel) }
 // The same estimate, for use in another tile whose center is `pixel`. Its error there includes that
 // of its slopes, which grows with the distance.
 pub fn Tile.extended_to(self, pixel: Pixel) -> Tile {
+  Tile { ..self, level_error: @noise * (1.0 / @spread.size + @slope_leverage(pixel)).sqrt() }
+}
+
+// How much the plane should count at a pixel, from 0 to 1. It fades away from its samples, and
+// faster than its error grows.
+pub fn Tile.weight_at(self, pixel: Pixel) -> F64 {
+  (full_reach / max(@spread.size * @slope_leverage(pixel), full_reach)).powi(2)
+}
+
+// The variance that the slopes add to the plane at a pixel, as a share of one sample's.
+fn Tile.slope_leverage(self, pixel: Pixel) -> F64 {
   (dx, dy) = (F64(pixel.x) - @plane.x, F64(pixel.y) - @plane.y)
-  Spread { size, xx, yy, xy } = @spread
-  leverage = (dx * dx * yy - 2.0 * dx * dy * xy + dy * dy * xx) / (xx * yy - xy * xy)
-  Tile { ..self, level_error: @noise * (1.0 / size + leverage).sqrt() }
+  Spread { xx, yy, xy, .. } = @spread
+  (dx * dx * yy - 2.0 * dx * dy * xy + dy * dy * xx) / (xx * yy - xy * xy)
 }
 
 // `step` is what the counts were rounded to, before they were divided by about `sensitivity`.
