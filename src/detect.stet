@@ -23,7 +23,8 @@ pub spec fn touches(pixels: [Pixel], other: Pixel) -> Bool {
   any pixel in pixels { are_adjacent(pixel, other) }
 }
 
-// Returns every group of bright pixels, however small, in the order of their first pixels.
+// Returns every group of bright pixels, however small. They go by open area, and within one, by
+// their first pixels.
 pub fn bright_patches(field: Field) -> List<Patch> {
   claim every pixel: Pixel { appearances(result, pixel) == Int(field.is_bright(pixel)) }
   claim every patch in result { is_connected(patch) }
@@ -35,7 +36,9 @@ pub fn bright_patches(field: Field) -> List<Patch> {
     }
   }
 
-  connected_patches(bright_pixels(field))
+  var patches = connected_patches(bright_pixels(field))
+  patches.sort_by(patch => field.sky.area_of(patch[0]))
+  patches
 }
 
 fn bright_pixels(field: Field) -> Set<Pixel> {

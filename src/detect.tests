@@ -1,3 +1,4 @@
+import ./grid { Grid }
 import ./samples { field_of, picture }
 
 test "pixels are connected by sides and corners, but not through a masked one" {
@@ -29,4 +30,16 @@ test "each patch is connected, and none touches another" (spots: List<(Coordinat
 
     for other in patches[..index] { expect not patch.any(a => other.any(b => is_beside(a, b))) }
   }
+}
+
+test "patches go row by row, unless a wholly masked tile is between them" {
+  (masked_from, first) = each((9, Pixel { x: 20, y: 2 }), (8, Pixel { x: 3, y: 5 }))
+  counts = Grid.from_pixels(24, 8, pixel => match (pixel.x, pixel.y) {
+    (3, 5) | (20, 2) => 900.0
+    (x, _) if masked_from <= x < 16 => F64.nan()
+    else => 100.0
+  })
+
+  patches = bright_patches(field_of(counts, tile_size: 8))
+  expect patches.size == 2 and patches[0] == [first]
 }

@@ -1,5 +1,6 @@
 // The sky behind a whole image. Each tile has its own estimate, and a pixel's is a blend of the
 // four tiles around it, so the sky has no steps.
+import graph { UnionFind }
 import ./grain { Grain }
 import ./grid { Grid, Pixel }
 import ./image { Image }
@@ -40,6 +41,7 @@ pub type Sky {
   rows: Axis,
   tiles: Grid<Tile>,
   coverages: Grid<Coverage>,
+  areas: Grid<Size>,
   pub readonly grain: Grain,
 }
 
@@ -57,7 +59,8 @@ pub fn Sky.estimate(image: Image, tile_size: TileSize) -> Sky {
   })
 
   tiles = fill_gaps(trusted, coverages, columns, rows)
-  sky = Sky { columns, rows, tiles, coverages, grain: Grain.absent() }
+  areas = open_areas(image, columns, rows)
+  sky = Sky { columns, rows, tiles, coverages, areas, grain: Grain.absent() }
   grain = Grain.measure(image.counts.width, image.counts.height, pixel => {
     // A sky that's taken from another tile may be off all over, which would look like grain.
     if trusted.at(sky.place_of(pixel)) is none { return F64.nan() }
@@ -86,6 +89,9 @@ pub fn Sky.noise(self, pixel: Pixel) -> F64 { @blend(pixel, tile => tile.noise) 
 pub fn Sky.sensitivity(self, pixel: Pixel) -> F64 {
   (1.0 / @blend(pixel, tile => 1.0 / tile.sensitivity.sqrt())).powi(2)
 }
+
+// A number for the open area that a pixel is in. It's lower if the area's first tile comes sooner.
+pub fn Sky.area_of(self, pixel: Pixel) -> Size { @areas.at(@place_of(pixel)) }
 
 // Which tile a pixel is in.
 fn Sky.place_of(self, pixel: Pixel) -> Pixel {
@@ -168,6 +174,32 @@ fn Window.count(self, passes: fn(Pixel) -> Bool) -> Int {
 
 fn Window.is_half_open(self, image: Image) -> Bool {
   2 * @count(pixel => image.is_masked(pixel)) <= (@right - @left) * (@bottom - @top)
+}
+
+// Tiles are in one area unless wholly masked ones keep them apart.
+fn open_areas(image: Image, columns: Axis, rows: Axis) -> Grid<Size> {
+  numbers = Grid.from_pixels(columns.tiles, rows.tiles, place => {
+    is_open = Window.of(columns, rows, place).count(pixel => image.has_count(pixel)) > 0
+    if is_open { Size.of(place.y * columns.tiles + place.x) } else { none }
+  })
+
+  var areas = UnionFind.new()
+  for y in 0..rows.tiles {
+    for x in 0..columns.tiles {
+      own = numbers.at(Pixel { x, y }) else continue
+      for neighbor in Pixel { x, y }.neighbors() {
+        if numbers.has(neighbor) and numbers.at(neighbor) is some(other) {
+          _ = areas.union(own, other)
+        }
+      }
+    }
+  }
+
+  Grid.from_pixels(
+    columns.tiles,
+    rows.tiles,
+    place => areas.find(place.y * columns.tiles + place.x),
+  )
 }
 
 // Leaves out each tile that hasn't sky enough. Half as much as the best one has is always enough.
