@@ -956,6 +956,16 @@ test "a bad flat is refused, and nothing is written" with scenarios {
   })
 }
 
+const shadowed: Str = embed "../test/plates/shadowed.txt"
+const shadowed_flat: Str = embed "../test/plates/shadowed_flat.txt"
+
+test "an empty sky has no sources under dust, or in a dim column" with scenarios {
+  with_tool(() => {
+    write_file("flat", shadowed_flat)
+    expect run_command("- --flat flat", input: shadowed) == CommandResult { stdout: header }
+  })
+}
+
 const darker_to_the_right: Str = embed "../test/plates/darker_to_the_right.txt"
 
 test "a small open area has its own sky, though a larger one is open too" with scenarios {
