@@ -297,14 +297,13 @@ test "with a true flat, stars get their flux within their errors, in the middle 
   outer.expect_honest()
 }
 
-test "the errors of a star in a small, deep shadow are as large as its real ones" {
+test "the errors of a star in a small shadow are as large as its real ones" {
   set_time_limit(120s)
-  (depth, read_noise) = each((0.4, 0.0), (0.2, 0.0), (0.45, 30.0))
+  (depth, read_noise) = each((0.4, 0.0), (0.2, 0.0), (0.45, 30.0), (0.51, 40.0), (0.74, 60.0))
   flat = Grid.from_pixels(64, 64, pixel => {
     if (pixel.x - 15).abs() <= 7 and (pixel.y - 15).abs() <= 7 { depth } else { 1.0 }
   })
 
-  // The shadow's noise gives some of its stars false neighbors, which flag them.
   var rng = random.new(5), scores = Scores {}
   for _ in 0..300 {
     stars = star_rows(1, 8000.0, edit rng)
@@ -312,8 +311,35 @@ test "the errors of a star in a small, deep shadow are as large as its real ones
     if entries.all(entry => entry.flags.is_empty()) { scores.add(stars, entries) }
   }
 
-  expect scores.flux.size >= 100
+  expect scores.flux.size >= 295
   scores.expect_honest()
+}
+
+test "shadows make no sources of an empty sky, and split no star" {
+  set_time_limit(120s)
+  (depth, read_noise) = (each(0.74, 0.51, 0.2, 0.05, 0.002), each(5.0, 60.0))
+  var rng = random.new(3), extra = 0
+  for _ in 0..5 {
+    shadows = List.filled_by(20, _ => Area.draw(1 + rng.below(20), 1 + rng.below(20), edit rng))
+    flat = Grid.from_pixels(256, 192, pixel => {
+      if shadows.any(shadow => shadow.has(pixel)) { depth } else { 1.0 }
+    })
+
+    extra += observe_through(flat, [], 64, edit rng, read_noise).size
+
+    // A faint, wide star has a flat top, on which noise makes many peaks.
+    dust = Grid.from_pixels(64, 64, pixel => {
+      if (pixel.x - 30).abs() <= 8 and (pixel.y - 30).abs() <= 8 { depth } else { 1.0 }
+    })
+
+    peak = 10.0 * (400.0 * depth).sqrt().hypot(read_noise) / depth
+    if depth >= 0.2 {
+      star = Star { x: 30.0, y: 30.0, flux: 40.0 * peak, sigma: 2.5 }
+      extra += observe_through(dust, [star], 64, edit rng, read_noise).size - 1
+    }
+  }
+
+  expect 0 <= extra <= 1
 }
 
 test "a flat makes no sources of a quiet sky's rounding or flicker" {
