@@ -2,7 +2,6 @@
 
 ## Open questions about the spec
 - **Should separate open areas be listed one after another?** The ticket's case with two boxes lists the left one's star first, though the right one's begins a row higher, and comes first with no mask. Its words don't mention the order. So that the case holds, sources now go area by area, but only where wholly masked tiles keep the areas apart. If the case's order was a slip, drop that rule.
-- **Should the sky's noise follow each pixel's sensitivity?** The ticket's cases give every pixel its tiles' noise. In a small, deep shadow that breaks rules 5 and 13: real errors were twice the stated ones at a fifth of the light. So errors are widened below half of the tiles' sensitivity, which leaves those cases as they are. Shallower shadows keep errors that are too small, as README.md gives, and deep ones still give false sources. Scaling the noise everywhere, for detection too, would mend both, and change the cases' errors.
 
 ## Rules that must always hold
 1. Each detected pixel belongs to exactly one source.
@@ -20,6 +19,7 @@
 13. With a true flat, equally bright unflagged stars get the same flux, within their errors, wherever they fall.
 14. Right references, however faint, and with or without pixels, give positions and magnitudes within about their errors, or a refusal, within the limits in README.md.
 15. A well-lit star with enough open sky around it is found and measured within its errors, whatever is masked or dark elsewhere.
+16. An empty sky doesn't fill with sources for being shadowed, or for having a smooth dark frame subtracted.
 
 ## Other rules
 - Each tile's sky is a sloping plane. It leaves out masked and saturated pixels, those more than 3 sigmas from the plane, and those within 2 pixels of a bright outlier.
@@ -29,7 +29,7 @@
 - The sky's noise is never less than that of rounding the counts, which is 0.29 of the step that they go in. That step is their last decimal place, unless the sky flickers by more.
 - The sky flickers if at least 10 pixels each differ from eight equal neighbors, and hardly any neighbors (1 in 100 of those that differ) differ by less than they do.
 - Saturation, padding, the warnings and the counts' step go by the counts as they were recorded, and not as a flat corrects them. The step is then divided by the sensitivity: a tile's median one for its noise, and a pixel's own for its flicker.
-- A pixel with under half of its tiles' median sensitivity widens the errors of a flux and a center. For n times less, the part of the sky's variance that its level and the gain explain is n times as large, and the rest n² times. It doesn't change what's detected or split.
+- A pixel with under three quarters of its tiles' median sensitivity has a wider noise, for detection, splitting and the errors of a flux and a center. For n times less, the part of the sky's variance that its level and the gain explain is n times as large, and the rest n² times. If n is over 10, a tenth of the sky's variance is added n (n - 10) times too, for read noise that's too small for the tiles to show.
 - A flat is applied after `--padding` and `--mask`, so it can't take a masked pixel's count beyond 1e100.
 - Grain, which is noise that pixels up to 10 apart share, is measured once for the whole image, as a share of the sky's noise. It can widen the errors of a flux and a center, and never shrinks one. It doesn't change what's detected.
 - Pixels connect by their corners too, but never through a masked pixel. So a bad column can cut a star into two sources, which are both flagged.

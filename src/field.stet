@@ -3,8 +3,13 @@ import ./grid { Pixel }
 import ./image { Image, is_inside, sensitivity_of }
 import ./sky { Sky }
 
-// A pixel is in a deep shadow if those of its tiles are over this many times as sensitive.
-const deep_shadow_ratio = 2.0
+// A pixel is in a shadow if it has under this share of its tiles' sensitivity.
+const shadow_share = 0.75
+
+// Noise that's not from photons can be about this share of a tile's variance without showing, and
+// yet be most of it in a shadow that dims the light more than this many times.
+const hidden_share = 0.1
+const deep_dimming = 10.0
 
 // A pixel whose count is 0 may have any sensitivity, however small. These keep its errors finite.
 const min_gain = 1e-150
@@ -25,29 +30,38 @@ pub fn Field.light(self, pixel: Pixel) -> F64 { @image.corrected(pixel) - @sky.l
 // Electrons for each corrected count.
 pub fn Field.gain_at(self, pixel: Pixel) -> F64 { max(@gain * @image.sensitivity(pixel), min_gain) }
 
-// The variance of `light`.
-pub fn Field.variance(self, pixel: Pixel) -> F64 {
-  @sky.noise(pixel).powi(2) + max(@light(pixel), 0.0) / @gain_at(pixel)
+// The standard deviation of the pixel's light, if it were empty sky.
+pub fn Field.noise(self, pixel: Pixel) -> F64 {
+  claim if @image.flat is none { identical(result, @sky.noise(pixel)) }
+
+  (of_tiles, added) = (@sky.noise(pixel), @shadow_variance(pixel))
+  if added > 0.0 { (of_tiles * of_tiles + added).sqrt() } else { of_tiles }
 }
 
-// What a deep shadow adds to the sky's variance, which the tiles are too wide to show. Dimming the
+// The variance of `light`.
+pub fn Field.variance(self, pixel: Pixel) -> F64 {
+  @noise(pixel).powi(2) + max(@light(pixel), 0.0) / @gain_at(pixel)
+}
+
+// What a shadow adds to the sky's variance, which the tiles are too wide to show. Dimming the
 // light n times makes the variance of its photons n times as large, and that of other noise n².
 pub fn Field.shadow_variance(self, pixel: Pixel) -> F64 {
   flat = @image.flat else return 0.0
   usual = @sky.sensitivity(pixel)
-  dimming = min(usual / flat.at(pixel), max_dimming)
-  if dimming <= deep_shadow_ratio { return 0.0 }
+  if flat.at(pixel) >= shadow_share * usual { return 0.0 }
 
+  dimming = min(usual / flat.at(pixel), max_dimming)
   whole = @sky.noise(pixel).powi(2)
   of_photons = (@sky.level(pixel) / usual / @gain).clamp(0.0, whole)
-  (dimming - 1.0) * (whole + (whole - of_photons) * dimming)
+  hidden = hidden_share * whole * dimming * max(dimming - deep_dimming, 0.0)
+  (dimming - 1.0) * (whole + (whole - of_photons) * dimming) + hidden
 }
 
 // The counts above the detection threshold. In a sky that flickers, a single step can be several
 // times the noise, so a pixel has to be above the threshold even if it was rounded up.
 pub fn Field.excess(self, pixel: Pixel) -> F64 {
   flicker = @image.flicker / @image.sensitivity(pixel)
-  @light(pixel) - (@threshold * @sky.noise(pixel) + flicker / 2.0)
+  @light(pixel) - (@threshold * @noise(pixel) + flicker / 2.0)
 }
 
 pub fn Field.is_bright(self, pixel: Pixel) -> Bool {
@@ -55,7 +69,7 @@ pub fn Field.is_bright(self, pixel: Pixel) -> Bool {
   claim result
     == (is_inside(@image, pixel)
       and @image.counts.at(pixel) / sensitivity_of(@image, pixel) - @sky.level(pixel)
-        > @threshold * @sky.noise(pixel) + @image.flicker / sensitivity_of(@image, pixel) / 2.0)
+        > @threshold * @noise(pixel) + @image.flicker / sensitivity_of(@image, pixel) / 2.0)
 
   @image.has_count(pixel) and @excess(pixel) > 0.0
 }

@@ -51,10 +51,7 @@ fn center_error(field: Field, pixels: [Pixel], total: F64, offset_of: fn(Pixel) 
 
 // The standard error of a weighted sum of the pixels' light.
 fn error_of_sum(field: Field, pixels: [Pixel], weight_of: fn(Pixel) -> F64) -> F64 {
-  own_variance = pixels.sum(pixel => {
-    (field.variance(pixel) + field.shadow_variance(pixel)) * weight_of(pixel).powi(2)
-  })
-
+  own_variance = pixels.sum(pixel => field.variance(pixel) * weight_of(pixel).powi(2))
   noises = pixels.map(pixel => {
     WeightedNoise { pixel, noise: weight_of(pixel) * field.sky.noise(pixel) }
   })
