@@ -411,3 +411,19 @@ test "a star with open sky around it is measured within its errors, whatever els
 
   expect is_within(root_mean_square(scores), 1.0, 0.25) and false_sources <= 2
 }
+
+test "a fully lit star is found beside a dark half, as it is if the flat is 0 there" {
+  (x, dark) = (each(110.0, 105.0), each(0.0, 0.002))
+  star = Star { x, y: 64.0, flux: 30000.0, sigma: 1.1 }
+  flat = Grid.from_pixels(256, 128, pixel => if pixel.x < 128 { 1.0 } else { dark })
+  var rng = random.new(1)
+  var counts = Grid.from_pixels(256, 128, pixel => {
+    caught = (1000.0 + starlight([star], pixel)) * flat.at(pixel)
+    (caught + caught.sqrt().hypot(10.0) * rng.normal()).round()
+  })
+
+  mask_dead_pixels(edit counts, flat)
+  entries = make_catalog(field_of(counts, flat), Settings { ..settings, radius: 5.0 })
+  (score, error) = flux_score(star, entries)
+  expect entries.size == 1 and score.abs() < 3.0 and is_within(error, 332.0, 10.0)
+}
