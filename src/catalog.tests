@@ -270,11 +270,12 @@ fn observe_through(
   edit rng: random.Rng,
   read_noise: F64 = 0.0,
 ) -> List<Entry> {
-  counts = Grid.from_pixels(flat.width, flat.height, pixel => {
-    caught = (400.0 + starlight(stars, pixel)) * flat.at(pixel)
+  var counts = Grid.from_pixels(flat.width, flat.height, pixel => {
+    caught = (400.0 + starlight(stars, pixel)) * max(flat.at(pixel), 0.0)
     (caught + caught.sqrt().hypot(read_noise) * rng.normal()).round()
   })
 
+  mask_dead_pixels(edit counts, flat)
   make_catalog(field_of(counts, flat, tile_size), settings)
 }
 
@@ -426,4 +427,44 @@ test "a fully lit star is found beside a dark half, as it is if the flat is 0 th
   entries = make_catalog(field_of(counts, flat), Settings { ..settings, radius: 5.0 })
   (score, error) = flux_score(star, entries)
   expect entries.size == 1 and score.abs() < 3.0 and is_within(error, 332.0, 10.0)
+}
+
+test "a lit star is measured as well whatever is dark elsewhere, and the dark has no sources" {
+  set_time_limit(120s)
+
+  // The last is a measured flat, which is 0 in the dark but for its own noise.
+  (depth, flat_noise) = each((0.4, 0.0), (0.05, 0.0), (0.002, 0.0), (1e-30, 0.0), (0.0, 0.001))
+  var rng = random.new(2), scores = List<F64>(), false_sources = 0
+  for _ in 0..40 {
+    lit = Area.draw(24 + rng.below(150), 24 + rng.below(150), edit rng)
+    star = lit.star(if rng.chance(0.5) { 2000.0 } else { 8000.0 }, edit rng)
+    flat = Grid.from_pixels(256, 192, pixel => {
+      if lit.has(pixel) { 1.0 } else { depth + flat_noise * rng.normal() }
+    })
+
+    entries = observe_through(flat, [star], 64, edit rng, 10.0)
+    (score, error) = flux_score(star, entries)
+
+    // The noise of the circle's own pixels is 250.
+    expect score.abs() < 4.0 and error < 360.0
+    scores.push(score)
+    false_sources += entries.size - 1
+  }
+
+  // In as many pixels of plain sky, about 1 would be expected.
+  expect is_within(root_mean_square(scores), 1.0, 0.3) and false_sources <= 8
+}
+
+test "a star in a wide shadow is measured within its errors, wherever the shadow ends" {
+  set_time_limit(120s)
+  depth = each(0.45, 0.2)
+  var rng = random.new(2), scores = List<F64>()
+  for _ in 0..150 {
+    edge = 1 + rng.below(100)
+    star = Area { left: edge, top: 0, width: 128 - edge, height: 64 }.star(10000.0, edit rng)
+    flat = Grid.from_pixels(128, 64, pixel => if pixel.x < edge { 1.0 } else { depth })
+    scores.push(flux_score(star, observe_through(flat, [star], 64, edit rng, 10.0)).0)
+  }
+
+  expect_standard_normal(scores)
 }
