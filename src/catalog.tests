@@ -468,3 +468,15 @@ test "a star in a wide shadow is measured within its errors, wherever the shadow
 
   expect_standard_normal(scores)
 }
+
+test "an empty sky has no sources where its light falls away, however steeply" {
+  set_time_limit(120s)
+  width = each(1.0, 3.0, 10.0)
+  flat = Grid.from_pixels(256, 256, pixel => {
+    outward = F64(pixel.x - 100).hypot(F64(pixel.y - 120)) - 70.0
+    1.0 / (1.0 + min(outward / width, 60.0).exp())
+  })
+
+  var rng = random.new(4)
+  expect observe_through(flat, [], 64, edit rng, 10.0).size <= 1
+}

@@ -1,7 +1,7 @@
 // An image together with its sky, which is what sources are found in and measured on.
 import ./grid { Pixel }
 import ./image { Image, is_inside, sensitivity_of }
-import ./sky { Sky }
+import ./sky { Background, Sky }
 
 // A pixel is in a shadow if it has under this share of its tiles' sensitivity.
 const shadow_share = 0.75
@@ -24,52 +24,61 @@ pub data Field {
   gain: F64,
 }
 
+pub inline fn Field.background(self, pixel: Pixel) -> Background {
+  @sky.at(pixel, @image.sensitivity(pixel))
+}
+
 // The corrected counts above the sky. It's NaN for a masked pixel.
-pub fn Field.light(self, pixel: Pixel) -> F64 { @image.corrected(pixel) - @sky.level(pixel) }
+pub fn Field.light(self, pixel: Pixel) -> F64 { @image.corrected(pixel) - @background(pixel).level }
 
 // Electrons for each corrected count.
 pub fn Field.gain_at(self, pixel: Pixel) -> F64 { max(@gain * @image.sensitivity(pixel), min_gain) }
 
-// The standard deviation of the pixel's light, if it were empty sky.
-pub fn Field.noise(self, pixel: Pixel) -> F64 {
-  claim if @image.flat is none { identical(result, @sky.noise(pixel)) }
+// The standard deviation of the pixel's light, if it were empty sky. `background` is its own.
+pub fn Field.noise(self, pixel: Pixel, background: Background) -> F64 {
+  claim if @image.flat is none { identical(result, background.noise) }
 
-  (of_tiles, added) = (@sky.noise(pixel), @shadow_variance(pixel))
-  if added > 0.0 { (of_tiles * of_tiles + added).sqrt() } else { of_tiles }
+  added = @shadow_variance(pixel, background)
+  if added > 0.0 { (background.noise.powi(2) + added).sqrt() } else { background.noise }
 }
 
 // The variance of `light`.
 pub fn Field.variance(self, pixel: Pixel) -> F64 {
-  @noise(pixel).powi(2) + max(@light(pixel), 0.0) / @gain_at(pixel)
+  @noise(pixel, @background(pixel)).powi(2) + max(@light(pixel), 0.0) / @gain_at(pixel)
 }
 
 // What a shadow adds to the sky's variance, which the tiles are too wide to show. Dimming the
 // light n times makes the variance of its photons n times as large, and that of other noise n².
-pub fn Field.shadow_variance(self, pixel: Pixel) -> F64 {
+pub fn Field.shadow_variance(self, pixel: Pixel, background: Background) -> F64 {
   flat = @image.flat else return 0.0
-  usual = @sky.sensitivity(pixel)
+  usual = background.sensitivity
   if flat.at(pixel) >= shadow_share * usual { return 0.0 }
 
   dimming = min(usual / flat.at(pixel), max_dimming)
-  whole = @sky.noise(pixel).powi(2)
-  of_photons = (@sky.level(pixel) / usual / @gain).clamp(0.0, whole)
+  whole = background.noise.powi(2)
+  of_photons = (@sky.usual_level(pixel, flat.at(pixel)) / usual / @gain).clamp(0.0, whole)
   hidden = hidden_share * whole * dimming * max(dimming - deep_dimming, 0.0)
   (dimming - 1.0) * (whole + (whole - of_photons) * dimming) + hidden
 }
 
 // The counts above the detection threshold. In a sky that flickers, a single step can be several
 // times the noise, so a pixel has to be above the threshold even if it was rounded up.
-pub fn Field.excess(self, pixel: Pixel) -> F64 {
+pub inline fn Field.excess(self, pixel: Pixel) -> F64 {
   flicker = @image.flicker / @image.sensitivity(pixel)
-  @light(pixel) - (@threshold * @noise(pixel) + flicker / 2.0)
+  background = @background(pixel)
+  light = @image.corrected(pixel) - background.level
+  light - (@threshold * @noise(pixel, background) + flicker / 2.0)
 }
 
 pub fn Field.is_bright(self, pixel: Pixel) -> Bool {
   // A masked pixel's count is NaN, which is above nothing.
   claim result
-    == (is_inside(@image, pixel)
-      and @image.counts.at(pixel) / sensitivity_of(@image, pixel) - @sky.level(pixel)
-        > @threshold * @noise(pixel) + @image.flicker / sensitivity_of(@image, pixel) / 2.0)
+    == (is_inside(@image, pixel) and {
+      sensitivity = sensitivity_of(@image, pixel)
+      sky = @sky.at(pixel, sensitivity)
+      @image.counts.at(pixel) / sensitivity - sky.level
+        > @threshold * @noise(pixel, sky) + @image.flicker / sensitivity / 2.0
+    })
 
   @image.has_count(pixel) and @excess(pixel) > 0.0
 }

@@ -26,9 +26,10 @@ pub fn measure_light(field: Field, circle: Circle, is_neighbors: fn(Pixel) -> Bo
 
     if weight == 0.0 { continue }
     light = field.light(pixel)
-    noise = weight * field.sky.noise(pixel)
+    background = field.background(pixel)
+    noise = weight * background.noise
     flux += weight * light
-    sky_variance += noise * noise + weight * weight * field.shadow_variance(pixel)
+    sky_variance += noise * noise + weight * weight * field.shadow_variance(pixel, background)
     light_variance += weight * weight * light / field.gain_at(pixel)
     noises.push(WeightedNoise { pixel, noise })
   }
@@ -37,9 +38,9 @@ pub fn measure_light(field: Field, circle: Circle, is_neighbors: fn(Pixel) -> Bo
 
   // An error in the sky's level is shared by all of the circle's pixels, so it doesn't average out.
   center = circle.center.pixel()
-  level_error = circle.area() * field.sky.level_error(center)
+  level_error = circle.area() * field.sky.level_error(center, field.image.sensitivity(center))
 
   // Noise can make a faint source's light negative, but that takes no noise away.
   variance = sky_variance + max(light_variance, 0.0) + level_error * level_error
-  Photometry { flux, flux_error: variance.sqrt(), sky: field.sky.level(center) }
+  Photometry { flux, flux_error: variance.sqrt(), sky: field.background(center).level }
 }

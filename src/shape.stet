@@ -53,7 +53,7 @@ fn center_error(field: Field, pixels: [Pixel], total: F64, offset_of: fn(Pixel) 
 fn error_of_sum(field: Field, pixels: [Pixel], weight_of: fn(Pixel) -> F64) -> F64 {
   own_variance = pixels.sum(pixel => field.variance(pixel) * weight_of(pixel).powi(2))
   noises = pixels.map(pixel => {
-    WeightedNoise { pixel, noise: weight_of(pixel) * field.sky.noise(pixel) }
+    WeightedNoise { pixel, noise: weight_of(pixel) * field.background(pixel).noise }
   })
 
   (own_variance + field.sky.grain.added_variance(noises)).sqrt()

@@ -1,6 +1,7 @@
 // The sky behind a whole image. Each tile has its own estimate, and a pixel's is a blend of the
 // four tiles around it, so the sky has no steps.
 import graph { UnionFind }
+import sorted
 import ./grain { Grain }
 import ./grid { Grid, Pixel }
 import ./image { Image }
@@ -19,6 +20,15 @@ const sliver_margin = 8
 // The weight of a masked tile, which only counts where none around it has a sky of its own.
 const last_resort = 1e-6
 
+// A weight never rounds to 0, since a blend may have no other.
+const least_weight = 1e-200
+
+// A pixel or a tile is dark beside another that's over this many times as sensitive.
+const dark_ratio = 2.0
+
+// Up to one pixel in this many can be dark and be left to the clipping, as under dust.
+const pixels_per_dark_one = 8
+
 pub type TileSize = Int where it >= 4
 
 pub type NoUsablePixels {}
@@ -32,15 +42,17 @@ data Axis { pixels: Int, tiles: Size }
 
 // How much of its tile an estimate speaks for.
 type Coverage =
-  | whole   // At least half of the tile is unmasked.
-  | part    // Less is, but the estimate is of those pixels.
-  | masked  // Less is, and the estimate is another tile's.
+  | whole   // At least half of the tile is unmasked, and it's evenly lit.
+  | part    // The estimate rests on just some of the tile.
+  | masked  // Most of the tile is masked, and the estimate is another tile's.
 
 pub type Sky {
   columns: Axis,
   rows: Axis,
   tiles: Grid<Tile>,
   coverages: Grid<Coverage>,
+  // For speed, the sensitivity up to which a tile and the three after it all have a weight of 1.
+  plain_limits: Grid<F64>,
   areas: Grid<Size>,
   pub readonly grain: Grain,
 }
@@ -54,40 +66,62 @@ pub fn Sky.estimate(image: Image, tile_size: TileSize) -> Sky {
   })
 
   coverages = Grid.from_pixels(columns.tiles, rows.tiles, place => {
-    if Window.of(columns, rows, place).is_half_open(image) { return Coverage.whole }
-    if trusted.at(place) is none { Coverage.masked } else { Coverage.part }
+    coverage_of(trusted.at(place), Window.of(columns, rows, place).is_half_open(image))
   })
 
   tiles = fill_gaps(trusted, coverages, columns, rows)
   areas = open_areas(image, columns, rows)
-  sky = Sky { columns, rows, tiles, coverages, areas, grain: Grain.absent() }
+  plain_limits = plain_limits_of(tiles, coverages)
+  sky = Sky { columns, rows, tiles, coverages, plain_limits, areas, grain: Grain.absent() }
   grain = Grain.measure(image.counts.width, image.counts.height, pixel => {
     // A sky that's taken from another tile may be off all over, which would look like grain.
     if trusted.at(sky.place_of(pixel)) is none { return F64.nan() }
-    (image.corrected(pixel) - sky.level(pixel)) / sky.noise(pixel)
+    background = sky.at(pixel, image.sensitivity(pixel))
+    (image.corrected(pixel) - background.level) / background.noise
   })
 
   Sky { ..sky, grain }
 }
 
-pub fn Sky.level(self, pixel: Pixel) -> F64 { @blend(pixel, tile => tile.level_at(pixel)) }
-
-// The standard error of `level`.
-pub fn Sky.level_error(self, pixel: Pixel) -> F64 {
-  is_borrowed = @coverages.at(@place_of(pixel)) is :masked
-  @blend(pixel, tile => if is_borrowed {
-    tile.extended_to(pixel).level_error
-  } else {
-    tile.level_error
-  }) * @grain.error_ratio()
+fn coverage_of(own: Tile?, is_half_open: Bool) -> Coverage {
+  match own {
+    some(tile) => if is_half_open and not tile.is_partly_dark { :whole } else { :part }
+    none => if is_half_open { :whole } else { :masked }
+  }
 }
 
-// The standard deviation of an empty pixel's count.
-pub fn Sky.noise(self, pixel: Pixel) -> F64 { @blend(pixel, tile => tile.noise) }
+// The sky at one pixel.
+pub data Background {
+  level: F64,
+  // The standard deviation of an empty pixel's count.
+  noise: F64,
+  // The sensitivity that `noise` is true of.
+  sensitivity: F64,
+}
 
-// The sensitivity that `noise` is true of. It's blended as the noise of photons would be.
-pub fn Sky.sensitivity(self, pixel: Pixel) -> F64 {
-  (1.0 / @blend(pixel, tile => 1.0 / tile.sensitivity.sqrt())).powi(2)
+// `sensitivity` is the pixel's own, here and below.
+pub inline fn Sky.at(self, pixel: Pixel, sensitivity: F64) -> Background {
+  blend = @blend_at(pixel, sensitivity)
+  Background {
+    level: @blended(blend, tile => tile.level_at(pixel)),
+    noise: @blended(blend, tile => tile.noise),
+    sensitivity: (1.0 / @blended(blend, tile => tile.dimness)).powi(2),
+  }
+}
+
+// The level that the noise is true of.
+pub fn Sky.usual_level(self, pixel: Pixel, sensitivity: F64) -> F64 {
+  @blended(@blend_at(pixel, sensitivity), tile => tile.lit_level_near(pixel))
+}
+
+// The standard error of the level that `at` gives.
+pub fn Sky.level_error(self, pixel: Pixel, sensitivity: F64) -> F64 {
+  is_borrowed = @coverages.at(@place_of(pixel)) is :masked
+  error = @blended(@blend_at(pixel, sensitivity), tile => {
+    if is_borrowed { tile.extended_to(pixel).level_error } else { tile.level_error }
+  })
+
+  error * @grain.error_ratio()
 }
 
 // A number for the open area that a pixel is in. It's lower if the area's first tile comes sooner.
@@ -98,20 +132,33 @@ fn Sky.place_of(self, pixel: Pixel) -> Pixel {
   Pixel { x: @columns.tile_of(pixel.x), y: @rows.tile_of(pixel.y) }
 }
 
-fn Sky.blend(self, pixel: Pixel, value_of: fn(Tile) -> F64) -> F64 {
+// The four tiles around a pixel, and how far to go from the left ones to the right ones, and then
+// from the top to the bottom.
+data Blend { left: Int, right: Int, top: Int, bottom: Int, upper: F64, lower: F64, down: F64 }
+
+inline fn Sky.blend_at(self, pixel: Pixel, sensitivity: F64) -> Blend {
   (left, right, across) = @columns.tiles_around(pixel.x)
   (top, bottom, down) = @rows.tiles_around(pixel.y)
-  top_left = @term(Pixel { x: left, y: top }, pixel, value_of)
-  top_right = @term(Pixel { x: right, y: top }, pixel, value_of)
-  bottom_left = @term(Pixel { x: left, y: bottom }, pixel, value_of)
-  bottom_right = @term(Pixel { x: right, y: bottom }, pixel, value_of)
-  mix(mix(top_left, top_right, across), mix(bottom_left, bottom_right, across), down).value
+  if sensitivity <= @plain_limits.at(Pixel { x: left, y: top }) {
+    return Blend { left, right, top, bottom, upper: across, lower: across, down }
+  }
+
+  (upper, top_weight) = lean(
+    @weight_of(Pixel { x: left, y: top }, pixel, sensitivity),
+    @weight_of(Pixel { x: right, y: top }, pixel, sensitivity),
+    across,
+  )
+  (lower, bottom_weight) = lean(
+    @weight_of(Pixel { x: left, y: bottom }, pixel, sensitivity),
+    @weight_of(Pixel { x: right, y: bottom }, pixel, sensitivity),
+    across,
+  )
+
+  Blend { left, right, top, bottom, upper, lower, down: lean(top_weight, bottom_weight, down).0 }
 }
 
-// One tile's part in a blend. Its weight is above 0.
-data Term { value: F64, weight: F64 }
-
-fn Sky.term(self, place: Pixel, pixel: Pixel, value_of: fn(Tile) -> F64) -> Term {
+// How much the tile at `place` counts for a pixel. It's above 0, and is 1 for an ordinary tile.
+fn Sky.weight_of(self, place: Pixel, pixel: Pixel, sensitivity: F64) -> F64 {
   tile = @tiles.at(place)
   weight = match @coverages.at(place) {
     :whole => 1.0
@@ -119,12 +166,47 @@ fn Sky.term(self, place: Pixel, pixel: Pixel, value_of: fn(Tile) -> F64) -> Term
     :masked => last_resort
   }
 
-  Term { value: value_of(tile), weight }
+  // A dark tile has to fade from a lit pixel much faster than its noise grows.
+  if not (sensitivity > dark_ratio * tile.sensitivity) { return weight }
+  max(weight * (dark_ratio * tile.sensitivity / sensitivity).powi(4), least_weight)
 }
 
-fn mix(from: Term, to: Term, fraction: F64) -> Term {
-  weight = from.weight * (1.0 - fraction) + to.weight * fraction
-  Term { value: from.value + (to.value - from.value) * (to.weight * fraction / weight), weight }
+fn plain_limits_of(tiles: Grid<Tile>, coverages: Grid<Coverage>) -> Grid<F64> {
+  Grid.from_pixels(tiles.width, tiles.height, first => {
+    var limit = F64.infinity()
+    for y in first.y..min(first.y + 2, tiles.height) {
+      for x in first.x..min(first.x + 2, tiles.width) {
+        if coverages.at(Pixel { x, y }) is not :whole { return -F64.infinity() }
+        limit = min(limit, dark_ratio * tiles.at(Pixel { x, y }).sensitivity)
+      }
+    }
+
+    limit
+  })
+}
+
+// Moves a fraction toward the heavier of its two ends, and returns it with their joint weight.
+fn lean(from_weight: F64, to_weight: F64, fraction: F64) -> (F64, F64) {
+  if from_weight == to_weight { return (fraction, from_weight) }
+  weight = from_weight * (1.0 - fraction) + to_weight * fraction
+  (to_weight * fraction / weight, weight)
+}
+
+inline fn Sky.blended(self, blend: Blend, value_of: fn(Tile) -> F64) -> F64 {
+  top_left = value_of(@tiles.at(Pixel { x: blend.left, y: blend.top }))
+  top_right = value_of(@tiles.at(Pixel { x: blend.right, y: blend.top }))
+  bottom_left = value_of(@tiles.at(Pixel { x: blend.left, y: blend.bottom }))
+  bottom_right = value_of(@tiles.at(Pixel { x: blend.right, y: blend.bottom }))
+  mix(
+    mix(top_left, top_right, blend.upper),
+    mix(bottom_left, bottom_right, blend.lower),
+    blend.down,
+  )
+}
+
+// It starts from the nearer end, so that a huge value at the other can't round that one away.
+fn mix(from: F64, to: F64, fraction: F64) -> F64 {
+  if fraction < 0.5 { from + (to - from) * fraction } else { to + (from - to) * (1.0 - fraction) }
 }
 
 fn Axis.start_of(self, tile: Int) -> Int { tile * @pixels / @tiles }
@@ -215,9 +297,10 @@ fn fit_tiles(image: Image, columns: Axis, rows: Axis) -> Grid<Tile?> {
   if most == 0 { fail NoUsablePixels {} }
   Grid.from_pixels(columns.tiles, rows.tiles, place => {
     window = sky_window(image, Window.of(columns, rows, place))
-    samples = usable_samples(image, window)
+    var samples = usable_samples(image, window)
     if 2 * samples.size < most and not has_sky_enough(image, window, samples.size) { return none }
-    Tile.fit(samples, image.resolution, median_sensitivity(image, samples))
+    sensitivity = if image.flat is some(flat) { weigh_by_light(edit samples, flat) } else { 1.0 }
+    Tile.fit(samples, image.resolution, sensitivity)
   })
 }
 
@@ -233,9 +316,27 @@ fn has_sky_enough(image: Image, window: Window, usable: Int) -> Bool {
   usable >= max(min_sky_pixels, window.count(pixel => image.is_saturated(pixel)))
 }
 
-fn median_sensitivity(image: Image, samples: [Sample]) -> F64 {
-  flat = image.flat else return 1.0
-  median(samples.map(sample => flat.at(sample.pixel)))
+// Gives the dark samples their shares, unless they're few, and returns the others' usual
+// sensitivity. They're dark beside the best-lit part of the tile that's sky enough.
+fn weigh_by_light(edit samples: [Sample], flat: Grid<F64>) -> F64 {
+  var sensitivities = samples.map(sample => flat.at(sample.pixel))
+  least_lit = highest(edit sensitivities, min(min_sky_pixels - 1, samples.size / 2)) / dark_ratio
+  dark = sensitivities.count(sensitivity => sensitivity < least_lit)
+  if pixels_per_dark_one * dark <= samples.size { return median(sensitivities) }
+
+  // Where the light falls steeply, clipping leaves the noise of the better-lit half.
+  usual = highest(edit sensitivities, (samples.size - dark) / 4)
+  for edit sample in samples {
+    if flat.at(sample.pixel) < least_lit { sample.share = flat.at(sample.pixel) / usual }
+  }
+
+  usual
+}
+
+// The value that has `rank` others above it.
+fn highest(edit values: [F64], rank: Int) -> F64 {
+  sorted.select_nth(edit values, rank, (a, b) => a > b)
+  values[rank]
 }
 
 fn is_usable(image: Image, pixel: Pixel) -> Bool {

@@ -20,8 +20,8 @@ fn expect_sky_under(margin: F64, foreground: fn(Pixel) -> F64) {
   for y in 0..170 {
     for x in 0..200 {
       pixel = Pixel { x, y }
-      expect is_within(sky.level(pixel), uneven_sky(pixel), margin)
-      expect is_within(sky.noise(pixel), noise, noise / 4.0)
+      expect is_within(sky.at(pixel, 1.0).level, uneven_sky(pixel), margin)
+      expect is_within(sky.at(pixel, 1.0).noise, noise, noise / 4.0)
     }
   }
 }
@@ -48,8 +48,8 @@ test "the noise is measured where it is" {
   counts =
     Grid.from_pixels(128, 64, pixel => (if pixel.x < 64 { 5.0 } else { 50.0 }) * rng.normal())
   sky = Sky.estimate(Image(counts, 65535.0), 32)
-  expect is_within(sky.noise(Pixel { x: 40, y: 30 }), 5.0, 0.5)
-  expect is_within(sky.noise(Pixel { x: 85, y: 30 }), 50.0, 5.0)
+  expect is_within(sky.at(Pixel { x: 40, y: 30 }, 1.0).noise, 5.0, 0.5)
+  expect is_within(sky.at(Pixel { x: 85, y: 30 }, 1.0).noise, 50.0, 5.0)
 }
 
 test "the level's stated error matches its real one, with grain or without" {
@@ -60,7 +60,7 @@ test "the level's stated error matches its real one, with grain or without" {
     counts = Grid.from_pixels(48, 48, pixel => (1000.0 + noise * grain.at(pixel)).round())
     sky = Sky.estimate(Image(counts, 65535.0), 64)
     center = Pixel { x: 24, y: 24 }
-    (sky.level(center) - 1000.0) / sky.level_error(center)
+    (sky.at(center, 1.0).level - 1000.0) / sky.level_error(center, 1.0)
   })
 
   expect is_within(root_mean_square(scores), 1.0, 0.25)
@@ -80,7 +80,7 @@ test "a sky that's taken from a distant tile has a larger error, which matches i
     })
 
     sky = Sky.estimate(Image(counts, 65535.0), 16)
-    (sky.level(place) - 1000.0) / sky.level_error(place)
+    (sky.at(place, 1.0).level - 1000.0) / sky.level_error(place, 1.0)
   })
 
   expect is_within(root_mean_square(scores), 1.0, 0.25)
@@ -114,7 +114,7 @@ test "a tile with over twice the noise of those around it takes its sky from the
   })
 
   sky = Sky.estimate(Image(counts, 65535.0), 16)
-  expect is_within(sky.noise(Pixel { x: 24, y: 24 }), expected, 1.0)
+  expect is_within(sky.at(Pixel { x: 24, y: 24 }, 1.0).noise, expected, 1.0)
 }
 
 test "the sky and its noise are found whatever steps the counts go in" {
@@ -138,8 +138,8 @@ test "the sky and its noise are found whatever steps the counts go in" {
   for x in [32, 64, 96] {
     pixel = Pixel { x, y: 64 }
     level = offset + step * (20.0 + slope_in_steps * F64(x))
-    expect is_within(sky.level(pixel), level, 0.1 * scatter)
-    expect is_within(sky.noise(pixel), scatter, 0.1 * scatter)
+    expect is_within(sky.at(pixel, 1.0).level, level, 0.1 * scatter)
+    expect is_within(sky.at(pixel, 1.0).noise, scatter, 0.1 * scatter)
   }
 }
 
@@ -153,5 +153,5 @@ test "an open area of 100 pixels has its own sky, wherever the tiles' borders cu
   })
 
   sky = Sky.estimate(Image(counts, 65535.0), 32)
-  expect is_within(sky.level(Pixel { x: left + 5, y: top + 5 }), expected, 0.01)
+  expect is_within(sky.at(Pixel { x: left + 5, y: top + 5 }, 1.0).level, expected, 0.01)
 }

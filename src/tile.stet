@@ -13,26 +13,42 @@ const wing_reach = 2
 // furthest such distance, in standard deviations of its samples' places.
 const full_reach = 24.0
 
-pub data Sample { pixel: Pixel, count: F64 }
+// A lit sample's `share` is 1. A dark one's is its share of the lit ones' sensitivity, and its
+// noise is taken to be larger in proportion, which is the most that it can be.
+pub data Sample { pixel: Pixel, count: F64, share: F64 = 1.0 }
+
+fn Sample.is_lit(self) -> Bool { @share == 1.0 }
+
+fn Sample.weight(self) -> F64 { @share * @share }
 
 // A sloping sky, whose count at (x, y) is `level`.
 type Plane { x: F64, y: F64, level: F64, slope_x: F64, slope_y: F64 }
 
-// The number of a plane's samples, and the sums of the products of their offsets from its center.
+// The weight of a plane's samples, and the weighted sums of the products of their offsets from its
+// center.
 type Spread { size: F64, xx: F64, yy: F64, xy: F64 }
 
 pub type Tile {
   plane: Plane,
   spread: Spread,
-  // The standard deviation of one pixel about the plane.
+  // The standard deviation of one lit pixel about the plane.
   pub readonly noise: F64,
   // The standard error of the plane's level.
   pub readonly level_error: F64,
   // The sensitivity of the pixels that the noise was measured on.
   pub readonly sensitivity: F64,
+  // How many times that raises the noise of photons. Sensitivities are blended in this form.
+  pub readonly dimness: F64,
+  // Whether any of its samples was dark.
+  pub readonly is_partly_dark: Bool,
 }
 
 pub fn Tile.level_at(self, pixel: Pixel) -> F64 { @plane.at(pixel) }
+
+// Far into a tile's dark part, the plane is only as good as the pixels there.
+pub fn Tile.lit_level_near(self, pixel: Pixel) -> F64 {
+  if @is_partly_dark { @plane.level } else { @level_at(pixel) }
+}
 
 // The same estimate, for use in another tile whose center is `pixel`. Its error there includes that
 // of its slopes, which grows with the distance.
@@ -55,7 +71,7 @@ fn Tile.slope_leverage(self, pixel: Pixel) -> F64 {
 
 // `step` is what the counts were rounded to, before they were divided by about `sensitivity`.
 pub fn Tile.fit(samples: [Sample], step: F64, sensitivity: F64 = 1.0) -> Tile {
-  require samples.size > 0
+  require samples.any(sample => sample.is_lit())
 
   // Only an absurd flat takes the step outside the range of the counts, where it can't be squared.
   resolution = (step / sensitivity).clamp(1e-102, 1e102)
@@ -64,17 +80,20 @@ pub fn Tile.fit(samples: [Sample], step: F64, sensitivity: F64 = 1.0) -> Tile {
   kept = without_wings(clip(samples, plane, resolution))
   plane = fit_plane(kept)
 
-  size = F64(kept.size)
-  variance = kept.sum(sample => plane.residual(sample).powi(2)) / size
+  spread = spread_of(kept, plane.x, plane.y)
+  squares = kept.sum(sample => if sample.is_lit() { plane.residual(sample).powi(2) } else { 0.0 })
+  variance = squares / F64(kept.count(sample => sample.is_lit()))
 
   // However flat the image is, its counts are only known to within their rounding.
   noise = max(variance.sqrt(), resolution / F64(12).sqrt())
   Tile {
     plane,
-    spread: spread_of(kept, plane.x, plane.y),
+    spread,
     noise,
-    level_error: noise / size.sqrt(),
+    level_error: noise / spread.size.sqrt(),
     sensitivity,
+    dimness: 1.0 / sensitivity.sqrt(),
+    is_partly_dark: not samples.all(sample => sample.is_lit()),
   }
 }
 
@@ -86,16 +105,21 @@ fn Plane.residual(self, sample: Sample) -> F64 { sample.count - @at(sample.pixel
 
 data Clipped { kept: List<Sample>, too_bright: List<Pixel> }
 
-// Keeps at least half of the samples.
+// Keeps at least half of the lit samples.
 fn clip(samples: [Sample], plane: Plane, resolution: F64) -> Clipped {
-  residuals = samples.map(sample => plane.residual(sample))
+  var residuals = List<F64>()
+  residuals.reserve(samples.size)
+  for sample in samples {
+    if sample.is_lit() { residuals.push(plane.residual(sample)) }
+  }
+
   center = median(residuals)
 
   // In a faint sky most counts are equal, and those a step away from them aren't outliers.
   limit = clip_sigmas * robust_sigma(residuals, center).hypot(resolution)
   var clipped = Clipped { kept: [], too_bright: [] }
-  for index, sample in samples {
-    offset = residuals[index] - center
+  for sample in samples {
+    offset = (plane.residual(sample) - center) * sample.share
     if offset > limit {
       clipped.too_bright.push(sample.pixel)
     } else if offset >= -limit {
@@ -117,21 +141,24 @@ fn without_wings(clipped: Clipped) -> List<Sample> {
   }
 
   clear = clipped.kept.filter(sample => not wings.has(sample.pixel))
-  if 4 * clear.size >= clipped.kept.size { clear } else { clipped.kept }
+  is_enough =
+    4 * clear.count(sample => sample.is_lit()) >= clipped.kept.count(sample => sample.is_lit())
+  if is_enough { clear } else { clipped.kept }
 }
 
-// The least-squares plane.
+// The weighted least-squares plane.
 fn fit_plane(samples: [Sample]) -> Plane {
-  size = F64(samples.size)
-  x = samples.sum(sample => F64(sample.pixel.x)) / size
-  y = samples.sum(sample => F64(sample.pixel.y)) / size
-  level = samples.sum(sample => sample.count) / size
+  size = samples.sum(sample => sample.weight())
+  x = samples.sum(sample => sample.weight() * F64(sample.pixel.x)) / size
+  y = samples.sum(sample => sample.weight() * F64(sample.pixel.y)) / size
+  level = samples.sum(sample => sample.weight() * sample.count) / size
 
   Spread { xx, yy, xy, .. } = spread_of(samples, x, y)
   var x_rise = 0.0, y_rise = 0.0
   for sample in samples {
-    x_rise += (F64(sample.pixel.x) - x) * (sample.count - level)
-    y_rise += (F64(sample.pixel.y) - y) * (sample.count - level)
+    rise = sample.weight() * (sample.count - level)
+    x_rise += (F64(sample.pixel.x) - x) * rise
+    y_rise += (F64(sample.pixel.y) - y) * rise
   }
 
   determinant = xx * yy - xy * xy
@@ -143,13 +170,14 @@ fn fit_plane(samples: [Sample]) -> Plane {
 fn spread_of(samples: [Sample], x: F64, y: F64) -> Spread {
   // Starting just above 0 leaves a plane level in a direction that the samples don't span, as when
   // they are all in one row.
-  var xx = 1e-6, yy = 1e-6, xy = 0.0
+  var size = 0.0, xx = 1e-6, yy = 1e-6, xy = 0.0
   for sample in samples {
     (dx, dy) = (F64(sample.pixel.x) - x, F64(sample.pixel.y) - y)
-    xx += dx * dx
-    yy += dy * dy
-    xy += dx * dy
+    size += sample.weight()
+    xx += sample.weight() * dx * dx
+    yy += sample.weight() * dy * dy
+    xy += sample.weight() * dx * dy
   }
 
-  Spread { size: F64(samples.size), xx, yy, xy }
+  Spread { size, xx, yy, xy }
 }
