@@ -738,6 +738,58 @@ test "references with pixels at one end place the rest, and not the faint ones b
   })
 }
 
+const half_faint: Str = embed "../test/plates/half_faint.txt"
+const five_bright: Str = embed "../test/catalogs/five_bright.csv"
+const four_bright: Str = embed "../test/catalogs/four_bright.csv"
+
+test "beside five bright references, faint ones serve only the sky fit" with scenarios {
+  references = """
+    x,y,ra,dec,magnitude
+    9,11,201.312541,47.1891853,15.11
+    24,11,201.3045605,47.1930593,17.06
+    38,10,201.2959563,47.1965846,14.63
+    51,12,201.2890237,47.2006233,16.8
+    66,10,201.2804253,47.2040822,15.55
+    11,28,201.3185292,47.1960954,17.3
+    25,28,201.3105869,47.1998532,14.9
+    38,27,201.3027529,47.2032863,16.64
+    52,29,201.2952647,47.2075363,15.31
+    66,28,201.2873966,47.2112251,16.92
+    """
+  with_tool(() => {
+    write_file("known", references)
+    run = run_command("- --references known", input: half_faint)
+    expect run.stderr.contains("sky fit from 10 reference stars")
+    expect run.stderr.ends_with(
+      "from 5 reference stars (0 unmatched, 0 flagged, 0 ambiguous, 0 outlying, 5 faint)\n"
+    )
+    expect run.exit_code == 0 and run.stdout == five_bright
+  })
+}
+
+test "beside only four, they set the scale too" with scenarios {
+  references = """
+    x,y,magnitude
+    24,11,17.06
+    38,10,14.63
+    51,12,16.8
+    66,10,15.55
+    11,28,17.3
+    25,28,14.9
+    38,27,16.64
+    52,29,15.31
+    66,28,16.92
+    """
+  with_tool(() => {
+    write_file("known", references)
+    run = run_command("- --references known", input: half_faint)
+    expect run.stderr.ends_with(
+      "from 9 reference stars (0 unmatched, 0 flagged, 0 ambiguous, 0 outlying)\n"
+    )
+    expect run.exit_code == 0 and run.stdout == four_bright
+  })
+}
+
 const vignetted: Str = embed "../test/plates/vignetted.txt"
 const three_in_a_row: Str = embed "../test/plates/three_in_a_row.txt"
 const oblong_pixels: Str = embed "../test/catalogs/oblong_pixels.csv"

@@ -45,6 +45,29 @@ test "only the references that were used are said to set the scale" {
       + "(1 unmatched, 1 flagged, 2 ambiguous, 1 outlying)"
 }
 
+test "the zero point's counts have no commas, and a faint reference isn't an outlier" {
+  entries = List.filled_by(2500, at => {
+    entry = entry_at(10.0 * F64(at), 0.0, 10000.0)
+    if at < 1200 {
+      entry
+    } else {
+      Entry { ..entry, light: Photometry { ..entry.light, flux_error: 501.0 } }
+    }
+  })
+
+  references = List.filled_by(3600, at => {
+    Reference {
+      x: 10.0 * F64(at),
+      y: 0.0,
+      magnitude: if at == 0 or at == 2000 { 9.0 } else { 15.0 },
+    }
+  })
+
+  expect calibration_summary(calibrate(entries, references, 2.0)).ends_with(
+    "from 1199 reference stars (1100 unmatched, 0 flagged, 0 ambiguous, 1 outlying, 1300 faint)"
+  )
+}
+
 test "a well measured center isn't rounded by more than its error" {
   centroid = Centroid { point: Point { x: 1.23449, y: 2.0 }, x_error: 0.00005, y_error: 0.4 }
   catalog = catalog_csv([Entry { ..entry_at(0.0, 0.0, 700.0), centroid }], none)
