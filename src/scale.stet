@@ -46,6 +46,16 @@ pub fn calibrate(entries: [Entry], references: [Reference], match_radius: F64) -
   )
   claim (result.scale is none) == result.selection.standards.is_empty()
 
+  // Given five standards whose flux is 20 times its error, no entry that's fainter sets the scale.
+  claim if result.scale is some(scale)
+      and result.selection.standards.count(
+        standard => standard.entry.light.flux >= 20.0 * standard.entry.light.flux_error
+      ) >= 5 {
+    every index in scale.set_by {
+      entries[index].light.flux >= 20.0 * entries[index].light.flux_error
+    }
+  }
+
   selection = select_standards(entries, matches_of(places_of(entries), references, match_radius))
   scale = if selection.standards.is_empty() { none } else { some(fit_scale(selection.standards)) }
   Calibration { scale, selection }

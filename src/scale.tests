@@ -161,3 +161,28 @@ test "a mix of good and poor references never makes the magnitudes too sure" {
   // No reference counts as better than the scatter of them all, so here the errors are too large.
   expect 0.55 <= error_ratio(size, errors) <= 1.0
 }
+
+test "the zero point is within its error, however far down the references go" {
+  set_time_limit(120s)
+  limit = each(16.0, 17.5, 19.0)
+  var rng = random.new(6), scores = List<F64>()
+  for _ in 0..40 {
+    // Most stars are faint, and those whose noise leaves them under 1000 counts aren't detected.
+    var entries = List<Entry>(), references = List<Reference>()
+    for at in 0..1500 {
+      magnitude = limit + (0.001 + rng.float()).log10() / 0.35
+      flux = F64(10).pow(0.4 * (25.0 - magnitude))
+      flux_error = (flux + 90000.0).sqrt()
+      light = Photometry { flux: flux + flux_error * rng.normal(), flux_error, sky: 0.0 }
+      references.push(Reference { x: 10.0 * F64(at), y: 0.0, magnitude })
+      if light.flux > 1000.0 {
+        entries.push(Entry { ..entry_at(10.0 * F64(at), 0.0, flux), light })
+      }
+    }
+
+    scale = calibrate(entries, references, 2.0).scale else panic("no scale")
+    scores.push((scale.zero_point.value - 25.0) / scale.zero_point.error)
+  }
+
+  expect root_mean_square(scores) < 1.5
+}
