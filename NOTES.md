@@ -40,8 +40,8 @@
 - In a source's circle, a pixel that's outside the image, masked or another source's is replaced by the one opposite it. If that can't be read either, both are left out.
 - Two stars with no dip between them can set the scale, since they're one unflagged source.
 - A reference goes to the nearest source, even a flagged one. If several go to one source, they are ambiguous, and none is used.
-- In the scale's fit, a reference's sigma is its own error or the scatter of all the usable references, whichever is larger. So poor references can outvote a good one.
-- A reference is outlying if it's further from the median zero point than both 3 sigmas and 0.3 magnitudes divided by the number of usable references.
+- In the scale's fit, a reference's sigma is its own error or the scatter of all the usable references that aren't faint, whichever is larger. So poor references can outvote a good one.
+- A reference is outlying if it's further from the median zero point than both 3 sigmas and 0.3 magnitudes divided by the number of usable references that aren't faint.
 - If references are given and none is usable, nothing is written.
 - A reference that has a `dec` and no `ra` is bad input, even if no reference has an `ra`.
 - In the sky fit's first round, a reference that has only `x` and `y` is matched too, so it can make another one ambiguous.

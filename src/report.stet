@@ -96,9 +96,11 @@ pub fn calibration_summary(calibration: Calibration) -> Text {
   scale = calibration.scale else return "no reference star can set the scale ({passed_over})"
 
   zero_point = "{magnitude_text(scale.zero_point)} +/- {error_text(scale.zero_point.error)}"
-  used = scale.set_by.size.with_noun("reference star", "reference stars")
-  outlying = selection.standards.size - scale.set_by.size
-  "zero point {zero_point} from {used} ({passed_over}, {outlying} outlying)"
+  used = scale.set_by.size
+  stars = if used == 1 { "reference star" } else { "reference stars" }
+  outlying = selection.standards.size - calibration.faint - used
+  faint = if calibration.faint > 0 { ", {calibration.faint} faint" } else { "" }
+  "zero point {zero_point} from {used} {stars} ({passed_over}, {outlying} outlying{faint})"
 }
 
 pub fn fit_summary(fit: Fit) -> Text {

@@ -15,6 +15,10 @@ const outlier_sigmas = 3.0
 // off by less than this many magnitudes, divided by the number of standards.
 const chance_agreement = 0.3
 
+// A standard is bright if its flux is this many times its error, and this many can set the scale.
+const bright_sigmas = 20.0
+const min_bright = 5
+
 // A magnitude and its standard error.
 pub data Estimate { value: F64, error: F64 }
 
@@ -25,8 +29,8 @@ pub type Scale {
   pub readonly set_by: Set<Int>,
 }
 
-// There's no scale if there were no standards.
-pub data Calibration { scale: Scale?, selection: Selection }
+// There's no scale if there were no standards. `faint` is how many of them it left out as such.
+pub data Calibration { scale: Scale?, selection: Selection, faint: Int }
 
 pub fn calibrate(entries: [Entry], references: [Reference], match_radius: F64) -> Calibration {
   claim if result.scale is some(scale) {
@@ -37,7 +41,8 @@ pub fn calibrate(entries: [Entry], references: [Reference], match_radius: F64) -
 
   // The zero point's value and error are worked out from the standards, and from nothing else.
   claim if result.scale is some(scale) {
-    not scale.set_by.is_empty() and identical(scale, fit_scale(result.selection.standards))
+    not scale.set_by.is_empty()
+      and identical(scale, fit_scale(without_faint(result.selection.standards)))
   }
 
   claim identical(
@@ -57,8 +62,17 @@ pub fn calibrate(entries: [Entry], references: [Reference], match_radius: F64) -
   }
 
   selection = select_standards(entries, matches_of(places_of(entries), references, match_radius))
-  scale = if selection.standards.is_empty() { none } else { some(fit_scale(selection.standards)) }
-  Calibration { scale, selection }
+  chosen = without_faint(selection.standards)
+  scale = if chosen.is_empty() { none } else { some(fit_scale(chosen)) }
+  Calibration { scale, selection, faint: selection.standards.size - chosen.size }
+}
+
+// Near the plate's limit, only the stars that noise has brightened are detected, so they'd shift
+// the scale.
+fn without_faint(standards: [Standard]) -> List<Standard> {
+  bright =
+    standards.filter(each => each.entry.light.flux >= bright_sigmas * each.entry.light.flux_error)
+  if bright.size >= min_bright { bright } else { standards }
 }
 
 // A source with no flux has no magnitude.

@@ -186,3 +186,14 @@ test "the zero point is within its error, however far down the references go" {
 
   expect root_mean_square(scores) < 1.5
 }
+
+test "a reference is bright from 20 times its error, and five of those leave out the rest" {
+  (fifth_error, used) = each((500.0, 5), (500.1, 6))
+  var entries = List.filled_by(6, at => entry_at(10.0 * F64(at), 0.0, 10000.0))
+  entries[4].light.flux_error = fifth_error
+  entries[5].light.flux_error = 900.0
+  references = List.filled_by(6, at => Reference { x: 10.0 * F64(at), y: 0.0, magnitude: 15.0 })
+  calibration = calibrate(entries, references, 2.0)
+  expect calibration.scale?.set_by == Set.of(List.filled_by(used, at => at))
+  expect calibration.faint == 6 - used
+}
