@@ -1033,6 +1033,16 @@ test "a small open area has its own sky, though a larger one is open too" with s
   })
 }
 
+const less_a_dark: Str = embed "../test/plates/less_a_dark.txt"
+const less_a_fog: Str = embed "../test/plates/less_a_fog.txt"
+
+test "a quiet sky has no sources once a dark frame or fog is subtracted" with scenarios {
+  plate = each(less_a_dark, less_a_fog)
+  with_tool(() => {
+    expect run_command("-", input: plate) == CommandResult { stdout: header }
+  })
+}
+
 const catalog_1931: Str = embed "../test/catalogs/1931.csv"
 const catalog_1954: Str = embed "../test/catalogs/1954.csv"
 const catalog_in_pixels: Str = embed "../test/catalogs/pixels.csv"
