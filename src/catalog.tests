@@ -480,3 +480,48 @@ test "an empty sky has no sources where its light falls away, however steeply" {
   var rng = random.new(4)
   expect observe_through(flat, [], 64, edit rng, 10.0).size <= 1
 }
+
+type Dark = grainy | rough | fog | wavy
+
+// About 5 steps.
+fn Dark.at(self, pixel: Pixel, edit rng: random.Rng) -> F64 {
+  5.0 + match self {
+    :grainy => 0.05 * rng.normal()
+    :rough => 0.1 * rng.normal()
+    :fog => F64(pixel.x) / 1000.0 + F64(pixel.y) / 300.0
+    :wavy => 0.1 * (F64(pixel.x) / 20.0).sin()
+  }
+}
+
+test "however quiet the sky is, subtracting a smooth dark frame neither adds a star nor loses one" {
+  set_time_limit(120s)
+  (dark, step) = (each(Dark.all), each(1.0, 16.0))
+  (level, noise) = (each(50.0, 50.3, 50.7), each(0.3, 0.5, 0.7, 1.0))
+  var rng = random.new(8)
+  stars = star_rows(2, 100.0, edit rng)
+  counts = Grid.from_pixels(128, 128, pixel => {
+    steps = (level + starlight(stars, pixel) + noise * rng.normal()).round()
+    (step * (steps - dark.at(pixel, edit rng))).round_to(2)
+  })
+
+  // The stars have no noise of their own.
+  entries = make_catalog(Field { ..field_of(counts), gain: 1000.0 }, settings)
+  expect entries.size == stars.size
+  for star in stars {
+    expect flux_score(Star { ..star, flux: step * star.flux }, entries).0.abs() < 4.0
+  }
+}
+
+test "equal hot or dead pixels aren't taken for a step that hides the stars" {
+  (blemish, share) = each((5000.0, 0.001), (5000.0, 0.02), (0.0, 0.1))
+  var rng = random.new(8)
+  star = Star { x: 60.0, y: 60.0, flux: 3000.0 }
+  counts = Grid.from_pixels(128, 128, pixel => {
+    is_clear = (pixel.x - 60).abs() <= 8 and (pixel.y - 60).abs() <= 8
+    if not is_clear and rng.chance(share) { return blemish }
+    (1000.0 + starlight([star], pixel) + 10.0 * rng.normal()).round_to(2)
+  })
+
+  (score, error) = flux_score(star, make_catalog(field_of(counts), settings))
+  expect score.abs() < 4.0 and error < 150.0
+}
