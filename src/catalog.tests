@@ -525,3 +525,9 @@ test "equal hot or dead pixels aren't taken for a step that hides the stars" {
   (score, error) = flux_score(star, make_catalog(field_of(counts), settings))
   expect score.abs() < 4.0 and error < 150.0
 }
+
+test "a small, quiet scan that was rescaled has no sources, though few of its pixels are lone" {
+  var rng = random.new(each(0..10))
+  counts = Grid.from_pixels(40, 40, _ => 257.0 * (20.0 + 0.7 * rng.normal()).round())
+  expect make_catalog(field_of(counts), settings).size == 0
+}

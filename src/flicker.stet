@@ -15,24 +15,35 @@ const pairs_per_retouch = 100
 
 // The step that the sky flickers by, or 0 if it doesn't.
 pub fn flicker_of(counts: Grid<F64>) -> F64 {
-  var heights = List<F64>()
-  for y in 1..counts.height - 1 {
-    for x in 1..counts.width - 1 {
-      if lone_height(counts, Pixel { x, y }) is some(height) { heights.push(height) }
-    }
-  }
-
+  heights = lone_heights(counts, 0.0)
   if heights.size < min_lone_pixels { return 0.0 }
   step = median(heights)
   if is_finest_step(counts, step) { step } else { 0.0 }
 }
 
+// Whether the sky flickers, if its counts are known to go roughly in this step.
+pub fn flickers_by(counts: Grid<F64>, step: F64) -> Bool {
+  lone_heights(counts, step / 2.0).size >= min_lone_pixels
+}
+
+// Counts that differ by no more than `blur` are taken to be the same.
+fn lone_heights(counts: Grid<F64>, blur: F64) -> List<F64> {
+  var heights = List<F64>()
+  for y in 1..counts.height - 1 {
+    for x in 1..counts.width - 1 {
+      if lone_height(counts, Pixel { x, y }, blur) is some(height) { heights.push(height) }
+    }
+  }
+
+  heights
+}
+
 // How far a pixel is from its eight neighbors, if they all have one count and it has another.
-fn lone_height(counts: Grid<F64>, pixel: Pixel) -> F64? {
+fn lone_height(counts: Grid<F64>, pixel: Pixel, blur: F64) -> F64? {
   around = counts.at(Pixel { x: pixel.x - 1, y: pixel.y })
   height = (counts.at(pixel) - around).abs()
-  is_lone = pixel.neighbors().all(neighbor => counts.at(neighbor) == around) and height > 0.0
-  if is_lone { height } else { none }
+  is_even = pixel.neighbors().all(neighbor => (counts.at(neighbor) - around).abs() <= blur)
+  if is_even and height > blur { height } else { none }
 }
 
 // Whether neighbors hardly ever differ by less. If they do, the lone pixels are only blemishes.

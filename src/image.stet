@@ -1,5 +1,6 @@
 // An image's counts, and which of them can be trusted.
-import ./flicker { flicker_of }
+import ./blurred_step { blurred_step_of }
+import ./flicker { flicker_of, flickers_by }
 import ./grid { Grid, Pixel }
 
 pub type Image {
@@ -11,7 +12,7 @@ pub type Image {
   pub readonly saturation: F64,
   // The step that the sky flickers by, or 0 if it doesn't.
   pub readonly flicker: F64,
-  // The step that the counts were rounded to: the flicker, or else their last decimal place.
+  // The step that the counts were rounded to, even if a dark frame has been subtracted since.
   pub readonly resolution: F64,
 }
   where (flat?.width else counts.width) == counts.width
@@ -29,8 +30,15 @@ pub fn Image.new(take counts: Grid<F64>, saturation: F64, take flat: Grid<F64>? 
   claim identical(result.counts, counts) and identical(result.saturation, saturation)
   claim identical(result.flat, flat)
 
-  flicker = flicker_of(counts)
-  resolution = max(last_place_of(counts), flicker)
+  var flicker = flicker_of(counts)
+  var resolution = max(last_place_of(counts), flicker)
+
+  // An exact step shows as a blurred one too, and is better left as it is.
+  if blurred_step_of(counts) is some(step) and step > 1.5 * resolution {
+    flicker = if flickers_by(counts, step) { step } else { 0.0 }
+    resolution = step
+  }
+
   Image { counts, flat, saturation, flicker, resolution }
 }
 
