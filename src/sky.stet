@@ -1,33 +1,23 @@
 // The sky behind a whole image. Each tile has its own estimate, and a pixel's is a blend of the
 // four tiles around it, so the sky has no steps.
 import graph { UnionFind }
-import sorted
 import ./grain { Grain }
 import ./grid { Grid, Pixel }
 import ./image { Image }
 import ./stats { median }
-import ./tile { Sample, Tile }
+import ./tile { Tile }
+import ./window {
+  Window, dark_ratio, has_sky_enough, is_usable, sky_window, usable_samples, weigh_by_light,
+}
 
 // A tile with this many times the noise of those around it is filled by one large object.
 const swamped_noise_ratio = 2.0
-
-// This many pixels are sky enough for a tile, however many another has.
-const min_sky_pixels = 100
-
-// A tile that's masked but for fewer than that takes in the pixels that are this near to it.
-const sliver_margin = 8
 
 // The weight of a masked tile, which only counts where none around it has a sky of its own.
 const last_resort = 1e-6
 
 // A weight never rounds to 0, since a blend may have no other.
 const least_weight = 1e-200
-
-// A pixel or a tile is dark beside another that's over this many times as sensitive.
-const dark_ratio = 2.0
-
-// Up to one pixel in this many can be dark and be left to the clipping, as under dust.
-const pixels_per_dark_one = 8
 
 pub type TileSize = Int where it >= 4
 
@@ -66,7 +56,7 @@ pub fn Sky.estimate(image: Image, tile_size: TileSize) -> Sky {
   })
 
   coverages = Grid.from_pixels(columns.tiles, rows.tiles, place => {
-    coverage_of(trusted.at(place), Window.of(columns, rows, place).is_half_open(image))
+    coverage_of(trusted.at(place), window_of(columns, rows, place).is_half_open(image))
   })
 
   tiles = fill_gaps(trusted, coverages, columns, rows)
@@ -224,10 +214,7 @@ fn Axis.tiles_around(self, pixel: Int) -> (Int, Int, F64) {
   (before, min(before + 1, last), place - F64(before))
 }
 
-// A rectangle of pixels, which ends just before `right` and `bottom`.
-data Window { left: Int, top: Int, right: Int, bottom: Int }
-
-fn Window.of(columns: Axis, rows: Axis, place: Pixel) -> Window {
+fn window_of(columns: Axis, rows: Axis, place: Pixel) -> Window {
   Window {
     left: columns.start_of(place.x),
     top: rows.start_of(place.y),
@@ -236,32 +223,10 @@ fn Window.of(columns: Axis, rows: Axis, place: Pixel) -> Window {
   }
 }
 
-fn Window.widened(self, image: Image) -> Window {
-  Window {
-    left: max(@left - sliver_margin, 0),
-    top: max(@top - sliver_margin, 0),
-    right: min(@right + sliver_margin, image.counts.width),
-    bottom: min(@bottom + sliver_margin, image.counts.height),
-  }
-}
-
-fn Window.count(self, passes: fn(Pixel) -> Bool) -> Int {
-  var count = 0
-  for y in @top..@bottom {
-    for x in @left..@right { count += Int(passes(Pixel { x, y })) }
-  }
-
-  count
-}
-
-fn Window.is_half_open(self, image: Image) -> Bool {
-  2 * @count(pixel => image.is_masked(pixel)) <= (@right - @left) * (@bottom - @top)
-}
-
 // Tiles are in one area unless wholly masked ones keep them apart.
 fn open_areas(image: Image, columns: Axis, rows: Axis) -> Grid<Size> {
   numbers = Grid.from_pixels(columns.tiles, rows.tiles, place => {
-    is_open = Window.of(columns, rows, place).count(pixel => image.has_count(pixel)) > 0
+    is_open = window_of(columns, rows, place).count(pixel => image.has_count(pixel)) > 0
     if is_open { Size.of(place.y * columns.tiles + place.x) } else { none }
   })
 
@@ -289,72 +254,19 @@ fn fit_tiles(image: Image, columns: Axis, rows: Axis) -> Grid<Tile?> {
   var most = 0
   for y in 0..rows.tiles {
     for x in 0..columns.tiles {
-      window = Window.of(columns, rows, Pixel { x, y })
+      window = window_of(columns, rows, Pixel { x, y })
       most = max(most, window.count(pixel => is_usable(image, pixel)))
     }
   }
 
   if most == 0 { fail NoUsablePixels {} }
   Grid.from_pixels(columns.tiles, rows.tiles, place => {
-    window = sky_window(image, Window.of(columns, rows, place))
+    window = sky_window(image, window_of(columns, rows, place))
     var samples = usable_samples(image, window)
     if 2 * samples.size < most and not has_sky_enough(image, window, samples.size) { return none }
     sensitivity = if image.flat is some(flat) { weigh_by_light(edit samples, flat) } else { 1.0 }
     Tile.fit(samples, image.resolution, sensitivity)
   })
-}
-
-// Where the tiles' borders cut a sliver off an open area, its sky is that of the area around it.
-fn sky_window(image: Image, tile: Window) -> Window {
-  if tile.is_half_open(image) { return tile }
-  is_sliver = 0 < tile.count(pixel => image.has_count(pixel)) < min_sky_pixels
-  if is_sliver { tile.widened(image) } else { tile }
-}
-
-// Where most pixels are saturated, the rest are a halo and not sky.
-fn has_sky_enough(image: Image, window: Window, usable: Int) -> Bool {
-  usable >= max(min_sky_pixels, window.count(pixel => image.is_saturated(pixel)))
-}
-
-// Gives the dark samples their shares, unless they're few, and returns the others' usual
-// sensitivity. They're dark beside the best-lit part of the tile that's sky enough.
-fn weigh_by_light(edit samples: [Sample], flat: Grid<F64>) -> F64 {
-  var sensitivities = samples.map(sample => flat.at(sample.pixel))
-  least_lit = highest(edit sensitivities, min(min_sky_pixels - 1, samples.size / 2)) / dark_ratio
-  dark = sensitivities.count(sensitivity => sensitivity < least_lit)
-  if pixels_per_dark_one * dark <= samples.size { return median(sensitivities) }
-
-  // Where the light falls steeply, clipping leaves the noise of the better-lit half.
-  usual = highest(edit sensitivities, (samples.size - dark) / 4)
-  for edit sample in samples {
-    if flat.at(sample.pixel) < least_lit { sample.share = flat.at(sample.pixel) / usual }
-  }
-
-  usual
-}
-
-// The value that has `rank` others above it.
-fn highest(edit values: [F64], rank: Int) -> F64 {
-  sorted.select_nth(edit values, rank, (a, b) => a > b)
-  values[rank]
-}
-
-fn is_usable(image: Image, pixel: Pixel) -> Bool {
-  not image.is_masked(pixel) and not image.is_saturated(pixel)
-}
-
-fn usable_samples(image: Image, window: Window) -> List<Sample> {
-  var samples = List<Sample>()
-  for y in window.top..window.bottom {
-    for x in window.left..window.right {
-      pixel = Pixel { x, y }
-      if is_usable(image, pixel) {
-        samples.push(Sample { pixel, count: image.corrected(pixel) })
-      }
-    }
-  }
-
-  samples
 }
 
 // Clipping only works while most of a tile is sky. The quietest tile is never swamped.
