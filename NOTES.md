@@ -1,7 +1,7 @@
 # Notes
 
 ## Open questions about the spec
-- **Should separate open areas be listed one after another?** The ticket's case with two boxes lists the left one's star first, though the right one's begins a row higher, and comes first with no mask. Its words don't mention the order. So that the case holds, sources now go area by area, but only where wholly masked tiles keep the areas apart. If the case's order was a slip, drop that rule.
+None.
 
 ## Rules that must always hold
 1. Each detected pixel belongs to exactly one source.
@@ -37,7 +37,7 @@
 - Grain, which is noise that pixels up to 10 apart share, is measured once for the whole image, as a share of the sky's noise. It can widen the errors of a flux and a center, and never shrinks one. It doesn't change what's detected.
 - Pixels connect by their corners too, but never through a masked pixel. So a bad column can cut a star into two sources, which are both flagged.
 - A dip also has to be 3 times its own noise to split a blend. The minimum area applies before splitting, so a part may be smaller.
-- Sources are listed in the order of their patches' first pixels, row by row. Within a blend, the highest peak comes first. Open areas that wholly masked tiles keep apart are listed one after another, in the order of their first tiles.
+- Sources are listed in the order of their patches' first pixels, row by row, whatever is masked. Within a blend, the highest peak comes first.
 - In a source's circle, a pixel that's outside the image, masked or another source's is replaced by the one opposite it. If that can't be read either, both are left out.
 - Two stars with no dip between them can set the scale, since they're one unflagged source.
 - A reference goes to the nearest source, even a flagged one. If several go to one source, they are ambiguous, and none is used.
