@@ -23,8 +23,7 @@ pub spec fn touches(pixels: [Pixel], other: Pixel) -> Bool {
   any pixel in pixels { are_adjacent(pixel, other) }
 }
 
-// Returns every group of bright pixels, however small. They go by open area, and within one, by
-// their first pixels.
+// Returns every group of bright pixels, however small, in the order of their first pixels.
 pub fn bright_patches(field: Field) -> List<Patch> {
   claim every pixel: Pixel { appearances(result, pixel) == Int(field.is_bright(pixel)) }
   claim every patch in result { is_connected(patch) }
@@ -36,9 +35,7 @@ pub fn bright_patches(field: Field) -> List<Patch> {
     }
   }
 
-  var patches = connected_patches(bright_pixels(field))
-  patches.sort_by(patch => field.sky.area_of(patch[0]))
-  patches
+  connected_patches(bright_pixels(field))
 }
 
 fn bright_pixels(field: Field) -> Set<Pixel> {

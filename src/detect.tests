@@ -32,8 +32,8 @@ test "each patch is connected, and none touches another" (spots: List<(Coordinat
   }
 }
 
-test "patches go row by row, unless a wholly masked tile is between them" {
-  (masked_from, first) = each((9, Pixel { x: 20, y: 2 }), (8, Pixel { x: 3, y: 5 }))
+test "patches go row by row, even if a wholly masked tile is between them" {
+  masked_from = each(8, 9, 16)
   counts = Grid.from_pixels(24, 8, pixel => match (pixel.x, pixel.y) {
     (3, 5) | (20, 2) => 900.0
     (x, _) if masked_from <= x < 16 => F64.nan()
@@ -41,5 +41,5 @@ test "patches go row by row, unless a wholly masked tile is between them" {
   })
 
   patches = bright_patches(field_of(counts, tile_size: 8))
-  expect patches.size == 2 and patches[0] == [first]
+  expect patches == [[Pixel { x: 20, y: 2 }], [Pixel { x: 3, y: 5 }]]
 }

@@ -1026,8 +1026,21 @@ test "a small open area has its own sky, though a larger one is open too" with s
     write_file("mask", grid_text(mask))
     expect run_command("- --mask mask --tile 32", input: darker_to_the_right) == CommandResult {
       stdout: catalog_of([
-        "1,10.275,15.379,0.0315,0.0297,,,9217.483,234,596.3437,26,1.15,1.09,-0.9,0,",
-        "2,159.601,14.795,0.0282,0.0291,,,8778.498,217,401.8246,28,1.15,1.12,-62.3,0,",
+        "1,159.601,14.795,0.0282,0.0291,,,8778.498,217,401.8246,28,1.15,1.12,-62.3,0,",
+        "2,10.275,15.379,0.0315,0.0297,,,9217.483,234,596.3437,26,1.15,1.09,-0.9,0,",
+      ]),
+    }
+  })
+}
+
+const masked_middle: Str = embed "../test/plates/masked_middle.txt"
+
+test "sources go row by row, across a masked tile" with scenarios {
+  with_tool(() => {
+    expect run_command("- --tile 32", input: masked_middle) == CommandResult {
+      stdout: catalog_of([
+        "1,80.657,9.200,0.0327,0.0372,,,5759.375,194,400.6273,21,1.12,0.99,76.2,0,",
+        "2,14.271,22.593,0.027,0.0269,,,8779.291,201,402.1691,27,1.13,1.08,54.4,0,",
       ]),
     }
   })

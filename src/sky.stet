@@ -1,6 +1,5 @@
 // The sky behind a whole image. Each tile has its own estimate, and a pixel's is a blend of the
 // four tiles around it, so the sky has no steps.
-import graph { UnionFind }
 import ./grain { Grain }
 import ./grid { Grid, Pixel }
 import ./image { Image }
@@ -43,7 +42,6 @@ pub type Sky {
   coverages: Grid<Coverage>,
   // For speed, the sensitivity up to which a tile and the three after it all have a weight of 1.
   plain_limits: Grid<F64>,
-  areas: Grid<Size>,
   pub readonly grain: Grain,
 }
 
@@ -60,9 +58,8 @@ pub fn Sky.estimate(image: Image, tile_size: TileSize) -> Sky {
   })
 
   tiles = fill_gaps(trusted, coverages, columns, rows)
-  areas = open_areas(image, columns, rows)
   plain_limits = plain_limits_of(tiles, coverages)
-  sky = Sky { columns, rows, tiles, coverages, plain_limits, areas, grain: Grain.absent() }
+  sky = Sky { columns, rows, tiles, coverages, plain_limits, grain: Grain.absent() }
   grain = Grain.measure(image.counts.width, image.counts.height, pixel => {
     // A sky that's taken from another tile may be off all over, which would look like grain.
     if trusted.at(sky.place_of(pixel)) is none { return F64.nan() }
@@ -113,9 +110,6 @@ pub fn Sky.level_error(self, pixel: Pixel, sensitivity: F64) -> F64 {
 
   error * @grain.error_ratio()
 }
-
-// A number for the open area that a pixel is in. It's lower if the area's first tile comes sooner.
-pub fn Sky.area_of(self, pixel: Pixel) -> Size { @areas.at(@place_of(pixel)) }
 
 // Which tile a pixel is in.
 fn Sky.place_of(self, pixel: Pixel) -> Pixel {
@@ -221,32 +215,6 @@ fn window_of(columns: Axis, rows: Axis, place: Pixel) -> Window {
     right: columns.start_of(place.x + 1),
     bottom: rows.start_of(place.y + 1),
   }
-}
-
-// Tiles are in one area unless wholly masked ones keep them apart.
-fn open_areas(image: Image, columns: Axis, rows: Axis) -> Grid<Size> {
-  numbers = Grid.from_pixels(columns.tiles, rows.tiles, place => {
-    is_open = window_of(columns, rows, place).count(pixel => image.has_count(pixel)) > 0
-    if is_open { Size.of(place.y * columns.tiles + place.x) } else { none }
-  })
-
-  var areas = UnionFind.new()
-  for y in 0..rows.tiles {
-    for x in 0..columns.tiles {
-      own = numbers.at(Pixel { x, y }) else continue
-      for neighbor in Pixel { x, y }.neighbors() {
-        if numbers.has(neighbor) and numbers.at(neighbor) is some(other) {
-          _ = areas.union(own, other)
-        }
-      }
-    }
-  }
-
-  Grid.from_pixels(
-    columns.tiles,
-    rows.tiles,
-    place => areas.find(place.y * columns.tiles + place.x),
-  )
 }
 
 // Leaves out each tile that hasn't sky enough. Half as much as the best one has is always enough.
