@@ -531,3 +531,84 @@ test "a small, quiet scan that was rescaled has no sources, though few of its pi
   counts = Grid.from_pixels(40, 40, _ => 257.0 * (20.0 + 0.7 * rng.normal()).round())
   expect make_catalog(field_of(counts), settings).size == 0
 }
+
+// Skies that show the step of their counts in different ways, each with a clear star's flux.
+table Backdrop     | flux: F64 {
+  photons          | 8000.0
+  even             | 3000.0
+  even_but_pitted  | 3000.0
+  rescaled         | 1600.0
+  less_a_dark      | 100.0
+  rescaled_and_fog | 1600.0
+}
+
+fn Backdrop.expose(self, star: Star, pixel: Pixel, edit rng: random.Rng) -> F64 {
+  light = starlight([star], pixel)
+  match self {
+    :photons => (1000.0 + light + (1000.0 + light).sqrt() * rng.normal()).round()
+    :even_but_pitted if pixel.x % 2 == 1 and pixel.x < 30 and pixel.y == 1 => 0.0
+    :even | :even_but_pitted => (1000.0 + light).round()
+    :rescaled => 16.0 * (50.0 + light / 16.0 + 0.3 * rng.normal()).round()
+    :less_a_dark => (50.0 + light + 0.5 * rng.normal()).round() - Dark.grainy.at(pixel, edit rng)
+    :rescaled_and_fog => {
+      16.0 * ((50.5 + light / 16.0 + 0.3 * rng.normal()).round() - Dark.fog.at(pixel, edit rng))
+    }
+  }
+}
+
+type Mark = columns | rows | ruling | wide_ruling | half_columns | diagonals | specks | blot
+
+// How many marks cover each pixel of a square. All keep clear of a star in its middle.
+fn Mark.draw(self, side: Size, edit rng: random.Rng) -> Grid<Int> {
+  middle = side / 2
+  places = List.filled_by(side, at => at).filter(at => (at - middle).abs() > 11)
+  lines = List.filled_by(1 + rng.below(side / 14), _ => places[rng.below(places.size)])
+  share = 0.12 * rng.float()
+  Grid.from_pixels(side, side, pixel => match self {
+    :columns => Int(lines.has(pixel.x))
+    :rows => Int(lines.has(pixel.y))
+    :ruling => [pixel.x, pixel.y].count(at => lines.has(at))
+    :wide_ruling => [pixel.x, pixel.y].count(at => lines.has(at) or lines.has(at + 1))
+    :half_columns => Int(lines.has(pixel.x) and pixel.y < middle)
+    :diagonals => Int(lines.has(middle + pixel.x - pixel.y))
+    :specks =>
+      Int(max((pixel.x - middle).abs(), (pixel.y - middle).abs()) > 8 and rng.chance(share))
+    :blot => Int(pixel.x < middle - 9)
+  })
+}
+
+// The star has to be measured about as well as without the marks, and only they may be listed too.
+// `heights` are what a mark may add to a count.
+fn expect_harmless(mark: Mark, backdrop: Backdrop, heights: [F64]) {
+  var rng = random.new(Int(mark)), false_sources = 0
+  for side in [32, 48, 64, 128] {
+    for height in heights {
+      star = Star { x: F64(side / 2), y: F64(side / 2), flux: backdrop.flux, sigma: 1.2 }
+      clean = Grid.from_pixels(side, side, pixel => backdrop.expose(star, pixel, edit rng))
+      marks = mark.draw(side, edit rng)
+      marked = Grid.from_pixels(side, side, pixel => {
+        min(clean.at(pixel) + height * F64(marks.at(pixel)), 10000.0)
+      })
+
+      entries = make_catalog(field_of(marked), settings)
+      (score, error) = flux_score(star, entries)
+      (_, clean_error) = flux_score(star, make_catalog(field_of(clean), settings))
+      expect score.abs() < 4.0 and error < 1.25 * clean_error
+      false_sources += entries.count(entry => entry.source.pixels.all(at => marks.at(at) == 0)) - 1
+    }
+  }
+
+  expect false_sources <= 1
+}
+
+test "saturated pixels neither hide a star nor add one, on any sky" {
+  set_time_limit(120s)
+  expect_harmless(each(Mark.all), each(Backdrop.all), [10000.0, 10000.0])
+}
+
+test "a few bright lines neither hide a star nor add one, on any sky" {
+  set_time_limit(120s)
+  mark = each(Mark.all.filter(kind => kind is not :specks | :blot))
+  backdrop = each(Backdrop.all)
+  expect_harmless(mark, backdrop, [0.1 * backdrop.flux, 0.5 * backdrop.flux])
+}
