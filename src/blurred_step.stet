@@ -18,8 +18,8 @@ const pixels_per_odd_step = 30
 const chance_margin = 20
 
 // The step that a quiet sky's counts roughly go in, if they show one.
-pub fn blurred_step_of(counts: Grid<F64>) -> F64? {
-  rises = rises_of(counts).sorted()
+pub fn blurred_step_of(counts: Grid<F64>, saturation: F64) -> F64? {
+  rises = rises_of(counts, saturation).sorted()
 
   // A step that's common enough is near one of these guesses. The largest is tried first.
   stride = max(rises.size / (2 * pixels_per_rise), 1)
@@ -34,19 +34,22 @@ pub fn blurred_step_of(counts: Grid<F64>) -> F64? {
   none
 }
 
-// How far pixels from all over the image are above the median of the nine around them.
-fn rises_of(counts: Grid<F64>) -> List<F64> {
-  stride = counts.count(count => not count.is_nan()) / max_rises + 1
+// How far pixels from all over the image are above the median of the nine around them. Neither
+// may be saturated, and none of the nine masked.
+fn rises_of(counts: Grid<F64>, saturation: F64) -> List<F64> {
+  stride = counts.count(count => count < saturation) / max_rises + 1
   var rises = List<F64>(), wait = 0
   for y in 1..counts.height - 1 {
     for x in 1..counts.width - 1 {
       pixel = Pixel { x, y }
-      if counts.at(pixel).is_nan() { continue }
+      if not (counts.at(pixel) < saturation) { continue }
       wait -= 1
       if wait > 0 { continue }
       wait = stride
       around = pixel.neighbors().map(neighbor => counts.at(neighbor)) + [counts.at(pixel)]
-      if not around.any(count => count.is_nan()) { rises.push(counts.at(pixel) - median(around)) }
+      if around.any(count => count.is_nan()) { continue }
+      level = median(around)
+      if level < saturation { rises.push(counts.at(pixel) - level) }
     }
   }
 

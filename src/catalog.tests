@@ -591,10 +591,11 @@ fn expect_harmless(mark: Mark, backdrop: Backdrop, heights: [F64]) {
       })
 
       entries = make_catalog(field_of(marked), settings)
+        .filter(entry => entry.source.pixels.all(pixel => marks.at(pixel) == 0))
       (score, error) = flux_score(star, entries)
       (_, clean_error) = flux_score(star, make_catalog(field_of(clean), settings))
       expect score.abs() < 4.0 and error < 1.25 * clean_error
-      false_sources += entries.count(entry => entry.source.pixels.all(at => marks.at(at) == 0)) - 1
+      false_sources += entries.size - 1
     }
   }
 

@@ -1,6 +1,7 @@
 // A sky that's quieter than the steps that its counts go in is flat, but for lone pixels that
 // flicker a step up or down. The counts' digits don't show that step if they were rescaled, as when
-// an 8-bit scan is stored in 16 bits.
+// an 8-bit scan is stored in 16 bits. A saturated count was cut off, so it says nothing of the
+// step.
 import ./grid { Grid, Pixel }
 import ./stats { median }
 
@@ -14,24 +15,26 @@ const least_step_ratio = 0.75
 const pairs_per_retouch = 100
 
 // The step that the sky flickers by, or 0 if it doesn't.
-pub fn flicker_of(counts: Grid<F64>) -> F64 {
-  heights = lone_heights(counts, 0.0)
+pub fn flicker_of(counts: Grid<F64>, saturation: F64) -> F64 {
+  heights = lone_heights(counts, saturation, 0.0)
   if heights.size < min_lone_pixels { return 0.0 }
   step = median(heights)
-  if is_finest_step(counts, step) { step } else { 0.0 }
+  if is_finest_step(counts, saturation, step) { step } else { 0.0 }
 }
 
 // Whether the sky flickers, if its counts are known to go roughly in this step.
-pub fn flickers_by(counts: Grid<F64>, step: F64) -> Bool {
-  lone_heights(counts, step / 2.0).size >= min_lone_pixels
+pub fn flickers_by(counts: Grid<F64>, saturation: F64, step: F64) -> Bool {
+  lone_heights(counts, saturation, step / 2.0).size >= min_lone_pixels
 }
 
 // Counts that differ by no more than `blur` are taken to be the same.
-fn lone_heights(counts: Grid<F64>, blur: F64) -> List<F64> {
+fn lone_heights(counts: Grid<F64>, saturation: F64, blur: F64) -> List<F64> {
   var heights = List<F64>()
   for y in 1..counts.height - 1 {
     for x in 1..counts.width - 1 {
-      if lone_height(counts, Pixel { x, y }, blur) is some(height) { heights.push(height) }
+      if lone_height(counts, saturation, Pixel { x, y }, blur) is some(height) {
+        heights.push(height)
+      }
     }
   }
 
@@ -39,20 +42,25 @@ fn lone_heights(counts: Grid<F64>, blur: F64) -> List<F64> {
 }
 
 // How far a pixel is from its eight neighbors, if they all have one count and it has another.
-fn lone_height(counts: Grid<F64>, pixel: Pixel, blur: F64) -> F64? {
+fn lone_height(counts: Grid<F64>, saturation: F64, pixel: Pixel, blur: F64) -> F64? {
   around = counts.at(Pixel { x: pixel.x - 1, y: pixel.y })
   height = (counts.at(pixel) - around).abs()
   is_even = pixel.neighbors().all(neighbor => (counts.at(neighbor) - around).abs() <= blur)
-  if is_even and height > blur { height } else { none }
+  if is_even and height > blur and max(counts.at(pixel), around) < saturation {
+    height
+  } else {
+    none
+  }
 }
 
 // Whether neighbors hardly ever differ by less. If they do, the lone pixels are only blemishes.
-fn is_finest_step(counts: Grid<F64>, step: F64) -> Bool {
+fn is_finest_step(counts: Grid<F64>, saturation: F64, step: F64) -> Bool {
   var differing = 0, finer = 0
   for y in 0..counts.height {
     for x in 1..counts.width {
-      difference = (counts.at(Pixel { x, y }) - counts.at(Pixel { x: x - 1, y })).abs()
-      if not (difference > 0.0) { continue }
+      (left, right) = (counts.at(Pixel { x: x - 1, y }), counts.at(Pixel { x, y }))
+      difference = (right - left).abs()
+      if not (difference > 0.0 and max(left, right) < saturation) { continue }
       differing += 1
       if difference < least_step_ratio * step { finer += 1 }
     }

@@ -2,10 +2,12 @@ import ./samples { Star, starlight }
 
 // A flat sky with a row of lone pixels, above whatever `light` adds.
 fn flicker_with(lone_pixels: Int, height: F64, light: fn(Pixel) -> F64) -> F64 {
-  flicker_of(Grid.from_pixels(40, 30, pixel => {
+  counts = Grid.from_pixels(40, 30, pixel => {
     is_lone = pixel.y == 1 and pixel.x % 2 == 1 and pixel.x < 2 * lone_pixels
     100.0 + light(pixel) + if is_lone { height } else { 0.0 }
-  }))
+  })
+
+  flicker_of(counts, 10000.0)
 }
 
 test "ten lone pixels show the step, whether they're above the sky or below it" {
@@ -15,6 +17,12 @@ test "ten lone pixels show the step, whether they're above the sky or below it" 
 }
 
 test "masked pixels don't flicker" { expect flicker_with(15, F64.nan(), _ => 0.0) == 0.0 }
+
+test "nor do saturated ones, or those amid them" {
+  expect flicker_with(15, 9899.0, _ => 0.0) == 9899.0
+  expect flicker_with(15, 9900.0, _ => 0.0) == 0.0
+  expect flicker_with(15, -16.0, _ => 9900.0) == 0.0
+}
 
 test "hot pixels aren't taken for the step if a star shows finer ones" {
   star = Star { x: 20.0, y: 18.0, flux: 3000.0 }

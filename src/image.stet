@@ -30,12 +30,12 @@ pub fn Image.new(take counts: Grid<F64>, saturation: F64, take flat: Grid<F64>? 
   claim identical(result.counts, counts) and identical(result.saturation, saturation)
   claim identical(result.flat, flat)
 
-  var flicker = flicker_of(counts)
+  var flicker = flicker_of(counts, saturation)
   var resolution = max(last_place_of(counts), flicker)
 
   // An exact step shows as a blurred one too, and is better left as it is.
-  if blurred_step_of(counts) is some(step) and step > 1.5 * resolution {
-    flicker = if flickers_by(counts, step) { step } else { 0.0 }
+  if blurred_step_of(counts, saturation) is some(step) and step > 1.5 * resolution {
+    flicker = if flickers_by(counts, saturation, step) { step } else { 0.0 }
     resolution = step
   }
 

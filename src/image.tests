@@ -1,4 +1,5 @@
-import ./samples { parse_grid }
+import random
+import ./samples { is_within, parse_grid }
 
 test "a pixel is masked by nan or by the mask, and saturated from the given level up" {
   var counts = parse_grid("nan 5 99 100 200 5")
@@ -29,4 +30,15 @@ test "saturation goes by the recorded count, whatever a flat makes of it" {
   (first, second) = (Pixel { x: 0, y: 0 }, Pixel { x: 1, y: 0 })
   expect image.corrected(first) == 50.0 and image.is_saturated(first)
   expect image.corrected(second) == 198.0 and not image.is_saturated(second)
+}
+
+test "a step is found among saturated pixels, and their own height isn't taken for one" {
+  (share, blur) = (each(0.04, 0.3), each(0.0, 0.05))
+  var rng = random.new(1)
+  counts = Grid.from_pixels(48, 48, _ => {
+    steps = (50.0 + 0.4 * rng.normal()).round() + blur * rng.normal()
+    if rng.chance(share) { 4095.0 } else { 16.0 * steps }
+  })
+
+  expect is_within(Image(counts, 4095.0).resolution, 16.0, 1.0)
 }
