@@ -20,6 +20,7 @@ None.
 14. Right references, however faint, and with or without pixels, give positions and magnitudes within about their errors, or a refusal, within the limits in README.md.
 15. A well-lit star with enough open sky around it is found and measured within its errors, whatever is masked or dark elsewhere.
 16. An empty sky doesn't fill with sources for being shadowed, or for having a smooth dark frame subtracted.
+17. A clear star with enough sky around it isn't lost because of saturated pixels, or a few bright rows or columns, elsewhere in the image.
 
 ## Other rules
 - Each tile's sky is a sloping plane. It leaves out masked and saturated pixels, those more than 3 sigmas from the plane, and those within 2 pixels of a bright outlier.
@@ -31,6 +32,7 @@ None.
 - The sky's noise is never less than that of rounding the counts, which is 0.29 of the step that they go in. That step is their last decimal place, unless the sky flickers by more, or shows a blurred step of over 1.5 times that.
 - The sky flickers if at least 10 pixels each differ from eight equal neighbors, and hardly any neighbors (1 in 100 of those that differ) differ by less than they do.
 - A blurred step, as a subtracted dark frame leaves, goes by how far up to about 100,000 pixels are above the median of the nine around them. A third have to be about level, and 1 in 200 about a step up, which has to be 20 more than twice as many as are half a step up. Unless the step is a whole count, 1 in 30 has to be a step up or down. The sky then flickers by it if 10 pixels differ from eight neighbors that are equal to within half of it.
+- That 1 in 200 and 1 in 30 leave out the pixels that are in a line. One is if 6 of the next 8, one way along its row, its column or a diagonal, rise by over half as much from a pixel to one side of them. The same goes for those that fall.
 - Neither the flicker nor a blurred step goes by a difference to or from a saturated count.
 - Saturation, padding, the warnings and the counts' step go by the counts as they were recorded, and not as a flat corrects them. The step is then divided by the sensitivity: a tile's for its noise, and a pixel's own for its flicker.
 - A pixel with under three quarters of its tiles' sensitivity has a wider noise, for detection, splitting and the errors of a flux and a center. For n times less, the part of the sky's variance that its level and the gain explain is n times as large, and the rest n² times. If n is over 10, a tenth of the sky's variance is added n (n - 10) times too, for read noise that's too small for the tiles to show.

@@ -42,3 +42,17 @@ test "a step is found among saturated pixels, and their own height isn't taken f
 
   expect is_within(Image(counts, 4095.0).resolution, 16.0, 1.0)
 }
+
+test "a fine ruling isn't a step, whether or not its lines add up where they cross" {
+  (spacing, crossing) = (each(6, 9, 14), each(1.0, 2.0))
+
+  // At the smaller scale, a line rises by a whole count.
+  scale = each(1.0, 0.0005)
+  var rng = random.new(1)
+  counts = Grid.from_pixels(64, 64, pixel => {
+    height = [0.0, 1.0, crossing][[pixel.x, pixel.y].count(at => at % spacing == 4)]
+    scale * (1000.0 + 2000.0 * height + 30.0 * rng.normal()).round()
+  })
+
+  expect Image(counts, 65535.0).resolution <= scale
+}
