@@ -613,3 +613,14 @@ test "a few bright lines neither hide a star nor add one, on any sky" {
   backdrop = each(Backdrop.all)
   expect_harmless(mark, backdrop, [0.1 * backdrop.flux, 0.5 * backdrop.flux])
 }
+
+test "bright columns don't make a step of a few dead pixels in an even sky" {
+  var rng = random.new(1)
+  star = Star { x: 60.0, y: 60.0, flux: 3000.0 }
+  counts = Grid.from_pixels(256, 1024, pixel => {
+    Backdrop.even_but_pitted.expose(star, pixel, edit rng) + 3000.0 * F64(Int(pixel.x % 36 == 35))
+  })
+
+  (score, error) = flux_score(star, make_catalog(field_of(counts), settings))
+  expect score.abs() < 4.0 and error < 60.0
+}
