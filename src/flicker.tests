@@ -1,3 +1,4 @@
+import random
 import ./samples { Star, starlight }
 
 // A flat sky with a row of lone pixels, above whatever `light` adds.
@@ -27,4 +28,21 @@ test "nor do saturated ones, or those amid them" {
 test "hot pixels aren't taken for the step if a star shows finer ones" {
   star = Star { x: 20.0, y: 18.0, flux: 3000.0 }
   expect flicker_with(15, 5000.0, pixel => starlight([star], pixel).round()) == 0.0
+}
+
+test "bright rows and columns don't change whether the sky flickers" {
+  var rng = random.new(each(0..30))
+  lines = List.filled_by(1 + rng.below(12), _ => 40 + rng.below(260))
+  (height, blemish) = (F64(16 * (1 + rng.below(500))), if rng.chance(0.5) { -16.0 } else { 16.0 })
+
+  // Only the star shows whether the lone pixels are a step.
+  step = each(1.0, 16.0)
+  star = Star { x: 20.0, y: 18.0, flux: 300.0, sigma: 1.0 }
+  counts = Grid.from_pixels(300, 300, pixel => {
+    if lines.has(pixel.x) or lines.has(pixel.y) { return 100.0 + height }
+    if pixel.y == 1 and pixel.x % 2 == 1 and pixel.x < 30 { return 100.0 + blemish }
+    100.0 + step * (starlight([star], pixel) / step).round()
+  })
+
+  expect flicker_of(counts, 10000.0) == if step == 1.0 { 0.0 } else { 16.0 }
 }
