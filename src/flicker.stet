@@ -61,10 +61,18 @@ fn is_finest_step(counts: Grid<F64>, saturation: F64, step: F64) -> Bool {
       (left, right) = (counts.at(Pixel { x: x - 1, y }), counts.at(Pixel { x, y }))
       difference = (right - left).abs()
       if not (difference > 0.0 and max(left, right) < saturation) { continue }
-      differing += 1
-      if difference < least_step_ratio * step { finer += 1 }
+      is_finer = difference < least_step_ratio * step
+      if is_finer { finer += 1 }
+      if is_finer or not continues_edge(counts, Pixel { x, y }, right - left) { differing += 1 }
     }
   }
 
   pairs_per_retouch * finer <= differing
+}
+
+// Whether the pixel above rises from its left neighbor by over half as much. A bright column's edge
+// has to count just once, or it would outnumber a star's finer differences.
+fn continues_edge(counts: Grid<F64>, pixel: Pixel, rise: F64) -> Bool {
+  (x, y) = (pixel.x, pixel.y - 1)
+  y >= 0 and (counts.at(Pixel { x, y }) - counts.at(Pixel { x: x - 1, y })) / rise > 0.5
 }
