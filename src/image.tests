@@ -56,3 +56,14 @@ test "a fine ruling isn't a step, whether or not its lines add up where they cro
 
   expect Image(counts, 65535.0).resolution <= scale
 }
+
+test "a blurred step is found beside a bright column, in a long strip" {
+  // There's room to look at just one pixel for each row.
+  var rng = random.new(1)
+  counts = Grid.from_pixels(6, 60_000, pixel => {
+    mark = if pixel.x == 1 { 100.0 } else { 0.0 }
+    (50.0 + mark + 0.5 * rng.normal()).round() - 5.0 + 0.05 * rng.normal()
+  })
+
+  expect Image(counts, 250.0).resolution == 1.0
+}
