@@ -31,7 +31,7 @@ None.
 - A tile that's partly dark fades from the blend as a mostly masked one does. Any tile fades from a pixel that's over twice as sensitive as it is.
 - The sky's noise is never less than that of rounding the counts, which is 0.29 of the step that they go in. That step is their last decimal place, unless the sky flickers by more, or shows a blurred step of over 1.5 times that.
 - The sky flickers if at least 10 pixels each differ from eight equal neighbors, and hardly any neighbors (1 in 100 of those that differ) differ by less than they do. Any other difference that goes on down a column counts once.
-- A blurred step, as a subtracted dark frame leaves, goes by how far up to about 100,000 pixels are above the median of the nine around them. A third have to be about level, and 1 in 200 about a step up, which has to be 20 more than twice as many as are half a step up. Unless the step is a whole count, 1 in 30 has to be a step up or down. The sky then flickers by it if 10 pixels differ from eight neighbors that are equal to within half of it.
+- A blurred step, as a subtracted dark frame leaves, goes by how far up to about 100,000 pixels, which are picked irregularly but alike in every run, are above the median of the nine around them. A third have to be about level, and 1 in 200 about a step up, which has to be 20 more than twice as many as are half a step up. Unless the step is a whole count, 1 in 30 has to be a step up or down. The sky then flickers by it if 10 pixels differ from eight neighbors that are equal to within half of it.
 - That 1 in 200 and 1 in 30 leave out the pixels that are in a line. One is if 6 of the next 8, one way along its row, its column or a diagonal, rise by over half as much from a pixel to one side of them. The same goes for those that fall.
 - Neither the flicker nor a blurred step goes by a difference to or from a saturated count.
 - Saturation, padding, the warnings and the counts' step go by the counts as they were recorded, and not as a flat corrects them. The step is then divided by the sensitivity: a tile's for its noise, and a pixel's own for its flicker.

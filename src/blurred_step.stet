@@ -1,6 +1,7 @@
 // Subtracting a dark frame or fog blurs the steps that a quiet sky's counts go in, so that neither
 // their digits nor equal neighbors show them. But many pixels still rise above those around them by
 // about a step, and hardly any by half of one, which no smooth noise does.
+import random
 import ./grid { Grid, Pixel }
 import ./stats { median }
 
@@ -47,14 +48,16 @@ pub fn blurred_step_of(counts: Grid<F64>, saturation: F64) -> F64? {
 // They're from all over the image. None is to or from a saturated count, or beside a masked pixel.
 fn rises_of(counts: Grid<F64>, saturation: F64) -> List<Rise> {
   stride = counts.count(count => count < saturation) / max_rises + 1
-  var rises = List<Rise>(), wait = 0
+  var rises = List<Rise>(), rng = random.new(0), wait = 0
   for y in 1..counts.height - 1 {
     for x in 1..counts.width - 1 {
       pixel = Pixel { x, y }
       if not (counts.at(pixel) < saturation) { continue }
       wait -= 1
       if wait > 0 { continue }
-      wait = stride
+
+      // Equal waits could land on the same few columns in every row.
+      wait = 1 + rng.below(2 * stride - 1)
       around = pixel.neighbors().map(neighbor => counts.at(neighbor)) + [counts.at(pixel)]
       if around.any(count => count.is_nan()) { continue }
       level = median(around)

@@ -11,6 +11,8 @@ test "each column and each band of rows of a large image gets its share of the r
   expect max_rises / 2 <= rises.size <= max_rises
   for shares in [columns, bands] {
     fair = rises.size / shares.size
-    expect shares.all(share => 4 * (share - fair).abs() <= fair)
+
+    // Each is within 5 sigmas of what a random sample would give.
+    expect shares.all(share => (share - fair).pow(2) <= 25 * fair)
   }
 }
