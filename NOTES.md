@@ -20,7 +20,7 @@ None.
 14. Right references, however faint, and with or without pixels, give positions and magnitudes within about their errors, or a refusal, within the limits in README.md.
 15. A well-lit star with enough open sky around it is found and measured within its errors, whatever is masked or dark elsewhere.
 16. An empty sky doesn't fill with sources for being shadowed, or for having a smooth dark frame subtracted.
-17. A clear star with enough sky around it isn't lost because of saturated pixels, or a few bright rows or columns, elsewhere in the image.
+17. A clear star with enough sky around it isn't lost because of saturated pixels, or a few bright rows or columns, elsewhere in the image, within the limits in README.md.
 
 ## Other rules
 - Each tile's sky is a sloping plane. It leaves out masked and saturated pixels, those more than 3 sigmas from the plane, and those within 2 pixels of a bright outlier.
