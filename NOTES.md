@@ -7,20 +7,20 @@ None.
 1. Each detected pixel belongs to exactly one source.
 2. Splitting a blend loses no pixel.
 3. A source that touches the edge, a masked pixel or a saturated pixel is always flagged.
-4. A flagged star never sets the brightness scale.
-5. Every entry has an uncertainty, and it's about as large as the real error. For magnitudes, that holds however few references there are, so long as their stated errors are true.
-6. A slope in the sky, or a star in a tile, isn't mistaken for a source's light or for noise.
-7. A run with `--padding` gives the same catalog and map as one whose mask covers the same pixels.
-8. A warning changes neither the catalog nor the exit code.
-9. A flagged star never sets the sky coordinates.
-10. `position_error` is about as large as the real error, anywhere on the sky, for an undistorted image.
-11. A search lists each entry that passes exactly once, and no other, also across `ra` 0 and at the poles.
-12. A flat that's 1 everywhere gives the same catalog and map as no flat.
-13. With a true flat, equally bright unflagged stars get the same flux, within their errors, wherever they fall.
-14. Right references, however faint, and with or without pixels, give positions and magnitudes within about their errors, or a refusal, within the limits in README.md.
-15. A well-lit star with enough open sky around it is found and measured within its errors, whatever is masked or dark elsewhere.
-16. An empty sky doesn't fill with sources for being shadowed, or for having a smooth dark frame subtracted.
-17. A clear star with enough sky around it isn't lost because of saturated pixels, or a few bright rows or columns, elsewhere in the image, within the limits in README.md.
+4. A flagged star never sets the brightness scale or the sky coordinates.
+5. Every entry has an uncertainty, and it's about as large as the real error. That includes these cases:
+   - It holds for magnitudes however few references there are, so long as their stated errors are true.
+   - It holds for `position_error` anywhere on the sky, if the image is undistorted.
+   - With a true flat, equally bright unflagged stars get the same flux, within their errors, wherever they fall.
+   - Right references, however faint, and with or without pixels, give positions and magnitudes within about their errors, or a refusal, within the limits in README.md.
+   - A well-lit star with enough open sky around it is measured within its errors, whatever is masked or dark elsewhere.
+6. A star with enough open sky around it isn't lost because of what's elsewhere in the image. A well-lit one is found whatever is masked or dark. A clear one is found despite saturated pixels or a few bright rows or columns, within the limits in README.md.
+7. A slope in the sky, or a star in a tile, isn't mistaken for a source's light or for noise.
+8. An empty sky doesn't fill with sources for being shadowed, or for having a smooth dark frame subtracted.
+9. A run with `--padding` gives the same catalog and map as one whose mask covers the same pixels.
+10. A flat that's 1 everywhere gives the same catalog and map as no flat.
+11. A warning changes neither the catalog nor the exit code.
+12. A search lists each entry that passes exactly once, and no other, also across `ra` 0 and at the poles.
 
 ## Other rules
 - Each tile's sky is a sloping plane. It leaves out masked and saturated pixels, those more than 3 sigmas from the plane, and those within 2 pixels of a bright outlier.

@@ -1,4 +1,4 @@
-// The ninth rule, as the harm that must never happen.
+// That a flagged star never sets the sky coordinates, stated as the harm that must never happen.
 part of astrometry
 
 pub proof fn flagged_stars_never_move_the_sky(

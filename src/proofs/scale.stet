@@ -1,4 +1,4 @@
-// The fourth rule, as the harm that must never happen.
+// That a flagged star never sets the scale, stated as the harm that must never happen.
 part of scale
 
 // Whether two catalogs differ only in what was measured of their flagged entries. Their places have
