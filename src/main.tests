@@ -2,11 +2,14 @@
 import random
 import sim
 import server/scenarios { CommandResult, read_file, run_command, write_file }
-import ./grid { Pixel }
 import ./samples { Star, grid_text, parse_grid, starlight }
+import ./runs/helpers {
+  Side, catalog_of, column_of, even_flat, header, padding_by_definition, refusal,
+}
+import ./grid { Pixel }
 
 // A star that's twice as wide as it's high, at (4, 3).
-const one_star = """
+pub const one_star = """
   10 10 10  10  10  10 10 10 10
   10 10 10  10  10  10 10 10 10
   10 10 10  10 110  10 10 10 10
@@ -16,16 +19,9 @@ const one_star = """
   10 10 10  10  10  10 10 10 10
   """
 
-const header = "id,x,y,x_error,y_error,magnitude,magnitude_error,flux,flux_error,sky,area,"
-  + "major,minor,angle,sets_scale,flags\n"
-
-fn with_tool(scene: fn()) {
+pub fn with_tool(scene: fn()) {
   files = [("star", one_star), ("ragged", "1 2\n3\n"), ("pair", "1 2\n")]
   scenarios.run(main, autostart: false, files: files.map(x => (x.0, x.1.bytes)), scene)
-}
-
-fn refusal(exit_code: u8, message: Str) -> CommandResult {
-  CommandResult { exit_code, stderr: "starcat: {message}\n" }
 }
 
 test "an image that can't be read is refused" with scenarios {
@@ -142,13 +138,6 @@ test "a flat top below the saturation level gets a warning" with scenarios {
   })
 }
 
-// The named column of a run's catalog.
-fn column_of(name: Str, run: CommandResult) -> List<Text> {
-  expect run.exit_code == 0
-  at = header.trim().split(',').list().find(name) else panic("no such column")
-  run.stdout.lines()[1..].map(row => "{row.split(',').list()[at]}")
-}
-
 // Each option below is tried on both sides of its default.
 
 test "--gain sets the noise of a star's own light" with scenarios {
@@ -253,8 +242,6 @@ const four_stars: Str = embed "../test/plates/four_stars.txt"
 const cut_off: Str = embed "../test/plates/cut_off.txt"
 const padded_at_sky_level: Str = embed "../test/plates/padded_at_sky_level.txt"
 
-fn catalog_of(rows: [Str]) -> Text { "{header}{rows.join("\n")}\n" }
-
 test "--padding masks a frame, and a star that touches it is flagged" with scenarios {
   with_tool(() => {
     expect run_command("- --padding 0", input: framed) == CommandResult {
@@ -292,27 +279,6 @@ test "a star that touches padding never sets the scale" with scenarios {
       == refusal(1, "no reference star can set the scale (0 unmatched, 1 flagged, 0 ambiguous)")
   })
 }
-
-// A plain model of padding. It looks at every pixel again until it finds no more.
-fn padding_by_definition(counts: Grid<F64>, count: F64) -> Set<Pixel> {
-  var padding = Set<Pixel>()
-  loop {
-    size_before = padding.size
-    for y in 0..counts.height {
-      for x in 0..counts.width {
-        is_outermost = x == 0 or y == 0 or x == counts.width - 1 or y == counts.height - 1
-        is_joined = padding.any(other => (other.x - x).abs() <= 1 and (other.y - y).abs() <= 1)
-        if counts.at(Pixel { x, y }) == count and (is_outermost or is_joined) {
-          padding.add(Pixel { x, y })
-        }
-      }
-    }
-
-    if padding.size == size_before { return padding }
-  }
-}
-
-type Side = Int where 1 <= it <= 14
 
 test "--padding gives the same run as a mask of the same pixels" (
   width: Side,
@@ -842,10 +808,6 @@ test "columns for places change nothing while they're empty" with scenarios {
 
 const vignetted_flat: Str = embed "../test/plates/vignetted_flat.txt"
 
-fn even_flat(width: Size, height: Size, sensitivity: F64) -> Text {
-  grid_text(Grid.from_pixels(width, height, _ => sensitivity))
-}
-
 test "--flat gives equal stars the same magnitude, in the middle and the corners" with scenarios {
   with_tool(() => {
     write_file("flat", vignetted_flat)
@@ -1128,102 +1090,6 @@ test "a quiet sky less a dark frame gives just its star and its saturated column
   })
 }
 
-const catalog_1931: Str = embed "../test/catalogs/1931.csv"
-const catalog_1954: Str = embed "../test/catalogs/1954.csv"
-const catalog_in_pixels: Str = embed "../test/catalogs/pixels.csv"
-
-const sky_header = "{header.trim()},ra,dec,position_error\n"
-const search_header = "catalog,distance,{sky_header}"
-
-fn with_catalogs(scene: fn()) {
-  with_tool(() => {
-    write_file("1931.csv", catalog_1931)
-    write_file("1954.csv", catalog_1954)
-    write_file("pixels.csv", catalog_in_pixels)
-    scene()
-  })
-}
-
-// A search that lists these entries, each as its catalog, its distance and its id.
-fn listing(entries: [(Str, Str, Int)]) -> CommandResult {
-  rows = entries.map(((name, distance, id)) => {
-    catalog = if name == "1931.csv" { catalog_1931 } else { catalog_1954 }
-    "{name},{distance},{catalog.lines()[id]}\n"
-  })
-
-  CommandResult { stdout: search_header + rows.join("") }
-}
-
-test "a search lists the nearest first, across ra 0" with scenarios {
-  with_catalogs(() => {
-    expect run_command("search 1931.csv 1954.csv --near 0,60 --within 10") == listing([
-      ("1954.csv", "0.509", 4),
-      ("1931.csv", "0.805", 3),
-      ("1931.csv", "2.546", 5),
-      ("1931.csv", "7.422", 2),
-      ("1954.csv", "7.422", 1),
-      ("1931.csv", "9.000", 1),
-    ])
-    expect run_command("search 1931.csv --near 0,-60 --within 10") == listing([])
-  })
-}
-
-test "without --near, it keeps the order of the catalogs and their rows" with scenarios {
-  with_catalogs(() => {
-    expect run_command("search 1954.csv 1931.csv --brighter-than 13 --unflagged") == listing([
-      ("1954.csv", "", 1),
-      ("1954.csv", "", 2),
-      ("1931.csv", "", 1),
-      ("1931.csv", "", 4),
-    ])
-    expect run_command("search 1954.csv --brighter-than -1.5") == listing([])
-  })
-}
-
-test "a catalog that's named twice is searched once, but a copy is another" with scenarios {
-  with_catalogs(() => {
-    once = listing([("1931.csv", "", 3)])
-    expect run_command("search 1931.csv ./1931.csv 1931.csv --brighter-than 12") == once
-    write_file("a,b", catalog_1931)
-    expect run_command("search 1931.csv a,b --brighter-than 12").stdout
-      == "{once.stdout}\"a,b\",,{catalog_1931.lines()[3]}\n"
-  })
-}
-
-test "a file that isn't a catalog stops the search before it prints" with scenarios {
-  with_catalogs(() => {
-    expect run_command("search 1931.csv pixels.csv --near 0,60 --within 10")
-      == refusal(2, "pixels.csv: its header isn't that of a catalog with sky coordinates")
-    expect run_command("search 1931.csv absent") == refusal(2, "absent: no such file or folder")
-    write_file("damaged", catalog_1954.replace("-60.0", "-96.0"))
-    expect run_command("search 1931.csv damaged --brighter-than 0")
-      == refusal(2, "damaged: line 3: dec has to be a number from -90 to 90")
-  })
-}
-
-test "a search's bad options are refused, and so are the image's" with scenarios {
-  with_catalogs(() => {
-    options = [
-      "--near 0,60",
-      "--within 10",
-      "--near 0,60 --within 0",
-      "--near 0,60 --within -1",
-      "--near 0,60 --within nan",
-      "--brighter-than nan",
-      "--brighter-than",
-      "--radius 5",
-      "--map map",
-    ]
-    places = ["0", "0,", ",60", "0,60,1", "-1,60", "361,60", "0,91", "nan,60"]
-    for line in options.map(option => "search 1931.csv {option}")
-        + places.map(place => "search 1931.csv --within 10 --near {place}")
-        + ["", "search", "--radius 5 search 1931.csv", "star search 1931.csv", "star --unflagged"] {
-      run = run_command(line)
-      expect run.exit_code == 2 and run.stdout == ""
-    }
-  })
-}
-
 test "each command's help has its own options" with scenarios {
   with_tool(() => {
     (of_image, of_search) = (run_command("--help").stdout, run_command("search --help").stdout)
@@ -1236,14 +1102,5 @@ test "an image that's named search is given as ./search" with scenarios {
   with_tool(() => {
     write_file("search", one_star)
     expect run_command("./search") == run_command("star")
-  })
-}
-
-test "a catalog that the program wrote can be searched, over the pole" with scenarios {
-  with_tool(() => {
-    write_file("pole", around_pole)
-    rows = run_command("search pole --near 77,90 --within 35").stdout.lines()[1..]
-    expect rows.map(row => row.split(',').list()[1..3].join(" "))
-      == ["15.701 5", "15.862 4", "34.097 9"]
   })
 }
