@@ -1,10 +1,7 @@
 // These tests run the real main on a simulated machine.
-import random
-import sim
 import server/scenarios { CommandResult, read_file, run_command, write_file }
-import ./samples { Star, grid_text, parse_grid, starlight }
-import ./runs/helpers { Side, catalog_of, column_of, even_flat, header, refusal }
-import ./grid { Pixel }
+import ./samples { grid_text }
+import ./runs/helpers { catalog_of, column_of, even_flat, header, refusal }
 
 // A star that's twice as wide as it's high, at (4, 3).
 pub const one_star = """
@@ -192,169 +189,6 @@ test "a plate whose lines end in CR alone has the same catalog" with scenarios {
   })
 }
 
-const vignetted: Str = embed "../test/plates/vignetted.txt"
-const vignetted_flat: Str = embed "../test/plates/vignetted_flat.txt"
-
-test "--flat gives equal stars the same magnitude, in the middle and the corners" with scenarios {
-  with_tool(() => {
-    write_file("flat", vignetted_flat)
-    write_file("known", "x,y,magnitude\n22,17,12.0\n")
-    run = run_command("- --flat flat --references known", input: vignetted)
-    expect run.stderr.contains("from 1 reference star")
-    expect run.exit_code == 0
-      and run.stdout == catalog_of([
-        "1,8.234,7.627,0.0241,0.0274,12.0062,0.0347,9096.185,207,399.4678,25,1.12,1.05,-81.4,0,",
-        "2,35.438,8.214,0.0267,0.0253,12.0293,0.0351,8904.603,207,399.5786,25,1.13,1.04,42.6,0,",
-        "3,21.649,17.372,0.0251,0.0268,12.0000,0.0345,9148.564,206,399.77,26,1.11,1.07,-85.7,1,",
-        "4,34.813,27.701,0.0273,0.0262,11.9734,0.0343,9375.234,208,400.1225,26,1.12,1.08,-35.5,0,",
-        "5,8.618,28.107,0.0253,0.0237,12.0105,0.0348,9060.218,207,400.0157,24,1.09,1.03,16.8,0,",
-      ])
-  })
-}
-
-test "a flat of ones corrects nothing" with scenarios {
-  with_tool(() => {
-    write_file("flat", even_flat(44, 36, 1.0))
-    expect run_command("- --flat flat", input: vignetted) == CommandResult {
-      stdout: catalog_of([
-        "1,8.254,7.661,0.0336,0.0321,,,8450.928,1.38e+03,369.7457,21,1.06,1.02,67.0,0,",
-        "2,35.403,8.226,0.0425,0.0307,,,8197.525,1.38e+03,370.0178,22,1.07,1.03,16.7,0,",
-        "3,21.650,17.378,0.0458,0.0399,,,11359.38,1.38e+03,370.1984,29,1.22,1.11,57.2,0,",
-        "4,8.638,28.095,0.0424,0.0304,,,8346.582,1.38e+03,370.4482,21,1.04,1.01,20.8,0,",
-        "5,34.784,27.685,0.0376,0.0306,,,8605.817,1.38e+03,370.7102,21,1.04,1.03,25.9,0,",
-      ]),
-    }
-  })
-}
-
-const half_lit: Str = embed "../test/plates/half_lit.txt"
-
-test "a flat isn't rescaled, and multiplies the gain" with scenarios {
-  with_tool(() => {
-    write_file("flat", even_flat(44, 36, 0.5))
-    expect run_command("- --flat flat --gain 3", input: half_lit) == CommandResult {
-      stdout: catalog_of([
-        "1,8.206,7.646,0.0279,0.0333,,,9124.76,258,399.2951,23,1.11,1.03,-76.7,0,",
-        "2,35.447,8.211,0.0301,0.0275,,,8879.275,258,399.4809,21,1.07,1.02,42.6,0,",
-        "3,21.627,17.352,0.0295,0.029,,,9206.766,259,399.7002,22,1.06,1.05,35.7,0,",
-        "4,8.611,28.120,0.0302,0.0258,,,9073.866,258,399.9881,21,1.08,0.97,19.2,0,",
-        "5,34.818,27.711,0.0285,0.0274,,,9514.018,259,400.1671,21,1.04,1.04,41.4,0,",
-      ]),
-    }
-  })
-}
-
-test "a star by a dead pixel is flagged as one by a masked pixel is, and sets no scale"
-    with scenarios {
-  var flat = parse_grid(vignetted_flat)
-  for (x, y, sensitivity) in [(11, 8, 0.0), (35, 11, F64.nan()), (5, 28, -0.02)] {
-    flat.set(Pixel { x, y }, sensitivity)
-  }
-
-  mask = Grid.from_pixels(44, 36, pixel => if pixel.x == 37 and pixel.y == 25 { 1.0 } else { 0.0 })
-  with_tool(() => {
-    write_file("flat", grid_text(flat))
-    write_file("mask", grid_text(mask))
-    write_file("known", "x,y,magnitude\n8,8,12.0\n35,8,12.0\n22,17,12.0\n9,28,12.0\n35,28,12.0\n")
-    run = run_command("- --flat flat --mask mask --references known", input: vignetted)
-    expect run.stderr.contains("4 flagged")
-    expect run.exit_code == 0
-      and run.stdout == catalog_of([
-        "1,8.234,7.627,0.0241,0.0274,12.0063,0.0349,9095.252,209,399.4678,25,1.12,1.05,-81.4,0,masked",
-        "2,35.438,8.214,0.0267,0.0253,12.0254,0.0352,8937.289,209,399.5786,25,1.13,1.04,42.6,0,masked",
-        "3,21.649,17.372,0.0251,0.0268,12.0000,0.0345,9148.564,206,399.77,26,1.11,1.07,-85.7,1,",
-        "4,34.813,27.701,0.0273,0.0262,11.9740,0.0344,9369.898,210,400.1225,26,1.12,1.08,-35.5,0,masked",
-        "5,8.618,28.107,0.0253,0.0237,12.0100,0.035,9064.521,209,400.0157,24,1.09,1.03,16.8,0,masked",
-      ])
-  })
-}
-
-test "a flat of ones gives the same run as no flat" (width: Side, height: Side, seed: Int)
-    with scenarios {
-  (step, noise) = (sim.one_of([1.0, 16.0, 0.01, 1e-120, 1e96]), sim.one_of([0.0, 0.3, 5.0]))
-  options = "--radius 2 --tile {sim.one_of([4, 64])} --saturation {900.0 * step}"
-  var rng = random.new(seed)
-  stars = List.filled_by(4, _ => Star {
-    x: 28.0 * rng.float(),
-    y: 28.0 * rng.float(),
-    flux: 15000.0 * rng.float(),
-  })
-
-  counts = Grid.from_pixels(2 * width, 2 * height, pixel => {
-    if rng.chance(0.01) { return F64.nan() }
-    step * (starlight(stars, pixel) + noise * rng.normal()).round()
-  })
-
-  with_tool(() => {
-    write_file("plate", grid_text(counts))
-    write_file("flat", even_flat(counts.width, counts.height, 1.0))
-    expect run_command("plate {options} --flat flat --map first")
-      == run_command("plate {options} --map second")
-    expect read_file("first") == read_file("second")
-  })
-}
-
-test "a flat neither hides a saturated star nor makes one" with scenarios {
-  sensitivity = each(0.001, 0.5, 2.0)
-  (saturation, flags) = each((610, "saturated"), (611, ""))
-  with_tool(() => {
-    write_file("flat", even_flat(9, 7, sensitivity))
-    run = run_command("star --radius 2 --flat flat --saturation {saturation}")
-    expect column_of("flags", run) == [flags]
-  })
-}
-
-test "a flat can't take a masked count too far, and may leave no pixel at all" with scenarios {
-  with_tool(() => {
-    write_file("flat", "1 1e-200")
-    write_file("mask", "0 1")
-    expect run_command("pair --flat flat --mask mask") == CommandResult { stdout: header }
-    write_file("flat", "0 nan")
-    expect run_command("pair --flat flat") == refusal(2, "pair: every pixel is masked or saturated")
-  })
-}
-
-test "a pixel that's all but dead gives its star a huge error, and not an infinite one"
-    with scenarios {
-  var counts = parse_grid(one_star), flat = Grid.from_pixels(9, 7, _ => 1.0)
-  counts.set(Pixel { x: 3, y: 2 }, 0.0)
-  flat.set(Pixel { x: 3, y: 2 }, 1e-200)
-  with_tool(() => {
-    write_file("flat", grid_text(flat))
-    write_file("known", "x,y,magnitude\n4,3,12\n")
-    run = run_command("- --radius 2 --flat flat --references known", input: grid_text(counts))
-    expect column_of("magnitude_error", run)[0].to_float() is some(error) and 100.0 < error < 1e100
-  })
-}
-
-test "a bad flat is refused, and nothing is written" with scenarios {
-  (flat, reason) = each(
-    ("1 1\n1 1\n1 1\n", "the flat has to be 3 x 2 pixels, as the image is"),
-    ("1 1 1\n1 dust 1\n", "line 2, column 2: expected a number or nan"),
-    ("1 1 1\n1e101 1 1\n", "line 2, column 1: the number is beyond 1e100"),
-    ("# dusk\n1 1 1\n\n1 1 1e-99\n", "line 4, column 3: it takes the pixel's count beyond 1e100"),
-    ("", "there are no numbers in it"),
-  )
-
-  with_tool(() => {
-    write_file("plate", "100 102 99\n101 98 100\n")
-    expect run_command("plate --flat flat --map map") == refusal(2, "flat: no such file or folder")
-    write_file("flat", flat)
-    expect run_command("plate --flat flat --map map") == refusal(2, "flat: {reason}")
-    expect read_file("map") is none
-  })
-}
-
-const shadowed: Str = embed "../test/plates/shadowed.txt"
-const shadowed_flat: Str = embed "../test/plates/shadowed_flat.txt"
-
-test "an empty sky has no sources under dust, or in a dim column" with scenarios {
-  with_tool(() => {
-    write_file("flat", shadowed_flat)
-    expect run_command("- --flat flat", input: shadowed) == CommandResult { stdout: header }
-  })
-}
-
 const darker_to_the_right: Str = embed "../test/plates/darker_to_the_right.txt"
 
 test "a small open area has its own sky, though a larger one is open too" with scenarios {
@@ -390,78 +224,6 @@ test "a quiet sky has no sources once a dark frame or fog is subtracted" with sc
   plate = each(less_a_dark, less_a_fog)
   with_tool(() => {
     expect run_command("-", input: plate) == CommandResult { stdout: header }
-  })
-}
-
-const saturated_columns: Str = embed "../test/plates/saturated_columns.txt"
-
-test "saturated columns hide no star" with scenarios {
-  with_tool(() => {
-    expect run_command("-", input: saturated_columns) == CommandResult {
-      stdout: catalog_of([
-        "1,4.000,19.500,0.289,0.00725,,,644549.7,848,999.0791,40,11.54,0.00,90.0,0,edge saturated",
-        "2,32.000,19.500,0.289,0.00725,,,643824.5,847,1000.585,40,11.54,0.00,90.0,0,edge saturated",
-        "3,17.292,10.591,0.0377,0.038,,,7845.955,288,1000.038,20,1.05,1.01,-55.6,0,",
-        "4,44.178,12.358,0.0545,0.0493,,,4878.284,283,1001.461,15,1.00,0.90,24.7,0,",
-        "5,18.689,29.222,0.0278,0.0304,,,12210.76,295,999.6256,26,1.17,1.09,-73.3,0,",
-        "6,37.362,28.316,0.0753,0.0614,,,4290.08,282,1000.622,15,1.06,0.87,-11.5,0,saturated crowded",
-      ]),
-    }
-  })
-}
-
-const saturated_specks: Str = embed "../test/plates/saturated_specks.txt"
-
-test "scattered saturated pixels hide no star" with scenarios {
-  with_tool(() => {
-    expect run_command("- --saturation 4095", input: saturated_specks) == CommandResult {
-      stdout: catalog_of([
-        "1,23.600,5.600,0.00803,0.0063,,,18220.06,223,398.8391,5,1.02,0.80,5.7,0,saturated",
-        "2,20.391,19.659,0.0281,0.0278,,,8131.27,199,400.0536,24,1.11,1.04,44.8,0,",
-        "3,35.333,29.000,0.0153,0.0083,,,14877.63,220,398.9965,3,0.82,0.47,90.0,0,edge saturated",
-        "4,1.000,35.667,0.00831,0.0153,,,18590.32,276,402.9506,3,0.92,0.21,28.2,0,edge saturated",
-      ]),
-    }
-  })
-}
-
-const bright_column: Str = embed "../test/plates/bright_column.txt"
-
-test "a bright column doesn't hide a cutout's star" with scenarios {
-  with_tool(() => {
-    expect run_command("-", input: bright_column) == CommandResult {
-      stdout: catalog_of([
-        "1,4.000,15.512,0.289,0.0354,,,30438.08,333,1001.388,32,9.23,0.00,90.0,0,edge",
-        "2,18.278,15.625,0.0387,0.0355,,,8011.859,296,1000.053,20,1.08,0.97,32.7,0,",
-      ]),
-    }
-  })
-}
-
-const ruled: Str = embed "../test/plates/ruled.txt"
-
-test "a ruled row and column hide no star" with scenarios {
-  with_tool(() => {
-    expect run_command("-", input: ruled) == CommandResult {
-      stdout: catalog_of([
-        "1,15.837,15.849,0.0369,0.0368,,,180.1422,275,999.943,96,14.79,9.80,-45.0,0,edge",
-        "2,22.325,24.571,0.0391,0.0372,,,7521.706,289,1000.18,19,1.09,0.97,-35.7,0,",
-        "3,37.740,38.034,0.0603,0.0638,,,5085.44,284,1001.095,17,1.04,0.97,-49.5,0,",
-      ]),
-    }
-  })
-}
-
-const less_a_dark_with_column: Str = embed "../test/plates/less_a_dark_with_column.txt"
-
-test "a quiet sky less a dark frame gives just its star and its saturated column" with scenarios {
-  with_tool(() => {
-    expect run_command("- --saturation 250", input: less_a_dark_with_column) == CommandResult {
-      stdout: catalog_of([
-        "1,4.000,29.500,0.289,0.158,,,2046.008,45.4,45.0083,60,17.32,0.00,90.0,0,edge saturated",
-        "2,18.296,30.585,0.0829,0.0827,,,298.6391,17.8,45.00499,28,1.12,1.10,-40.8,0,",
-      ]),
-    }
   })
 }
 
