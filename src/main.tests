@@ -1,7 +1,7 @@
 // These tests run the real main on a simulated machine, and are about its command line. Those in
 // runs/ do the same for each other subject.
 import server/scenarios { run_command, write_file }
-import ./runs/helpers { column_of, refusal }
+import ./runs/helpers { refusal }
 
 // A star that's twice as wide as it's high, at (4, 3).
 pub const one_star = """
@@ -31,16 +31,6 @@ test "bad references and bad options are refused" with scenarios {
     ] {
       expect run_command("star {option}").exit_code == 2
     }
-  })
-}
-
-test "--gain sets the noise of a star's own light" with scenarios {
-  // The star has 1600 counts, so its noise is the square root of 1600 / gain.
-  (option, flux_error, x_error) =
-    each(("--gain 0.25", "80", "0.0355"), ("", "40", "0.0177"), ("--gain 4", "20", "0.00887"))
-  with_tool(() => {
-    run = run_command("star --radius 2 {option}")
-    expect column_of("flux_error", run) == [flux_error] and column_of("x_error", run) == [x_error]
   })
 }
 

@@ -1,7 +1,10 @@
 // Reading the image and the mask, and saving the map.
-import server/scenarios { read_file, run_command, write_file }
+import server/scenarios { CommandResult, read_file, run_command, write_file }
 import ../main { one_star, with_tool }
-import ./helpers { even_flat, refusal }
+import ./helpers { catalog_of, even_flat, refusal }
+
+const with_commas: Str = embed "../../test/plates/with_commas.txt"
+const cutout: Str = embed "../../test/plates/cutout.txt"
 
 test "an image that can't be read is refused" with scenarios {
   with_tool(() => {
@@ -15,6 +18,17 @@ test "an image that can't be read is refused" with scenarios {
     expect run_command("-", input: "") == refusal(2, "-: there are no numbers in it")
     expect run_command("-", input: "nan 65535")
       == refusal(2, "-: every pixel is masked or saturated")
+  })
+}
+
+test "a plate may have comments, commas, CR LF and masked pixels" with scenarios {
+  with_tool(() => {
+    expect run_command("-", input: with_commas) == CommandResult {
+      stdout: catalog_of([
+        "1,9.285,8.613,0.0249,0.0258,,,6857.423,182,317.7249,22,0.99,0.99,63.1,0,",
+        "2,22.377,15.193,0.0378,0.0383,,,3876.59,176,344.7118,17,0.99,0.92,-41.4,0,masked",
+      ]),
+    }
   })
 }
 
@@ -56,5 +70,14 @@ test "the map never replaces an input, and says if it can't be saved" with scena
     }
 
     expect run_command("star --map absent/map") == refusal(3, "absent/map: no such file or folder")
+  })
+}
+
+test "the map doesn't replace the image under another spelling of its name" with scenarios {
+  with_tool(() => {
+    write_file("plate.txt", cutout)
+    expect run_command("plate.txt --map ./plate.txt")
+      == refusal(2, "./plate.txt: the map would replace an input")
+    expect read_file("plate.txt") == cutout
   })
 }

@@ -12,6 +12,7 @@ const vignetted_flat: Str = embed "../../test/plates/vignetted_flat.txt"
 const half_lit: Str = embed "../../test/plates/half_lit.txt"
 const shadowed: Str = embed "../../test/plates/shadowed.txt"
 const shadowed_flat: Str = embed "../../test/plates/shadowed_flat.txt"
+const dark_to_the_right: Str = embed "../../test/plates/dark_to_the_right.txt"
 
 test "--flat gives equal stars the same magnitude, in the middle and the corners" with scenarios {
   with_tool(() => {
@@ -89,6 +90,19 @@ test "an empty sky has no sources under dust, or in a dim column" with scenarios
   with_tool(() => {
     write_file("flat", shadowed_flat)
     expect run_command("- --flat flat", input: shadowed) == CommandResult { stdout: header }
+  })
+}
+
+test "stars beside the dark part of a tile have the errors of its lit part" with scenarios {
+  with_tool(() => {
+    flat = Grid.from_pixels(64, 40, pixel => if pixel.x < 40 { 1.0 } else { 0.02 })
+    write_file("flat", grid_text(flat))
+    expect run_command("- --flat flat", input: dark_to_the_right) == CommandResult {
+      stdout: catalog_of([
+        "1,12.466,11.296,0.0353,0.0352,,,9203.932,297,1002.074,22,1.07,1.03,-34.9,0,",
+        "2,31.618,27.357,0.0334,0.0376,,,9121.764,297,1000.994,21,1.10,1.01,-78.1,0,",
+      ]),
+    }
   })
 }
 

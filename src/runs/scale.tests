@@ -5,6 +5,7 @@ import ./helpers { catalog_of, column_of, header, refusal }
 
 const four_stars: Str = embed "../../test/plates/four_stars.txt"
 const half_faint: Str = embed "../../test/plates/half_faint.txt"
+const star_in_a_hole: Str = embed "../../test/plates/star_in_a_hole.txt"
 const five_bright: Str = embed "../../test/catalogs/five_bright.csv"
 const four_bright: Str = embed "../../test/catalogs/four_bright.csv"
 
@@ -36,6 +37,19 @@ test "--match-radius sets how far a reference may be from its source" with scena
       == ["1"]
     expect run_command("star --radius 2 --references far {option}")
       == refusal(1, "no reference star can set the scale (1 unmatched, 0 flagged, 0 ambiguous)")
+  })
+}
+
+test "a source with no flux is flagged, has no magnitude and sets no scale" with scenarios {
+  with_tool(() => {
+    write_file("known", "x,y,magnitude\n14,11,12.0\n33,20,14.06\n")
+    run = run_command("- --references known --match-radius 3", input: star_in_a_hole)
+    expect run.stderr.contains("(0 unmatched, 1 flagged, 0 ambiguous, 0 outlying)")
+    expect run.exit_code == 0
+      and run.stdout == catalog_of([
+        "1,11.308,10.396,0.0238,0.0225,12.0000,0.0308,10322.69,207,400.5543,27,1.08,1.02,-8.3,1,",
+        "2,33.003,20.355,0.0856,0.106,,,-1541.141,180,399.5749,9,0.84,0.69,71.5,0,no_flux",
+      ])
   })
 }
 

@@ -8,6 +8,7 @@ import ./helpers { catalog_of, column_of, header }
 const darker_to_the_right: Str = embed "../../test/plates/darker_to_the_right.txt"
 const less_a_dark: Str = embed "../../test/plates/less_a_dark.txt"
 const less_a_fog: Str = embed "../../test/plates/less_a_fog.txt"
+const grainy: Str = embed "../../test/plates/grainy.txt"
 
 test "--tile sets how closely the sky is followed" with scenarios {
   // The sky is a staircase of steps that are `width` pixels wide, and the star is on the first.
@@ -42,5 +43,16 @@ test "a quiet sky has no sources once a dark frame or fog is subtracted" with sc
   plate = each(less_a_dark, less_a_fog)
   with_tool(() => {
     expect run_command("-", input: plate) == CommandResult { stdout: header }
+  })
+}
+
+test "grain widens the errors" with scenarios {
+  with_tool(() => {
+    expect run_command("- --threshold 5", input: grainy) == CommandResult {
+      stdout: catalog_of([
+        "1,20.305,18.602,0.0258,0.0231,,,19807.39,648,398.2791,22,1.07,1.02,1.4,0,",
+        "2,44.471,43.270,0.0446,0.0444,,,8906.966,640,399.6563,15,0.97,0.93,-53.3,0,",
+      ]),
+    }
   })
 }
