@@ -1,27 +1,14 @@
 import random
 import sim
+import ./accuracy/exposure { Dark, Exposure, Noise, TrueSky, settings, star_rows }
 import ./flat { mask_dead_pixels }
 import ./grid { Grid }
 import ./samples { Star, field_of, grain_of, is_within, root_mean_square, starlight }
 import ./shape { Point }
 import ./sky { Sky }
 
-const settings = Settings { min_area: 3, min_dip: 0.1, radius: 6.0 }
-
-// A sloping sky with a noise of 10, and photon noise on the stars. `extra` adds to each count.
-fn observe_with(stars: [Star], side: Size, seed: Int, extra: fn(Pixel) -> F64) -> List<Entry> {
-  var rng = random.new(seed)
-  counts = Grid.from_pixels(side, side, pixel => {
-    light = starlight(stars, pixel)
-    sky = 1000.0 + 1.5 * F64(pixel.x) - F64(pixel.y)
-    (sky + light + (100.0 + light).sqrt() * rng.normal() + extra(pixel)).round()
-  })
-
-  make_catalog(field_of(counts), settings)
-}
-
-fn observe(stars: [Star], side: Size, seed: Int) -> List<Entry> {
-  observe_with(stars, side, seed, _ => 0.0)
+fn sloping_plate(side: Size) -> Exposure {
+  Exposure { width: side, height: side, sky: :sloping, noise: :star_photons(10.0) }
 }
 
 // Errors that are divided by their stated uncertainty should have a mean of 0 and a spread of 1.
@@ -49,21 +36,14 @@ fn Scores.expect_honest(self) {
   expect_standard_normal(@y)
 }
 
-// A square of stars that are 32 pixels apart.
-fn star_rows(across: Size, flux: F64, edit rng: random.Rng) -> List<Star> {
-  List.filled_by(across * across, i => {
-    (x, y) = (15 + i % across * 32, 15 + i / across * 32)
-    Star { x: F64(x) + rng.float(), y: F64(y) + rng.float(), flux }
-  })
-}
-
 test "the stated uncertainties match the real errors" {
   set_time_limit(120s)
   flux = each(1200.0, 5000.0, 80000.0)
   var rng = random.new(5), scores = Scores {}
   for seed in 0..50 {
     stars = star_rows(2, flux, edit rng)
-    entries = observe(stars, 64, seed)
+    var noise_rng = random.new(seed)
+    entries = sloping_plate(64).observe(stars, edit noise_rng)
     expect entries.size == stars.size
     scores.add(stars, entries)
   }
@@ -77,18 +57,23 @@ test "the stated uncertainties match the real errors where neighboring pixels sh
   var rng = random.new(5), scores = Scores {}
   for seed in 0..64 {
     stars = star_rows(4, 5000.0, edit rng)
-    grain = grain_of(128, box, 100 + seed)
-    scores.add(stars, observe_with(stars, 128, seed, pixel => 10.0 * grain.at(pixel)))
+    plate = Exposure { ..sloping_plate(128), grain: grain_of(128, box, 100 + seed) }
+    var noise_rng = random.new(seed)
+    scores.add(stars, plate.observe(stars, edit noise_rng))
   }
 
   scores.expect_honest()
 }
 
-test "an empty sky has no sources" { expect observe([], 150, each(0..3)).is_empty() }
+test "an empty sky has no sources" {
+  var rng = random.new(each(0..3))
+  expect sloping_plate(150).observe([], edit rng).is_empty()
+}
 
 test "each star of a blend gets its own light" {
   stars = [Star { x: 28.0, y: 30.0, flux: 60000.0 }, Star { x: 34.0, y: 33.0, flux: 20000.0 }]
-  entries = observe(stars, 64, 1)
+  var rng = random.new(1)
+  entries = sloping_plate(64).observe(stars, edit rng)
   expect entries.size == 2
   for index, entry in entries {
     star = stars[index]
@@ -181,11 +166,8 @@ test "so does any flat that isn't refused" {
 test "a plate whose counts go in steps of 16 has only its own star" {
   var rng = random.new(1)
   star = Star { x: 60.0, y: 70.0, flux: 5000.0 }
-  counts = Grid.from_pixels(128, 128, pixel => {
-    16.0 * ((1024.0 + starlight([star], pixel) + 9.0 * rng.normal()) / 16.0).round()
-  })
-
-  expect make_catalog(field_of(counts), settings).map(entry => entry.flags) == [[]]
+  plate = Exposure { width: 128, height: 128, sky: :even(1024.0), noise: :fixed(9.0), step: 16.0 }
+  expect plate.observe([star], edit rng).map(entry => entry.flags) == [[]]
 }
 
 test "stray photons in a dark sky aren't sources" {
@@ -194,30 +176,20 @@ test "stray photons in a dark sky aren't sources" {
   expect make_catalog(field_of(counts), settings).size == 0
 }
 
-// The number of photons that arrive, where `mean` of them are expected.
-fn photons(mean: F64, edit rng: random.Rng) -> F64 {
-  var arrived = 0.0, waited = -(1.0 - rng.float()).ln()
-  while waited < mean {
-    arrived += 1.0
-    waited -= (1.0 - rng.float()).ln()
-  }
-
-  arrived
-}
-
 test "however quiet the sky is, its stars are found and hardly anything else" {
   set_time_limit(120s)
   (is_counted, step) = (each(false, true), each(1.0, 16.0))
   level = each(0.01, 0.03, 0.05, 0.1, 0.2, 0.3, 0.4, 0.5, 0.7, 1.0)
   var rng = random.new(8)
-  stars = star_rows(2, 100.0, edit rng)
-  counts = Grid.from_pixels(192, 192, pixel => {
-    light = starlight(stars, pixel)
-    steps = if is_counted { photons(level + light, edit rng) } else { light + level * rng.normal() }
-    step * steps.round()
-  })
+  stars = star_rows(2, 100.0 * step, edit rng)
+  (sky, noise) = if is_counted {
+    (step * level, Noise.counted_photons)
+  } else {
+    (0.0, Noise.fixed(step * level))
+  }
 
-  places = make_catalog(field_of(counts), settings).map(entry => entry.centroid.point)
+  plate = Exposure { width: 192, height: 192, sky: :even(sky), noise, step }
+  places = plate.observe(stars, edit rng).map(entry => entry.centroid.point)
   for star in stars {
     expect places.any(place => place.distance_to(Point { x: star.x, y: star.y }) < 1.0)
   }
@@ -239,12 +211,13 @@ test "the errors of a center match the real ones, however sharp or bright the st
   (sigma, margin) =
     each((0.3, 0.7), (0.35, 0.35), (0.4, 0.35), (0.5, 0.15), (0.7, 0.15), (1.0, 0.15))
   flux = each(2e3, 5e4, 1e6)
+  plate = Exposure { width: 24, height: 24, sky: :even(1000.0), noise: :star_photons(10.0) }
   var rng = random.new(9), scores = Scores {}
   for _ in 0..200 {
     star = Star { x: 11.0 + rng.float(), y: 11.0 + rng.float(), flux, sigma }
-    counts = Grid.from_pixels(24, 24, pixel => {
+    counts = Grid.from_pixels(plate.width, plate.height, pixel => {
       light = flux * share_in(pixel.x, star.x, sigma) * share_in(pixel.y, star.y, sigma)
-      (1000.0 + light + (100.0 + light).sqrt() * rng.normal()).round()
+      plate.count_at(pixel, light, edit rng)
     })
 
     scores.add([star], make_catalog(field_of(counts), Settings { ..settings, min_area: 1 }))
@@ -262,21 +235,9 @@ fn vignette(side: Size, middle: F64, corner: F64) -> Grid<F64> {
   })
 }
 
-// A sky of 400, with the noise of the photons that each pixel catches.
-fn observe_through(
-  flat: Grid<F64>,
-  stars: [Star],
-  tile_size: Int,
-  edit rng: random.Rng,
-  read_noise: F64 = 0.0,
-) -> List<Entry> {
-  var counts = Grid.from_pixels(flat.width, flat.height, pixel => {
-    caught = (400.0 + starlight(stars, pixel)) * max(flat.at(pixel), 0.0)
-    (caught + caught.sqrt().hypot(read_noise) * rng.normal()).round()
-  })
-
-  mask_dead_pixels(edit counts, flat)
-  make_catalog(field_of(counts, flat, tile_size), settings)
+fn plate_under(flat: Grid<F64>, read_noise: F64) -> Exposure {
+  (width, height) = (flat.width, flat.height)
+  Exposure { width, height, sky: :even(400.0), flat, noise: :all_photons(read_noise) }
 }
 
 test "with a true flat, stars get their flux within their errors, in the middle and the corners" {
@@ -289,7 +250,7 @@ test "with a true flat, stars get their flux within their errors, in the middle 
   var rng = random.new(5), inner = Scores {}, outer = Scores {}
   for _ in 0..50 {
     stars = star_rows(4, flux, edit rng)
-    entries = observe_through(flat, stars, tile_size, edit rng)
+    entries = plate_under(flat, read_noise: 0.0).observe(stars, edit rng, tile_size)
     inner.add([5, 6, 9, 10].map(at => stars[at]), entries)
     outer.add([0, 3, 12, 15].map(at => stars[at]), entries)
   }
@@ -308,7 +269,7 @@ test "the errors of a star in a small shadow are as large as its real ones" {
   var rng = random.new(5), scores = Scores {}
   for _ in 0..300 {
     stars = star_rows(1, 8000.0, edit rng)
-    entries = observe_through(flat, stars, 64, edit rng, read_noise)
+    entries = plate_under(flat, read_noise).observe(stars, edit rng)
     if entries.all(entry => entry.flags.is_empty()) { scores.add(stars, entries) }
   }
 
@@ -326,7 +287,7 @@ test "shadows make no sources of an empty sky, and split no star" {
       if shadows.any(shadow => shadow.has(pixel)) { depth } else { 1.0 }
     })
 
-    extra += observe_through(flat, [], 64, edit rng, read_noise).size
+    extra += plate_under(flat, read_noise).observe([], edit rng).size
 
     // A faint, wide star has a flat top, on which noise makes many peaks.
     dust = Grid.from_pixels(64, 64, pixel => {
@@ -336,7 +297,7 @@ test "shadows make no sources of an empty sky, and split no star" {
     peak = 10.0 * (400.0 * depth).sqrt().hypot(read_noise) / depth
     if depth >= 0.2 {
       star = Star { x: 30.0, y: 30.0, flux: 40.0 * peak, sigma: 2.5 }
-      extra += observe_through(dust, [star], 64, edit rng, read_noise).size - 1
+      extra += plate_under(dust, read_noise).observe([star], edit rng).size - 1
     }
   }
 
@@ -373,11 +334,6 @@ fn Area.star(self, flux: F64, edit rng: random.Rng) -> Star {
   Star { x, y, flux, sigma: 1.2 }
 }
 
-// A plane that's fitted a tile away is off by about half of this sky's noise.
-fn curved_sky(pixel: Pixel) -> F64 {
-  1000.0 - 0.001 * F64((pixel.x - 100).pow(2) + (pixel.y - 80).pow(2))
-}
-
 // How many of its errors the star's flux is off by, and that error.
 fn flux_score(star: Star, entries: [Entry]) -> (F64, F64) {
   place = Point { x: star.x, y: star.y }
@@ -390,15 +346,15 @@ fn flux_score(star: Star, entries: [Entry]) -> (F64, F64) {
 test "a star with open sky around it is measured within its errors, whatever else is open" {
   set_time_limit(120s)
   (width, height) = each((17, 17), (24, 30), (41, 41), (256, 20))
+  plate = Exposure { width: 256, height: 192, sky: :curved, noise: :all_photons(0.0) }
   var rng = random.new(width), scores = List<F64>(), false_sources = 0
   for _ in 0..100 {
     own = Area.draw(width, height, edit rng)
     others = List.filled_by(3, _ => Area.draw(1 + rng.below(100), 1 + rng.below(100), edit rng))
     star = own.star(if rng.chance(0.5) { 2500.0 } else { 20000.0 }, edit rng)
-    counts = Grid.from_pixels(256, 192, pixel => {
+    counts = Grid.from_pixels(plate.width, plate.height, pixel => {
       if not own.has(pixel) and not others.any(other => other.has(pixel)) { return F64.nan() }
-      light = curved_sky(pixel) + starlight([star], pixel)
-      (light + light.sqrt() * rng.normal()).round()
+      plate.count_at(pixel, starlight([star], pixel), edit rng)
     })
 
     entries = make_catalog(field_of(counts), settings)
@@ -418,11 +374,8 @@ test "a fully lit star is found beside a dark half, as it is if the flat is 0 th
   star = Star { x, y: 64.0, flux: 30000.0, sigma: 1.1 }
   flat = Grid.from_pixels(256, 128, pixel => if pixel.x < 128 { 1.0 } else { dark })
   var rng = random.new(1)
-  var counts = Grid.from_pixels(256, 128, pixel => {
-    caught = (1000.0 + starlight([star], pixel)) * flat.at(pixel)
-    (caught + caught.sqrt().hypot(10.0) * rng.normal()).round()
-  })
-
+  plate = Exposure { ..plate_under(flat, read_noise: 10.0), sky: :even(1000.0) }
+  var counts = plate.counts([star], edit rng)
   mask_dead_pixels(edit counts, flat)
   entries = make_catalog(field_of(counts, flat), Settings { ..settings, radius: 5.0 })
   (score, error) = flux_score(star, entries)
@@ -442,7 +395,7 @@ test "a lit star is measured as well whatever is dark elsewhere, and the dark ha
       if lit.has(pixel) { 1.0 } else { depth + flat_noise * rng.normal() }
     })
 
-    entries = observe_through(flat, [star], 64, edit rng, 10.0)
+    entries = plate_under(flat, read_noise: 10.0).observe([star], edit rng)
     (score, error) = flux_score(star, entries)
 
     // The noise of the circle's own pixels is 250.
@@ -463,7 +416,7 @@ test "a star in a wide shadow is measured within its errors, wherever the shadow
     edge = 1 + rng.below(100)
     star = Area { left: edge, top: 0, width: 128 - edge, height: 64 }.star(10000.0, edit rng)
     flat = Grid.from_pixels(128, 64, pixel => if pixel.x < edge { 1.0 } else { depth })
-    scores.push(flux_score(star, observe_through(flat, [star], 64, edit rng, 10.0)).0)
+    scores.push(flux_score(star, plate_under(flat, read_noise: 10.0).observe([star], edit rng)).0)
   }
 
   expect_standard_normal(scores)
@@ -478,19 +431,7 @@ test "an empty sky has no sources where its light falls away, however steeply" {
   })
 
   var rng = random.new(4)
-  expect observe_through(flat, [], 64, edit rng, 10.0).size <= 1
-}
-
-type Dark = grainy | rough | fog | wavy
-
-// About 5 steps.
-fn Dark.at(self, pixel: Pixel, edit rng: random.Rng) -> F64 {
-  5.0 + match self {
-    :grainy => 0.05 * rng.normal()
-    :rough => 0.1 * rng.normal()
-    :fog => F64(pixel.x) / 1000.0 + F64(pixel.y) / 300.0
-    :wavy => 0.1 * (F64(pixel.x) / 20.0).sin()
-  }
+  expect plate_under(flat, read_noise: 10.0).observe([], edit rng).size <= 1
 }
 
 test "however quiet the sky is, subtracting a smooth dark frame neither adds a star nor loses one" {
@@ -498,28 +439,33 @@ test "however quiet the sky is, subtracting a smooth dark frame neither adds a s
   (dark, step) = (each(Dark.all), each(1.0, 16.0))
   (level, noise) = (each(50.0, 50.3, 50.7), each(0.3, 0.5, 0.7, 1.0))
   var rng = random.new(8)
-  stars = star_rows(2, 100.0, edit rng)
-  counts = Grid.from_pixels(128, 128, pixel => {
-    steps = (level + starlight(stars, pixel) + noise * rng.normal()).round()
-    (step * (steps - dark.at(pixel, edit rng))).round_to(2)
-  })
+  stars = star_rows(2, 100.0 * step, edit rng)
+  exact = Exposure {
+    width: 128,
+    height: 128,
+    sky: :even(step * level),
+    noise: :fixed(step * noise),
+    step,
+    dark,
+  }.counts(stars, edit rng)
+
+  counts = Grid.from_pixels(128, 128, pixel => exact.at(pixel).round_to(2))
 
   // The stars have no noise of their own.
   entries = make_catalog(Field { ..field_of(counts), gain: 1000.0 }, settings)
   expect entries.size == stars.size
-  for star in stars {
-    expect flux_score(Star { ..star, flux: step * star.flux }, entries).0.abs() < 4.0
-  }
+  for star in stars { expect flux_score(star, entries).0.abs() < 4.0 }
 }
 
 test "equal hot or dead pixels aren't taken for a step that hides the stars" {
   (blemish, share) = each((5000.0, 0.001), (5000.0, 0.02), (0.0, 0.1))
   var rng = random.new(8)
   star = Star { x: 60.0, y: 60.0, flux: 3000.0 }
-  counts = Grid.from_pixels(128, 128, pixel => {
+  plate = Exposure { width: 128, height: 128, sky: :even(1000.0), noise: :fixed(10.0), step: 0.01 }
+  counts = Grid.from_pixels(plate.width, plate.height, pixel => {
     is_clear = (pixel.x - 60).abs() <= 8 and (pixel.y - 60).abs() <= 8
     if not is_clear and rng.chance(share) { return blemish }
-    (1000.0 + starlight([star], pixel) + 10.0 * rng.normal()).round_to(2)
+    plate.count_at(pixel, starlight([star], pixel), edit rng)
   })
 
   (score, error) = flux_score(star, make_catalog(field_of(counts), settings))
@@ -528,32 +474,23 @@ test "equal hot or dead pixels aren't taken for a step that hides the stars" {
 
 test "a small, quiet scan that was rescaled has no sources, though few of its pixels are lone" {
   var rng = random.new(each(0..10))
-  counts = Grid.from_pixels(40, 40, _ => 257.0 * (20.0 + 0.7 * rng.normal()).round())
-  expect make_catalog(field_of(counts), settings).size == 0
+  (step, level, noise) = (257.0, 257.0 * 20.0, 257.0 * 0.7)
+  plate = Exposure { width: 40, height: 40, sky: :even(level), noise: :fixed(noise), step }
+  expect plate.observe([], edit rng).size == 0
 }
 
 // Skies that show the step of their counts in different ways, each with a clear star's flux.
-table Backdrop     | flux: F64 {
-  photons          | 8000.0
-  even             | 3000.0
-  even_but_pitted  | 3000.0
-  rescaled         | 1600.0
-  less_a_dark      | 100.0
-  rescaled_and_fog | 1600.0
+table Backdrop     | flux: F64 | sky: TrueSky  | noise: Noise      | step: F64 | dark: Dark? {
+  photons          | 8000.0    | :even(1000.0) | :all_photons(0.0) | 1.0       | none
+  even             | 3000.0    | :even(1000.0) | :absent           | 1.0       | none
+  even_but_pitted  | 3000.0    | :pitted       | :absent           | 1.0       | none
+  rescaled         | 1600.0    | :even(800.0)  | :fixed(4.8)       | 16.0      | none
+  less_a_dark      | 100.0     | :even(50.0)   | :fixed(0.5)       | 1.0       | :grainy
+  rescaled_and_fog | 1600.0    | :even(808.0)  | :fixed(4.8)       | 16.0      | :fog
 }
 
-fn Backdrop.expose(self, star: Star, pixel: Pixel, edit rng: random.Rng) -> F64 {
-  light = starlight([star], pixel)
-  match self {
-    :photons => (1000.0 + light + (1000.0 + light).sqrt() * rng.normal()).round()
-    :even_but_pitted if pixel.x % 2 == 1 and pixel.x < 30 and pixel.y == 1 => 0.0
-    :even | :even_but_pitted => (1000.0 + light).round()
-    :rescaled => 16.0 * (50.0 + light / 16.0 + 0.3 * rng.normal()).round()
-    :less_a_dark => (50.0 + light + 0.5 * rng.normal()).round() - Dark.grainy.at(pixel, edit rng)
-    :rescaled_and_fog => {
-      16.0 * ((50.5 + light / 16.0 + 0.3 * rng.normal()).round() - Dark.fog.at(pixel, edit rng))
-    }
-  }
+fn Backdrop.plate(self, width: Size, height: Size) -> Exposure {
+  Exposure { width, height, sky: @sky, noise: @noise, step: @step, dark: @dark }
 }
 
 type Mark = columns | rows | ruling | wide_ruling | half_columns | diagonals | specks | blot
@@ -584,7 +521,7 @@ fn expect_harmless(mark: Mark, backdrop: Backdrop, heights: [F64]) {
   for side in [32, 48, 64, 128] {
     for height in heights {
       star = Star { x: F64(side / 2), y: F64(side / 2), flux: backdrop.flux, sigma: 1.2 }
-      clean = Grid.from_pixels(side, side, pixel => backdrop.expose(star, pixel, edit rng))
+      clean = backdrop.plate(side, side).counts([star], edit rng)
       marks = mark.draw(side, edit rng)
       marked = Grid.from_pixels(side, side, pixel => {
         min(clean.at(pixel) + height * F64(marks.at(pixel)), 10000.0)
@@ -617,8 +554,9 @@ test "a few bright lines neither hide a star nor add one, on any sky" {
 test "bright columns don't make a step of a few dead pixels in an even sky" {
   var rng = random.new(1)
   star = Star { x: 60.0, y: 60.0, flux: 3000.0 }
+  clean = Backdrop.even_but_pitted.plate(256, 1024).counts([star], edit rng)
   counts = Grid.from_pixels(256, 1024, pixel => {
-    Backdrop.even_but_pitted.expose(star, pixel, edit rng) + 3000.0 * F64(Int(pixel.x % 36 == 35))
+    clean.at(pixel) + 3000.0 * F64(Int(pixel.x % 36 == 35))
   })
 
   (score, error) = flux_score(star, make_catalog(field_of(counts), settings))
