@@ -1,6 +1,7 @@
 import random
 import sim
 import ./accuracy/exposure { Dark, Exposure, Noise, TrueSky, settings, star_rows }
+import ./accuracy/score { Score, expect_honest, expect_standard_normal, score_of, scores_of }
 import ./flat { mask_dead_pixels }
 import ./grid { Grid }
 import ./samples { Star, field_of, grain_of, is_within, root_mean_square, starlight }
@@ -11,58 +12,33 @@ fn sloping_plate(side: Size) -> Exposure {
   Exposure { width: side, height: side, sky: :sloping, noise: :star_photons(10.0) }
 }
 
-// Errors that are divided by their stated uncertainty should have a mean of 0 and a spread of 1.
-fn expect_standard_normal(scores: [F64]) {
-  expect is_within(scores.sum() / F64(scores.size), 0.0, 0.25)
-  expect is_within(root_mean_square(scores), 1.0, 0.15)
-}
-
-type Scores { flux: List<F64> = [], x: List<F64> = [], y: List<F64> = [] }
-
-// Scores the entry that's nearest to each star.
-fn Scores.add(edit self, stars: [Star], entries: [Entry]) {
-  for star in stars {
-    place = Point { x: star.x, y: star.y }
-    entry = entries.min_by(each => each.centroid.point.distance_to(place)) else panic("no entry")
-    @flux.push((entry.light.flux - star.flux) / entry.light.flux_error)
-    @x.push((entry.centroid.point.x - star.x) / entry.centroid.x_error)
-    @y.push((entry.centroid.point.y - star.y) / entry.centroid.y_error)
-  }
-}
-
-fn Scores.expect_honest(self) {
-  expect_standard_normal(@flux)
-  expect_standard_normal(@x)
-  expect_standard_normal(@y)
-}
-
 test "the stated uncertainties match the real errors" {
   set_time_limit(120s)
   flux = each(1200.0, 5000.0, 80000.0)
-  var rng = random.new(5), scores = Scores {}
+  var rng = random.new(5), scores = List<Score>()
   for seed in 0..50 {
     stars = star_rows(2, flux, edit rng)
     var noise_rng = random.new(seed)
     entries = sloping_plate(64).observe(stars, edit noise_rng)
     expect entries.size == stars.size
-    scores.add(stars, entries)
+    scores += scores_of(stars, entries)
   }
 
-  scores.expect_honest()
+  expect_honest(scores)
 }
 
 test "the stated uncertainties match the real errors where neighboring pixels share grain" {
   set_time_limit(120s)
   box = each((3, 3), (5, 5), (7, 1))
-  var rng = random.new(5), scores = Scores {}
+  var rng = random.new(5), scores = List<Score>()
   for seed in 0..64 {
     stars = star_rows(4, 5000.0, edit rng)
     plate = Exposure { ..sloping_plate(128), grain: grain_of(128, box, 100 + seed) }
     var noise_rng = random.new(seed)
-    scores.add(stars, plate.observe(stars, edit noise_rng))
+    scores += scores_of(stars, plate.observe(stars, edit noise_rng))
   }
 
-  scores.expect_honest()
+  expect_honest(scores)
 }
 
 test "an empty sky has no sources" {
@@ -212,7 +188,7 @@ test "the errors of a center match the real ones, however sharp or bright the st
     each((0.3, 0.7), (0.35, 0.35), (0.4, 0.35), (0.5, 0.15), (0.7, 0.15), (1.0, 0.15))
   flux = each(2e3, 5e4, 1e6)
   plate = Exposure { width: 24, height: 24, sky: :even(1000.0), noise: :star_photons(10.0) }
-  var rng = random.new(9), scores = Scores {}
+  var rng = random.new(9), scores = List<Score>()
   for _ in 0..200 {
     star = Star { x: 11.0 + rng.float(), y: 11.0 + rng.float(), flux, sigma }
     counts = Grid.from_pixels(plate.width, plate.height, pixel => {
@@ -220,10 +196,11 @@ test "the errors of a center match the real ones, however sharp or bright the st
       plate.count_at(pixel, light, edit rng)
     })
 
-    scores.add([star], make_catalog(field_of(counts), Settings { ..settings, min_area: 1 }))
+    entries = make_catalog(field_of(counts), Settings { ..settings, min_area: 1 })
+    scores.push(score_of(star, entries))
   }
 
-  expect is_within(root_mean_square(scores.x + scores.y), 1.0, margin)
+  expect is_within(root_mean_square(scores.flat_map(score => [score.x, score.y])), 1.0, margin)
 }
 
 // A flat that falls from `middle` to `corner`, with the square of the distance.
@@ -247,16 +224,16 @@ test "with a true flat, stars get their flux within their errors, in the middle 
   (middle, corner, tile_size) = each((1.0, 0.75, 64), (1.0, 0.3, 32), (4.0, 2.0, 64))
   flux = each(3000.0, 30000.0)
   flat = vignette(128, middle, corner)
-  var rng = random.new(5), inner = Scores {}, outer = Scores {}
+  var rng = random.new(5), inner = List<Score>(), outer = List<Score>()
   for _ in 0..50 {
     stars = star_rows(4, flux, edit rng)
     entries = plate_under(flat, read_noise: 0.0).observe(stars, edit rng, tile_size)
-    inner.add([5, 6, 9, 10].map(at => stars[at]), entries)
-    outer.add([0, 3, 12, 15].map(at => stars[at]), entries)
+    inner += scores_of([5, 6, 9, 10].map(at => stars[at]), entries)
+    outer += scores_of([0, 3, 12, 15].map(at => stars[at]), entries)
   }
 
-  inner.expect_honest()
-  outer.expect_honest()
+  expect_honest(inner)
+  expect_honest(outer)
 }
 
 test "the errors of a star in a small shadow are as large as its real ones" {
@@ -266,15 +243,15 @@ test "the errors of a star in a small shadow are as large as its real ones" {
     if (pixel.x - 15).abs() <= 7 and (pixel.y - 15).abs() <= 7 { depth } else { 1.0 }
   })
 
-  var rng = random.new(5), scores = Scores {}
+  var rng = random.new(5), scores = List<Score>()
   for _ in 0..300 {
     stars = star_rows(1, 8000.0, edit rng)
     entries = plate_under(flat, read_noise).observe(stars, edit rng)
-    if entries.all(entry => entry.flags.is_empty()) { scores.add(stars, entries) }
+    if entries.all(entry => entry.flags.is_empty()) { scores += scores_of(stars, entries) }
   }
 
-  expect scores.flux.size >= 295
-  scores.expect_honest()
+  expect scores.size >= 295
+  expect_honest(scores)
 }
 
 test "shadows make no sources of an empty sky, and split no star" {
@@ -334,15 +311,6 @@ fn Area.star(self, flux: F64, edit rng: random.Rng) -> Star {
   Star { x, y, flux, sigma: 1.2 }
 }
 
-// How many of its errors the star's flux is off by, and that error.
-fn flux_score(star: Star, entries: [Entry]) -> (F64, F64) {
-  place = Point { x: star.x, y: star.y }
-  found = entries.filter(entry => entry.centroid.point.distance_to(place) < 1.5)
-  expect found.size == 1
-  light = found[0].light
-  ((light.flux - star.flux) / light.flux_error, light.flux_error)
-}
-
 test "a star with open sky around it is measured within its errors, whatever else is open" {
   set_time_limit(120s)
   (width, height) = each((17, 17), (24, 30), (41, 41), (256, 20))
@@ -358,11 +326,11 @@ test "a star with open sky around it is measured within its errors, whatever els
     })
 
     entries = make_catalog(field_of(counts), settings)
-    (score, error) = flux_score(star, entries)
+    score = score_of(star, entries)
 
     // The noise of the circle's own pixels is 350.
-    expect score.abs() < 4.0 and error < 600.0
-    scores.push(score)
+    expect score.flux.abs() < 4.0 and score.flux_error < 600.0
+    scores.push(score.flux)
     false_sources += entries.size - 1
   }
 
@@ -378,8 +346,8 @@ test "a fully lit star is found beside a dark half, as it is if the flat is 0 th
   var counts = plate.counts([star], edit rng)
   mask_dead_pixels(edit counts, flat)
   entries = make_catalog(field_of(counts, flat), Settings { ..settings, radius: 5.0 })
-  (score, error) = flux_score(star, entries)
-  expect entries.size == 1 and score.abs() < 3.0 and is_within(error, 332.0, 10.0)
+  score = score_of(star, entries)
+  expect entries.size == 1 and score.flux.abs() < 3.0 and is_within(score.flux_error, 332.0, 10.0)
 }
 
 test "a lit star is measured as well whatever is dark elsewhere, and the dark has no sources" {
@@ -396,11 +364,11 @@ test "a lit star is measured as well whatever is dark elsewhere, and the dark ha
     })
 
     entries = plate_under(flat, read_noise: 10.0).observe([star], edit rng)
-    (score, error) = flux_score(star, entries)
+    score = score_of(star, entries)
 
     // The noise of the circle's own pixels is 250.
-    expect score.abs() < 4.0 and error < 360.0
-    scores.push(score)
+    expect score.flux.abs() < 4.0 and score.flux_error < 360.0
+    scores.push(score.flux)
     false_sources += entries.size - 1
   }
 
@@ -416,7 +384,7 @@ test "a star in a wide shadow is measured within its errors, wherever the shadow
     edge = 1 + rng.below(100)
     star = Area { left: edge, top: 0, width: 128 - edge, height: 64 }.star(10000.0, edit rng)
     flat = Grid.from_pixels(128, 64, pixel => if pixel.x < edge { 1.0 } else { depth })
-    scores.push(flux_score(star, plate_under(flat, read_noise: 10.0).observe([star], edit rng)).0)
+    scores.push(score_of(star, plate_under(flat, read_noise: 10.0).observe([star], edit rng)).flux)
   }
 
   expect_standard_normal(scores)
@@ -454,7 +422,7 @@ test "however quiet the sky is, subtracting a smooth dark frame neither adds a s
   // The stars have no noise of their own.
   entries = make_catalog(Field { ..field_of(counts), gain: 1000.0 }, settings)
   expect entries.size == stars.size
-  for star in stars { expect flux_score(star, entries).0.abs() < 4.0 }
+  for star in stars { expect score_of(star, entries).flux.abs() < 4.0 }
 }
 
 test "equal hot or dead pixels aren't taken for a step that hides the stars" {
@@ -468,8 +436,8 @@ test "equal hot or dead pixels aren't taken for a step that hides the stars" {
     plate.count_at(pixel, starlight([star], pixel), edit rng)
   })
 
-  (score, error) = flux_score(star, make_catalog(field_of(counts), settings))
-  expect score.abs() < 4.0 and error < 150.0
+  score = score_of(star, make_catalog(field_of(counts), settings))
+  expect score.flux.abs() < 4.0 and score.flux_error < 150.0
 }
 
 test "a small, quiet scan that was rescaled has no sources, though few of its pixels are lone" {
@@ -529,9 +497,9 @@ fn expect_harmless(mark: Mark, backdrop: Backdrop, heights: [F64]) {
 
       entries = make_catalog(field_of(marked), settings)
         .filter(entry => entry.source.pixels.all(pixel => marks.at(pixel) == 0))
-      (score, error) = flux_score(star, entries)
-      (_, clean_error) = flux_score(star, make_catalog(field_of(clean), settings))
-      expect score.abs() < 4.0 and error < 1.25 * clean_error
+      score = score_of(star, entries)
+      clean_score = score_of(star, make_catalog(field_of(clean), settings))
+      expect score.flux.abs() < 4.0 and score.flux_error < 1.25 * clean_score.flux_error
       false_sources += entries.size - 1
     }
   }
@@ -559,6 +527,6 @@ test "bright columns don't make a step of a few dead pixels in an even sky" {
     clean.at(pixel) + 3000.0 * F64(Int(pixel.x % 36 == 35))
   })
 
-  (score, error) = flux_score(star, make_catalog(field_of(counts), settings))
-  expect score.abs() < 4.0 and error < 60.0
+  score = score_of(star, make_catalog(field_of(counts), settings))
+  expect score.flux.abs() < 4.0 and score.flux_error < 60.0
 }
