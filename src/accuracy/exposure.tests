@@ -98,10 +98,33 @@ pub fn Exposure.observe(
   make_catalog(field_of(counts, @flat, tile_size), settings)
 }
 
+pub fn sloping_plate(side: Size) -> Exposure {
+  Exposure { width: side, height: side, sky: :sloping, noise: :star_photons(10.0) }
+}
+
 // A square of stars that are 32 pixels apart.
 pub fn star_rows(across: Size, flux: F64, edit rng: random.Rng) -> List<Star> {
   List.filled_by(across * across, i => {
     (x, y) = (15 + i % across * 32, 15 + i / across * 32)
     Star { x: F64(x) + rng.float(), y: F64(y) + rng.float(), flux }
   })
+}
+
+// A rectangle of pixels.
+pub data Area { left: Int, top: Int, width: Int, height: Int }
+
+pub fn Area.has(self, pixel: Pixel) -> Bool {
+  0 <= pixel.x - @left < @width and 0 <= pixel.y - @top < @height
+}
+
+// Anywhere in an image of 256 x 192.
+pub fn Area.draw(width: Int, height: Int, edit rng: random.Rng) -> Area {
+  Area { left: rng.below(257 - width), top: rng.below(193 - height), width, height }
+}
+
+// A star whose circle is inside the area.
+pub fn Area.star(self, flux: F64, edit rng: random.Rng) -> Star {
+  x = F64(@left) + 7.0 + F64(@width - 15) * rng.float()
+  y = F64(@top) + 7.0 + F64(@height - 15) * rng.float()
+  Star { x, y, flux, sigma: 1.2 }
 }
