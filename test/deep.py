@@ -1,11 +1,9 @@
 #!/usr/bin/env python3
 """Runs the built program with a catalog that goes deeper than its plate, and has few pixels."""
-import csv
 import math
-import os
 import random
-import statistics
-import subprocess
+
+from harness import draw, expose, flux_of, root_mean_square, rows_of, starcat, write_grid, write_references
 
 SIDE = 2048
 SPACING = 24
@@ -13,17 +11,6 @@ SIGMA = 0.8
 SKY = 900
 
 rng = random.Random(1)
-
-
-def expose(stars):
-    light = [[SKY] * SIDE for _ in range(SIDE)]
-    for star_x, star_y, magnitude in stars:
-        peak = 10 ** (0.4 * (25 - magnitude)) / (math.tau * SIGMA**2)
-        for y in range(int(star_y) - 5, int(star_y) + 7):
-            for x in range(int(star_x) - 5, int(star_x) + 7):
-                light[y][x] += peak * math.exp(-(math.hypot(x - star_x, y - star_y) / SIGMA) ** 2 / 2)
-    with open("plate", "w") as file:
-        file.writelines(" ".join(str(round(rng.gauss(mean, mean**0.5))) for mean in row) + "\n" for row in light)
 
 
 def place_at(x, y):
@@ -40,17 +27,17 @@ stars = [
 ]
 unseen = [(rng.uniform(0, SIDE), rng.uniform(0, SIDE), rng.uniform(19, 21)) for _ in range(20000)]
 in_corner = rng.sample([star for star in stars if max(star[:2]) < 250 and star[2] < 16], 5)
-expose(stars)
-with open("known", "w") as file:
-    file.write("x,y,ra,dec,magnitude\n")
-    for x, y, magnitude in stars + unseen:
-        pixels = f"{x},{y}" if (x, y, magnitude) in in_corner else ","
-        ra, dec = place_at(x + rng.gauss(0, 0.3), y + rng.gauss(0, 0.3))
-        file.write(f"{pixels},{ra},{dec},{magnitude}\n")
+light = draw(SIDE, [(x, y, flux_of(magnitude)) for x, y, magnitude in stars], SIGMA, lambda x, y: SKY)
+write_grid("plate", expose(light, rng))
+references = []
+for x, y, magnitude in stars + unseen:
+    pixels = (x, y) if (x, y, magnitude) in in_corner else (None, None)
+    references.append((*pixels, *place_at(x + rng.gauss(0, 0.3), y + rng.gauss(0, 0.3)), magnitude))
+write_references("known", "x y ra dec magnitude", references)
 
-run = subprocess.run([os.environ["PROGRAM"], "plate", "--references", "known"], check=True, capture_output=True, text=True)
+run = starcat("plate --references known")
 assert run.stderr.endswith(" faint)\n"), run.stderr
-rows = {(float(row["x"]) // SPACING, float(row["y"]) // SPACING): row for row in csv.DictReader(run.stdout.splitlines())}
+rows = {(float(row["x"]) // SPACING, float(row["y"]) // SPACING): row for row in rows_of(run.stdout)}
 bright = [(star, rows[star[0] // SPACING, star[1] // SPACING]) for star in stars if star[2] < 14.5]
 positions = [
     3600 * math.dist(place_at(x, y), (float(row["ra"]), float(row["dec"]))) / float(row["position_error"])
@@ -58,5 +45,5 @@ positions = [
 ]
 magnitudes = [(float(row["magnitude"]) - star[2]) / float(row["magnitude_error"]) for star, row in bright]
 for name, scores in [("positions", positions), ("magnitudes", magnitudes)]:
-    ratio = statistics.fmean(score**2 for score in scores) ** 0.5
+    ratio = root_mean_square(scores)
     assert 0.7 < ratio < 1.3, (name, ratio)

@@ -1,12 +1,9 @@
 #!/usr/bin/env python3
 """Runs the built program on a large plate of equal stars, which is vignetted and dusty."""
-import csv
-import math
-import os
-import pathlib
 import random
 import statistics
-import subprocess
+
+from harness import draw, expose, nearest_rows, rows_of, starcat, write_grid
 
 SIDE = 1024
 SPACING = 32
@@ -24,41 +21,32 @@ def outward(x, y):
     return 2 * ((x / SIDE - 0.5) ** 2 + (y / SIDE - 0.5) ** 2)
 
 
-def write_grid(name, rows):
-    pathlib.Path(name).write_text("".join(" ".join(map(str, row)) + "\n" for row in rows))
-
-
-def expose():
-    light = [[1000.0] * SIDE for _ in range(SIDE)]
+def write_plate_and_flat():
+    light = draw(SIDE, [(x, y, FLUX) for x, y in stars], SIGMA, lambda x, y: 1000)
     flat = [[(1.1 - 0.5 * outward(x, y)) * rng.gauss(1, 0.02) for x in range(SIDE)] for y in range(SIDE)]
-    for star in stars:
-        for y in range(int(star[1]) - 6, int(star[1]) + 8):
-            for x in range(int(star[0]) - 6, int(star[0]) + 8):
-                sigmas = math.dist(star, (x, y)) / SIGMA
-                light[y][x] += FLUX / (math.tau * SIGMA**2) * math.exp(-(sigmas**2) / 2)
-                if star in dusty:
-                    flat[y][x] *= 0.4
+    for star_x, star_y in dusty:
+        for y in range(int(star_y) - 6, int(star_y) + 8):
+            for x in range(int(star_x) - 6, int(star_x) + 8):
+                flat[y][x] *= 0.4
     caught = [[each * share for each, share in zip(*rows)] for rows in zip(light, flat)]
-    write_grid("plate", [[round(rng.gauss(mean, mean**0.5)) for mean in row] for row in caught])
+    write_grid("plate", expose(caught, rng))
     write_grid("flat", flat)
 
 
-def scores_with(*options):
+def scores_with(options):
     """How many of its errors each unflagged star's flux is off by."""
-    output = subprocess.check_output([os.environ["PROGRAM"], "plate", *options], text=True)
-    rows = {(float(row["x"]), float(row["y"])): row for row in csv.DictReader(output.splitlines())}
-    found = {star: rows[min(rows, key=lambda place: math.dist(star, place))] for star in stars}
+    found = nearest_rows(stars, rows_of(starcat(f"plate {options}").stdout))
     return {
         star: (float(row["flux"]) - FLUX) / float(row["flux_error"])
-        for star, row in found.items()
+        for star, row in zip(stars, found)
         if not row["flags"]
     }
 
 
-expose()
-assert statistics.stdev(scores_with().values()) > 10
+write_plate_and_flat()
+assert statistics.stdev(scores_with("").values()) > 10
 
-scores = scores_with("--flat", "flat")
+scores = scores_with("--flat flat")
 assert len(scores) > 0.98 * len(stars), len(scores)
 for name, is_there in {
     "middle": lambda star: outward(*star) < 0.15,

@@ -2,8 +2,9 @@
 """Checks that --map destroys nothing. The simulated machine can't redirect a stream to a file."""
 import os
 import pathlib
-import subprocess
 import tempfile
+
+from harness import starcat
 
 FILES = {
     "plate": "0 0 0 0 0\n0 0 0 0 0\n0 90 99 90 0\n0 0 0 0 0\n0 0 0 0 0\n",
@@ -23,9 +24,8 @@ REFUSALS = {
 }
 
 
-def starcat(arguments):
-    command = f'"$PROGRAM" {arguments} --mask mask --flat flat --references known --radius 2'
-    return subprocess.run(command, shell=True, text=True, capture_output=True)
+def run_with_inputs(arguments):
+    return starcat(f"{arguments} --mask mask --flat flat --references known --radius 2", check=False)
 
 
 def check(image, target, link):
@@ -36,7 +36,7 @@ def check(image, target, link):
     if link:
         link(target, "link")
     name = "link" if link else target
-    run = starcat(f"{image} --map {name} >> catalog")
+    run = run_with_inputs(f"{image} --map {name} >> catalog")
     after = {each: pathlib.Path(each).read_text() for each in FILES}
     if target in REFUSALS:
         assert after == FILES, run
@@ -53,5 +53,5 @@ for image in ["plate", "/dev/stdin < plate", "- < plate", "- <> plate"]:
             check(image, target, link)
 
 # A device or a pipe is written to and not replaced, so both outputs can go to the same one.
-assert starcat("plate --map /dev/null > /dev/null").returncode == 0
-assert starcat("plate --map /dev/stdout").stdout.startswith(MAP + "id,x,y,")
+assert run_with_inputs("plate --map /dev/null > /dev/null").returncode == 0
+assert run_with_inputs("plate --map /dev/stdout").stdout.startswith(MAP + "id,x,y,")

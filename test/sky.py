@@ -1,11 +1,9 @@
 #!/usr/bin/env python3
 """Puts a large made-up plate on several parts of the sky, and then searches its catalogs."""
-import csv
 import math
-import os
 import random
-import statistics
-import subprocess
+
+from harness import draw, expose, flux_of, root_mean_square, rows_of, starcat, write_grid, write_references
 
 SIDE = 1536
 SPACING = 24
@@ -13,21 +11,6 @@ SIGMA = 1.4
 SKY = 900
 
 rng = random.Random(1)
-
-
-def starcat(*args):
-    return subprocess.run([os.environ["PROGRAM"], *args], check=True, capture_output=True, text=True)
-
-
-def expose(stars):
-    light = [[SKY] * SIDE for _ in range(SIDE)]
-    for star_x, star_y, magnitude in stars:
-        peak = 10 ** (0.4 * (25 - magnitude)) / (math.tau * SIGMA**2)
-        for y in range(int(star_y) - 7, int(star_y) + 8):
-            for x in range(int(star_x) - 7, int(star_x) + 8):
-                light[y][x] += peak * math.exp(-(math.hypot(x - star_x, y - star_y) / SIGMA) ** 2 / 2)
-    with open("plate", "w") as file:
-        file.writelines(" ".join(str(round(rng.gauss(mean, mean**0.5))) for mean in row) + "\n" for row in light)
 
 
 def place_at(camera, x, y):
@@ -50,19 +33,19 @@ def arcseconds(place, row):
 
 def make_catalog(name, camera, stars):
     """Of the references, 30 are misplaced, 300 more give all four, and 1500 have no pixels."""
-    with open("known", "w") as file:
-        file.write("x,y,ra,dec,magnitude\n")
-        for at, (x, y, magnitude) in enumerate(stars[:1830]):
-            ra, dec = place_at(camera, x + (4 + at if at < 20 else 0), y)
-            if 20 <= at < 30:
-                ra, dec = rng.uniform(0, 360), rng.uniform(-90, 90)
-            pixels = f"{round(x)},{round(y)}" if at < 330 else ","
-            file.write(f"{pixels},{ra},{dec},{magnitude}\n")
-    run = starcat("plate", "--references", "known", "--saturation", "30000")
+    references = []
+    for at, (x, y, magnitude) in enumerate(stars[:1830]):
+        ra, dec = place_at(camera, x + (4 + at if at < 20 else 0), y)
+        if 20 <= at < 30:
+            ra, dec = rng.uniform(0, 360), rng.uniform(-90, 90)
+        pixels = (round(x), round(y)) if at < 330 else (None, None)
+        references.append((*pixels, ra, dec, magnitude))
+    write_references("known", "x y ra dec magnitude", references)
+    run = starcat("plate --references known --saturation 30000")
     with open(name, "w") as file:
         file.write(run.stdout)
 
-    rows = list(csv.DictReader(run.stdout.splitlines()))
+    rows = rows_of(run.stdout)
     by_cell = {(float(row["x"]) // SPACING, float(row["y"]) // SPACING): row for row in rows if int(row["area"]) > 5}
     found = [by_cell[x // SPACING, y // SPACING] for x, y, _ in stars]
     misplaced = sum(not row["flags"] for row in found[:30])
@@ -76,16 +59,16 @@ def make_catalog(name, camera, stars):
         for (x, y, _), row in zip(stars, found)
         if not row["flags"]
     ]
-    ratio = statistics.fmean(score**2 for score in scores) ** 0.5
+    ratio = root_mean_square(scores)
     assert 0.85 < ratio < 1.15, (name, ratio)
     return rows
 
 
 def check_search(catalogs, place, within, limit):
-    options = ["--near", f"{place[0]},{place[1]}", "--within", str(within)]
+    options = f"--near {place[0]},{place[1]} --within {within}"
     if limit:
-        options += ["--brighter-than", str(limit), "--unflagged"]
-    listed = list(csv.DictReader(starcat("search", *catalogs, *options).stdout.splitlines()))
+        options += f" --brighter-than {limit} --unflagged"
+    listed = rows_of(starcat(f"search {' '.join(catalogs)} {options}").stdout)
     expected = [
         {"catalog": name, "distance": arcseconds(place, row), **row}
         for name, rows in catalogs.items()
@@ -102,7 +85,8 @@ def check_search(catalogs, place, within, limit):
 middles = range(SPACING // 2, SIDE, SPACING)
 stars = [(x + rng.uniform(-3, 3), y + rng.uniform(-3, 3), rng.uniform(10.8, 15.5)) for x in middles for y in middles]
 rng.shuffle(stars)
-expose(stars)
+light = draw(SIDE, [(x, y, flux_of(magnitude)) for x, y, magnitude in stars], SIGMA, lambda x, y: SKY)
+write_grid("plate", expose(light, rng))
 
 # Each is an ra, a dec, arcseconds for each pixel, a turn in radians, and -1 if it's mirrored.
 cameras = {

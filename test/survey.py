@@ -1,16 +1,14 @@
 #!/usr/bin/env python3
 """Runs the built program on a large made-up plate, and checks the rules from what it writes."""
 import collections
-import csv
 import math
-import os
 import random
 import statistics
-import subprocess
+
+from harness import draw, expose, flux_of, rows_of, starcat, write_grid, write_references
 
 SIDE = 2048
 SATURATION = 30000
-ZERO_POINT = 25.0
 SIGMA = 1.4
 BAD_COLUMN = 700
 
@@ -23,29 +21,15 @@ def sky(x, y):
     return 900 + 0.1 * x - 300 * (math.hypot(x - SIDE / 2, y - SIDE / 2) / SIDE) ** 2
 
 
-def expose(stars):
-    light = [[sky(x, y) for x in range(SIDE)] for y in range(SIDE)]
-    for star in stars:
-        peak = 10 ** (0.4 * (ZERO_POINT - star.magnitude)) / (math.tau * SIGMA**2)
-        for y in range(max(int(star.y) - 9, 0), min(int(star.y) + 10, SIDE)):
-            for x in range(max(int(star.x) - 9, 0), min(int(star.x) + 10, SIDE)):
-                light[y][x] += peak * math.exp(-(math.hypot(x - star.x, y - star.y) / SIGMA) ** 2 / 2)
-    return [[min(round(rng.gauss(mean, mean**0.5)), SATURATION) for mean in row] for row in light]
-
-
 def run(counts, references):
     """Returns the catalog's rows and the source map."""
-    with open("plate", "w") as file:
-        file.writelines(" ".join(map(str, row)) + "\n" for row in counts)
-    with open("mask", "w") as file:
-        file.write((" ".join("01"[x == BAD_COLUMN] for x in range(SIDE)) + "\n") * SIDE)
-    with open("known", "w") as file:
-        csv.writer(file).writerows([Star._fields, *references])
-    options = f"plate --mask mask --references known --map map --saturation {SATURATION}".split()
-    output = subprocess.check_output([os.environ["PROGRAM"], *options], text=True)
+    write_grid("plate", counts)
+    write_grid("mask", [[int(x == BAD_COLUMN) for x in range(SIDE)]] * SIDE)
+    write_references("known", "x y magnitude", references)
+    catalog = starcat(f"plate --mask mask --references known --map map --saturation {SATURATION}").stdout
     with open("map") as file:
         source_map = [[int(word) for word in line.split()] for line in file]
-    return list(csv.DictReader(output.splitlines())), source_map
+    return rows_of(catalog), source_map
 
 
 def check_pixels_and_flags(counts, rows, source_map):
@@ -96,7 +80,8 @@ def check_against_truth(stars, rows, source_map):
 
 
 stars = [Star(rng.uniform(0, SIDE - 1), rng.uniform(0, SIDE - 1), rng.uniform(10.5, 16)) for _ in range(4000)]
-counts = expose(stars)
+light = draw(SIDE, [(x, y, flux_of(magnitude)) for x, y, magnitude in stars], SIGMA, sky)
+counts = [[min(count, SATURATION) for count in row] for row in expose(light, rng)]
 rows, source_map = run(counts, stars[:300])
 check_pixels_and_flags(counts, rows, source_map)
 check_against_truth(stars, rows, source_map)
