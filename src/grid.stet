@@ -36,6 +36,8 @@ pub fn Grid.all<T>(self, passes: fn(T) -> Bool) -> Bool { @cells.all(passes) }
 
 pub fn Grid.count<T>(self, passes: fn(T) -> Bool) -> Int { @cells.count(passes) }
 
+pub fn Grid.max<T: Ordered + Copy>(self) -> T? { @cells.max() }
+
 // Whether two pixels are the same one, or share a side or a corner.
 pub spec fn are_adjacent(a: Pixel, b: Pixel) -> Bool {
   -1 <= a.x - b.x <= 1 and -1 <= a.y - b.y <= 1

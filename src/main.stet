@@ -17,8 +17,9 @@ import ./report
 import ./scale { Scale, calibrate }
 import ./search { Cone, Hit, Query, hits_in, sort_nearest_first, write_hits }
 import ./shape { Point }
-import ./sky { Sky, TileSize }
+import ./sky { Sky }
 import ./sphere { SkyPlace }
+import ./tiling { TileSize }
 
 // Finds the stars in a grid of pixel counts, and prints a catalog of them as CSV.
 data Options {

@@ -5,8 +5,9 @@ import ./grid { Grid, Pixel }
 import ./image { Image }
 import ./stats { median }
 import ./tile { Tile }
+import ./tiling { TileSize, Tiling }
 import ./window {
-  Window, dark_ratio, has_sky_enough, is_usable, sky_window, usable_samples, weigh_by_light,
+  dark_ratio, has_sky_enough, is_usable, sky_window, usable_samples, weigh_by_light,
 }
 
 // A tile with this many times the noise of those around it is filled by one large object.
@@ -18,16 +19,11 @@ const last_resort = 1e-6
 // A weight never rounds to 0, since a blend may have no other.
 const least_weight = 1e-200
 
-pub type TileSize = Int where it >= 4
-
 pub type NoUsablePixels {}
 
 NoUsablePixels is Shown {
   fn text(self) -> LogLine { "every pixel is masked or saturated" }
 }
-
-// How one side of the image is cut into tiles. They share it evenly, so none is a sliver.
-data Axis { pixels: Int, tiles: Size }
 
 // How much of its tile an estimate speaks for.
 type Coverage =
@@ -36,8 +32,7 @@ type Coverage =
   | masked  // Most of the tile is masked, and the estimate is another tile's.
 
 pub type Sky {
-  columns: Axis,
-  rows: Axis,
+  tiling: Tiling,
   tiles: Grid<Tile>,
   coverages: Grid<Coverage>,
   // For speed, the sensitivity up to which a tile and the three after it all have a weight of 1.
@@ -46,23 +41,22 @@ pub type Sky {
 }
 
 pub fn Sky.estimate(image: Image, tile_size: TileSize) -> Sky {
-  columns = Axis { pixels: image.counts.width, tiles: image.counts.width.ceil_div(tile_size) }
-  rows = Axis { pixels: image.counts.height, tiles: image.counts.height.ceil_div(tile_size) }
-  fitted = fit_tiles(image, columns, rows)
-  trusted = Grid.from_pixels(columns.tiles, rows.tiles, place => {
+  tiling = Tiling(image.counts.width, image.counts.height, tile_size)
+  fitted = fit_tiles(image, tiling)
+  trusted = tiling.map(place => {
     if is_swamped(fitted, place) { none } else { fitted.at(place) }
   })
 
-  coverages = Grid.from_pixels(columns.tiles, rows.tiles, place => {
-    coverage_of(trusted.at(place), window_of(columns, rows, place).is_half_open(image))
+  coverages = tiling.map(place => {
+    coverage_of(trusted.at(place), tiling.window_of(place).is_half_open(image))
   })
 
-  tiles = fill_gaps(trusted, coverages, columns, rows)
+  tiles = fill_gaps(trusted, coverages, tiling)
   plain_limits = plain_limits_of(tiles, coverages)
-  sky = Sky { columns, rows, tiles, coverages, plain_limits, grain: Grain.absent() }
+  sky = Sky { tiling, tiles, coverages, plain_limits, grain: Grain.absent() }
   grain = Grain.measure(image.counts.width, image.counts.height, pixel => {
     // A sky that's taken from another tile may be off all over, which would look like grain.
-    if trusted.at(sky.place_of(pixel)) is none { return F64.nan() }
+    if trusted.at(tiling.place_of(pixel)) is none { return F64.nan() }
     background = sky.at(pixel, image.sensitivity(pixel))
     (image.corrected(pixel) - background.level) / background.noise
   })
@@ -103,7 +97,7 @@ pub fn Sky.usual_level(self, pixel: Pixel, sensitivity: F64) -> F64 {
 
 // The standard error of the level that `at` gives.
 pub fn Sky.level_error(self, pixel: Pixel, sensitivity: F64) -> F64 {
-  is_borrowed = @coverages.at(@place_of(pixel)) is :masked
+  is_borrowed = @coverages.at(@tiling.place_of(pixel)) is :masked
   error = @blended(@blend_at(pixel, sensitivity), tile => {
     if is_borrowed { tile.extended_to(pixel).level_error } else { tile.level_error }
   })
@@ -111,18 +105,13 @@ pub fn Sky.level_error(self, pixel: Pixel, sensitivity: F64) -> F64 {
   error * @grain.error_ratio()
 }
 
-// Which tile a pixel is in.
-fn Sky.place_of(self, pixel: Pixel) -> Pixel {
-  Pixel { x: @columns.tile_of(pixel.x), y: @rows.tile_of(pixel.y) }
-}
-
 // The four tiles around a pixel, and how far to go from the left ones to the right ones, and then
 // from the top to the bottom.
 data Blend { left: Int, right: Int, top: Int, bottom: Int, upper: F64, lower: F64, down: F64 }
 
 inline fn Sky.blend_at(self, pixel: Pixel, sensitivity: F64) -> Blend {
-  (left, right, across) = @columns.tiles_around(pixel.x)
-  (top, bottom, down) = @rows.tiles_around(pixel.y)
+  (left, right, across) = @tiling.columns.tiles_around(pixel.x)
+  (top, bottom, down) = @tiling.rows.tiles_around(pixel.y)
   if sensitivity <= @plain_limits.at(Pixel { x: left, y: top }) {
     return Blend { left, right, top, bottom, upper: across, lower: across, down }
   }
@@ -193,43 +182,13 @@ fn mix(from: F64, to: F64, fraction: F64) -> F64 {
   if fraction < 0.5 { from + (to - from) * fraction } else { to + (from - to) * (1.0 - fraction) }
 }
 
-fn Axis.start_of(self, tile: Int) -> Int { tile * @pixels / @tiles }
-
-fn Axis.tile_of(self, pixel: Int) -> Int { ((pixel + 1) * @tiles - 1) / @pixels }
-
-fn Axis.center_of(self, tile: Int) -> Int { (@start_of(tile) + @start_of(tile + 1)) / 2 }
-
-// Returns the tiles whose centers are on either side of a pixel, and how far it is from the first
-// to the second. Beyond the outermost center, the outermost tile stands alone.
-fn Axis.tiles_around(self, pixel: Int) -> (Int, Int, F64) {
-  last = @tiles - 1
-  place = ((F64(pixel) + 0.5) * F64(@tiles) / F64(@pixels) - 0.5).clamp(0.0, F64(last))
-  before = place.to_int_clamped(0, last)
-  (before, min(before + 1, last), place - F64(before))
-}
-
-fn window_of(columns: Axis, rows: Axis, place: Pixel) -> Window {
-  Window {
-    left: columns.start_of(place.x),
-    top: rows.start_of(place.y),
-    right: columns.start_of(place.x + 1),
-    bottom: rows.start_of(place.y + 1),
-  }
-}
-
 // Leaves out each tile that hasn't sky enough. Half as much as the best one has is always enough.
-fn fit_tiles(image: Image, columns: Axis, rows: Axis) -> Grid<Tile?> {
-  var most = 0
-  for y in 0..rows.tiles {
-    for x in 0..columns.tiles {
-      window = window_of(columns, rows, Pixel { x, y })
-      most = max(most, window.count(pixel => is_usable(image, pixel)))
-    }
-  }
-
+fn fit_tiles(image: Image, tiling: Tiling) -> Grid<Tile?> {
+  usable = tiling.map(place => tiling.window_of(place).count(pixel => is_usable(image, pixel)))
+  most = usable.max() else 0
   if most == 0 { fail NoUsablePixels {} }
-  Grid.from_pixels(columns.tiles, rows.tiles, place => {
-    window = sky_window(image, window_of(columns, rows, place))
+  tiling.map(place => {
+    window = sky_window(image, tiling.window_of(place))
     var samples = usable_samples(image, window)
     if 2 * samples.size < most and not has_sky_enough(image, window, samples.size) { return none }
     sensitivity = if image.flat is some(flat) { weigh_by_light(edit samples, flat) } else { 1.0 }
@@ -250,12 +209,7 @@ fn is_swamped(tiles: Grid<Tile?>, place: Pixel) -> Bool {
 
 // Gives each missing tile the estimate of the nearest one that has its own, and of those, a whole
 // one.
-fn fill_gaps(
-  take tiles: Grid<Tile?>,
-  coverages: Grid<Coverage>,
-  columns: Axis,
-  rows: Axis,
-) -> Grid<Tile> {
+fn fill_gaps(take tiles: Grid<Tile?>, coverages: Grid<Coverage>, tiling: Tiling) -> Grid<Tile> {
   var filled = Deque<Pixel>()
   for coverage in [Coverage.whole, Coverage.part] {
     for y in 0..tiles.height {
@@ -271,7 +225,7 @@ fn fill_gaps(
   while filled.pop_front() is some(place) {
     for neighbor in place.neighbors() {
       if not tiles.has(neighbor) or tiles.at(neighbor) is not none { continue }
-      center = Pixel { x: columns.center_of(neighbor.x), y: rows.center_of(neighbor.y) }
+      center = tiling.window_of(neighbor).center()
       tiles.set(neighbor, tiles.at(place).map(tile => tile.extended_to(center)))
       filled.push_back(neighbor)
     }

@@ -86,13 +86,6 @@ test "a sky that's taken from a distant tile has a larger error, which matches i
   expect is_within(root_mean_square(scores), 1.0, 0.25)
 }
 
-test "each pixel is in the tile that it's said to be in" {
-  axis = Axis { pixels: each(7, 8, 13), tiles: each(1, 2, 3) }
-  for pixel in 0..axis.pixels {
-    expect axis.start_of(axis.tile_of(pixel)) <= pixel < axis.start_of(axis.tile_of(pixel) + 1)
-  }
-}
-
 test "the error of a sky that's taken from another tile isn't mistaken for grain" {
   // If they're mostly saturated, the other tiles take the first's sky. Theirs is higher by half of
   // its noise.

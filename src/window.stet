@@ -20,6 +20,8 @@ const pixels_per_dark_one = 8
 // A rectangle of pixels, which ends just before `right` and `bottom`.
 pub data Window { left: Int, top: Int, right: Int, bottom: Int }
 
+pub fn Window.center(self) -> Pixel { Pixel { x: (@left + @right) / 2, y: (@top + @bottom) / 2 } }
+
 fn Window.widened(self, image: Image) -> Window {
   Window {
     left: max(@left - sliver_margin, 0),
