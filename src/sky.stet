@@ -3,21 +3,17 @@
 import ./grain { Grain }
 import ./grid { Grid, Pixel }
 import ./image { Image }
+import ./lighting { Lighting, sensitivity_of_dimness }
 import ./stats { median }
 import ./tile { Tile }
 import ./tiling { TileSize, Tiling }
-import ./window {
-  dark_ratio, has_sky_enough, is_usable, sky_window, usable_samples, weigh_by_light,
-}
+import ./window { has_sky_enough, is_usable, min_sky_pixels, sky_window, usable_samples }
 
 // A tile with this many times the noise of those around it is filled by one large object.
 const swamped_noise_ratio = 2.0
 
 // The weight of a masked tile, which only counts where none around it has a sky of its own.
 const last_resort = 1e-6
-
-// A weight never rounds to 0, since a blend may have no other.
-const least_weight = 1e-200
 
 pub type NoUsablePixels {}
 
@@ -35,8 +31,6 @@ pub type Sky {
   tiling: Tiling,
   tiles: Grid<Tile>,
   coverages: Grid<Coverage>,
-  // For speed, the sensitivity up to which a tile and the three after it all have a weight of 1.
-  plain_limits: Grid<F64>,
   pub readonly grain: Grain,
 }
 
@@ -52,8 +46,7 @@ pub fn Sky.estimate(image: Image, tile_size: TileSize) -> Sky {
   })
 
   tiles = fill_gaps(trusted, coverages, tiling)
-  plain_limits = plain_limits_of(tiles, coverages)
-  sky = Sky { tiling, tiles, coverages, plain_limits, grain: Grain.absent() }
+  sky = Sky { tiling, tiles, coverages, grain: Grain.absent() }
   grain = Grain.measure(image.counts.width, image.counts.height, pixel => {
     // A sky that's taken from another tile may be off all over, which would look like grain.
     if trusted.at(tiling.place_of(pixel)) is none { return F64.nan() }
@@ -66,7 +59,7 @@ pub fn Sky.estimate(image: Image, tile_size: TileSize) -> Sky {
 
 fn coverage_of(own: Tile?, is_half_open: Bool) -> Coverage {
   match own {
-    some(tile) => if is_half_open and not tile.is_partly_dark { :whole } else { :part }
+    some(tile) => if is_half_open and not tile.lighting.is_partly_dark() { :whole } else { :part }
     none => if is_half_open { :whole } else { :masked }
   }
 }
@@ -86,7 +79,7 @@ pub inline fn Sky.at(self, pixel: Pixel, sensitivity: F64) -> Background {
   Background {
     level: @blended(blend, tile => tile.level_at(pixel)),
     noise: @blended(blend, tile => tile.noise),
-    sensitivity: (1.0 / @blended(blend, tile => tile.dimness)).powi(2),
+    sensitivity: sensitivity_of_dimness(@blended(blend, tile => tile.lighting.dimness)),
   }
 }
 
@@ -112,10 +105,6 @@ data Blend { left: Int, right: Int, top: Int, bottom: Int, upper: F64, lower: F6
 inline fn Sky.blend_at(self, pixel: Pixel, sensitivity: F64) -> Blend {
   (left, right, across) = @tiling.columns.tiles_around(pixel.x)
   (top, bottom, down) = @tiling.rows.tiles_around(pixel.y)
-  if sensitivity <= @plain_limits.at(Pixel { x: left, y: top }) {
-    return Blend { left, right, top, bottom, upper: across, lower: across, down }
-  }
-
   (upper, top_weight) = lean(
     @weight_of(Pixel { x: left, y: top }, pixel, sensitivity),
     @weight_of(Pixel { x: right, y: top }, pixel, sensitivity),
@@ -139,23 +128,7 @@ fn Sky.weight_of(self, place: Pixel, pixel: Pixel, sensitivity: F64) -> F64 {
     :masked => last_resort
   }
 
-  // A dark tile has to fade from a lit pixel much faster than its noise grows.
-  if not (sensitivity > dark_ratio * tile.sensitivity) { return weight }
-  max(weight * (dark_ratio * tile.sensitivity / sensitivity).powi(4), least_weight)
-}
-
-fn plain_limits_of(tiles: Grid<Tile>, coverages: Grid<Coverage>) -> Grid<F64> {
-  Grid.from_pixels(tiles.width, tiles.height, first => {
-    var limit = F64.infinity()
-    for y in first.y..min(first.y + 2, tiles.height) {
-      for x in first.x..min(first.x + 2, tiles.width) {
-        if coverages.at(Pixel { x, y }) is not :whole { return -F64.infinity() }
-        limit = min(limit, dark_ratio * tiles.at(Pixel { x, y }).sensitivity)
-      }
-    }
-
-    limit
-  })
+  tile.lighting.faded(weight, sensitivity)
 }
 
 // Moves a fraction toward the heavier of its two ends, and returns it with their joint weight.
@@ -191,8 +164,10 @@ fn fit_tiles(image: Image, tiling: Tiling) -> Grid<Tile?> {
     window = sky_window(image, tiling.window_of(place))
     var samples = usable_samples(image, window)
     if 2 * samples.size < most and not has_sky_enough(image, window, samples.size) { return none }
-    sensitivity = if image.flat is some(flat) { weigh_by_light(edit samples, flat) } else { 1.0 }
-    Tile.fit(samples, image.resolution, sensitivity)
+    flat = image.flat else return Tile.fit(samples, image.resolution, Lighting.even(1.0))
+    lighting = Lighting.of(samples.map(sample => flat.at(sample.pixel)), min_sky_pixels)
+    for edit sample in samples { sample.shade = lighting.shade_of(flat.at(sample.pixel)) }
+    Tile.fit(samples, image.resolution, lighting)
   })
 }
 

@@ -1,6 +1,7 @@
 // Estimates the sky in one tile, by fitting a plane to its pixels with the outliers clipped. A
 // single level would count the sky's slope as noise.
 import ./grid { Pixel }
+import ./lighting { Lighting, Shade }
 import ./stats { median, robust_sigma }
 
 const clip_sigmas = 3.0
@@ -13,13 +14,11 @@ const wing_reach = 2
 // furthest such distance, in standard deviations of its samples' places.
 const full_reach = 24.0
 
-// A lit sample's `share` is 1. A dark one's is its share of the lit ones' sensitivity, and its
-// noise is taken to be larger in proportion, which is the most that it can be.
-pub data Sample { pixel: Pixel, count: F64, share: F64 = 1.0 }
+pub data Sample { pixel: Pixel, count: F64, shade: Shade = :lit }
 
-fn Sample.is_lit(self) -> Bool { @share == 1.0 }
+fn Sample.is_lit(self) -> Bool { @shade is :lit }
 
-fn Sample.weight(self) -> F64 { @share * @share }
+fn Sample.weight(self) -> F64 { @shade.precision() * @shade.precision() }
 
 // A sloping sky, whose count at (x, y) is `level`.
 type Plane { x: F64, y: F64, level: F64, slope_x: F64, slope_y: F64 }
@@ -35,19 +34,14 @@ pub type Tile {
   pub readonly noise: F64,
   // The standard error of the plane's level.
   pub readonly level_error: F64,
-  // The sensitivity of the pixels that the noise was measured on.
-  pub readonly sensitivity: F64,
-  // How many times that raises the noise of photons. Sensitivities are blended in this form.
-  pub readonly dimness: F64,
-  // Whether any of its samples was dark.
-  pub readonly is_partly_dark: Bool,
+  pub readonly lighting: Lighting,
 }
 
 pub fn Tile.level_at(self, pixel: Pixel) -> F64 { @plane.at(pixel) }
 
 // Far into a tile's dark part, the plane is only as good as the pixels there.
 pub fn Tile.lit_level_near(self, pixel: Pixel) -> F64 {
-  if @is_partly_dark { @plane.level } else { @level_at(pixel) }
+  if @lighting.is_partly_dark() { @plane.level } else { @level_at(pixel) }
 }
 
 // The same estimate, for use in another tile whose center is `pixel`. Its error there includes that
@@ -69,12 +63,12 @@ fn Tile.slope_leverage(self, pixel: Pixel) -> F64 {
   (dx * dx * yy - 2.0 * dx * dy * xy + dy * dy * xx) / (xx * yy - xy * xy)
 }
 
-// `step` is what the counts were rounded to, before they were divided by about `sensitivity`.
-pub fn Tile.fit(samples: [Sample], step: F64, sensitivity: F64 = 1.0) -> Tile {
+// `step` is what the counts were rounded to, before a flat corrected them.
+pub fn Tile.fit(samples: [Sample], step: F64, lighting: Lighting) -> Tile {
   require samples.any(sample => sample.is_lit())
 
   // Only an absurd flat takes the step outside the range of the counts, where it can't be squared.
-  resolution = (step / sensitivity).clamp(1e-102, 1e102)
+  resolution = (step / lighting.sensitivity).clamp(1e-102, 1e102)
   var plane = Plane { x: 0.0, y: 0.0, level: 0.0, slope_x: 0.0, slope_y: 0.0 }
   for _ in 0..clip_rounds { plane = fit_plane(clip(samples, plane, resolution).kept) }
   kept = without_wings(clip(samples, plane, resolution))
@@ -86,15 +80,7 @@ pub fn Tile.fit(samples: [Sample], step: F64, sensitivity: F64 = 1.0) -> Tile {
 
   // However flat the image is, its counts are only known to within their rounding.
   noise = max(variance.sqrt(), resolution / F64(12).sqrt())
-  Tile {
-    plane,
-    spread,
-    noise,
-    level_error: noise / spread.size.sqrt(),
-    sensitivity,
-    dimness: 1.0 / sensitivity.sqrt(),
-    is_partly_dark: not samples.all(sample => sample.is_lit()),
-  }
+  Tile { plane, spread, noise, level_error: noise / spread.size.sqrt(), lighting }
 }
 
 fn Plane.at(self, pixel: Pixel) -> F64 {
@@ -119,7 +105,7 @@ fn clip(samples: [Sample], plane: Plane, resolution: F64) -> Clipped {
   limit = clip_sigmas * robust_sigma(residuals, center).hypot(resolution)
   var clipped = Clipped { kept: [], too_bright: [] }
   for sample in samples {
-    offset = (plane.residual(sample) - center) * sample.share
+    offset = (plane.residual(sample) - center) * sample.shade.precision()
     if offset > limit {
       clipped.too_bright.push(sample.pixel)
     } else if offset >= -limit {

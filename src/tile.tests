@@ -10,7 +10,7 @@ fn tile_of(width: Int, height: Int, count_at: fn(Pixel) -> F64) -> Tile {
     }
   }
 
-  Tile.fit(samples, 1.0)
+  Tile.fit(samples, 1.0, Lighting.even(1.0))
 }
 
 test "neither a steep slope nor outliers count as sky or as noise" {
@@ -52,7 +52,7 @@ test "a plane is known better along its samples than across them" {
     }
   }
 
-  tile = Tile.fit(samples, 1.0)
+  tile = Tile.fit(samples, 1.0, Lighting.even(1.0))
   along = tile.extended_to(Pixel { x: 60, y: 60 }).level_error
   across = tile.extended_to(Pixel { x: 60, y: -20 }).level_error
   expect tile.level_error < along and 10.0 * along < across

@@ -1,21 +1,13 @@
-// Chooses the pixels that a tile's sky is fitted to, and how much each of them counts.
-import sorted
-import ./grid { Grid, Pixel }
+// Chooses the pixels that a tile's sky is fitted to.
+import ./grid { Pixel }
 import ./image { Image }
-import ./stats { median }
 import ./tile { Sample }
 
 // This many pixels are sky enough for a tile, however many another has.
-const min_sky_pixels = 100
+pub const min_sky_pixels = 100
 
 // A tile that's masked but for fewer than that takes in the pixels that are this near to it.
 const sliver_margin = 8
-
-// A pixel or a tile is dark beside another that's over this many times as sensitive.
-pub const dark_ratio = 2.0
-
-// Up to one pixel in this many can be dark and be left to the clipping, as under dust.
-const pixels_per_dark_one = 8
 
 // A rectangle of pixels, which ends just before `right` and `bottom`.
 pub data Window { left: Int, top: Int, right: Int, bottom: Int }
@@ -54,29 +46,6 @@ pub fn sky_window(image: Image, tile: Window) -> Window {
 // Where most pixels are saturated, the rest are a halo and not sky.
 pub fn has_sky_enough(image: Image, window: Window, usable: Int) -> Bool {
   usable >= max(min_sky_pixels, window.count(pixel => image.is_saturated(pixel)))
-}
-
-// Gives the dark samples their shares, unless they're few, and returns the others' usual
-// sensitivity. They're dark beside the best-lit part of the tile that's sky enough.
-pub fn weigh_by_light(edit samples: [Sample], flat: Grid<F64>) -> F64 {
-  var sensitivities = samples.map(sample => flat.at(sample.pixel))
-  least_lit = highest(edit sensitivities, min(min_sky_pixels - 1, samples.size / 2)) / dark_ratio
-  dark = sensitivities.count(sensitivity => sensitivity < least_lit)
-  if pixels_per_dark_one * dark <= samples.size { return median(sensitivities) }
-
-  // Where the light falls steeply, clipping leaves the noise of the better-lit half.
-  usual = highest(edit sensitivities, (samples.size - dark) / 4)
-  for edit sample in samples {
-    if flat.at(sample.pixel) < least_lit { sample.share = flat.at(sample.pixel) / usual }
-  }
-
-  usual
-}
-
-// The value that has `rank` others above it.
-fn highest(edit values: [F64], rank: Int) -> F64 {
-  sorted.select_nth(edit values, rank, (a, b) => a > b)
-  values[rank]
 }
 
 pub fn is_usable(image: Image, pixel: Pixel) -> Bool {
