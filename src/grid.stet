@@ -38,6 +38,18 @@ pub fn Grid.count<T>(self, passes: fn(T) -> Bool) -> Int { @cells.count(passes) 
 
 pub fn Grid.max<T: Ordered + Copy>(self) -> T? { @cells.max() }
 
+// The pixels that pass, row by row.
+pub fn Grid.pixels_where<T>(self, passes: fn(Pixel) -> Bool) -> List<Pixel> {
+  var pixels = List<Pixel>()
+  for y in 0..@height {
+    for x in 0..@width {
+      if passes(Pixel { x, y }) { pixels.push(Pixel { x, y }) }
+    }
+  }
+
+  pixels
+}
+
 // Whether two pixels are the same one, or share a side or a corner.
 pub spec fn are_adjacent(a: Pixel, b: Pixel) -> Bool {
   -1 <= a.x - b.x <= 1 and -1 <= a.y - b.y <= 1

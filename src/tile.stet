@@ -32,8 +32,6 @@ pub type Tile {
   spread: Spread,
   // The standard deviation of one lit pixel about the plane.
   pub readonly noise: F64,
-  // The standard error of the plane's level.
-  pub readonly level_error: F64,
   pub readonly lighting: Lighting,
 }
 
@@ -44,10 +42,12 @@ pub fn Tile.lit_level_near(self, pixel: Pixel) -> F64 {
   if @lighting.is_partly_dark() { @plane.level } else { @level_at(pixel) }
 }
 
-// The same estimate, for use in another tile whose center is `pixel`. Its error there includes that
-// of its slopes, which grows with the distance.
-pub fn Tile.extended_to(self, pixel: Pixel) -> Tile {
-  Tile { ..self, level_error: @noise * (1.0 / @spread.size + @slope_leverage(pixel)).sqrt() }
+// The standard error of the plane's level, in the middle of its samples.
+pub fn Tile.level_error(self) -> F64 { @noise / @spread.size.sqrt() }
+
+// The same at a pixel, where it includes the error of the slopes, which grows with the distance.
+pub fn Tile.level_error_at(self, pixel: Pixel) -> F64 {
+  @noise * (1.0 / @spread.size + @slope_leverage(pixel)).sqrt()
 }
 
 // How much the plane should count at a pixel, from 0 to 1. It fades away from its samples, and
@@ -80,7 +80,7 @@ pub fn Tile.fit(samples: [Sample], step: F64, lighting: Lighting) -> Tile {
 
   // However flat the image is, its counts are only known to within their rounding.
   noise = max(variance.sqrt(), resolution / F64(12).sqrt())
-  Tile { plane, spread, noise, level_error: noise / spread.size.sqrt(), lighting }
+  Tile { plane, spread, noise, lighting }
 }
 
 fn Plane.at(self, pixel: Pixel) -> F64 {

@@ -53,9 +53,9 @@ test "a plane is known better along its samples than across them" {
   }
 
   tile = Tile.fit(samples, 1.0, Lighting.even(1.0))
-  along = tile.extended_to(Pixel { x: 60, y: 60 }).level_error
-  across = tile.extended_to(Pixel { x: 60, y: -20 }).level_error
-  expect tile.level_error < along and 10.0 * along < across
+  along = tile.level_error_at(Pixel { x: 60, y: 60 })
+  across = tile.level_error_at(Pixel { x: 60, y: -20 })
+  expect tile.level_error() < along and 10.0 * along < across
 }
 
 test "the sky leaves out what's within 2 pixels of a bright outlier" {

@@ -36,9 +36,9 @@ pub fn Window.is_half_open(self, image: Image) -> Bool {
   2 * @count(pixel => image.is_masked(pixel)) <= (@right - @left) * (@bottom - @top)
 }
 
-// Where the tiles' borders cut a sliver off an open area, its sky is that of the area around it.
-pub fn sky_window(image: Image, tile: Window) -> Window {
-  if tile.is_half_open(image) { return tile }
+// The window of a tile that's mostly masked. Where the tiles' borders cut a sliver off an open
+// area, its sky is that of the area around it.
+pub fn sliver_window(image: Image, tile: Window) -> Window {
   is_sliver = 0 < tile.count(pixel => image.has_count(pixel)) < min_sky_pixels
   if is_sliver { tile.widened(image) } else { tile }
 }
