@@ -24,9 +24,7 @@ pub data Field {
   gain: F64,
 }
 
-pub inline fn Field.background(self, pixel: Pixel) -> Background {
-  @sky.at(pixel, @image.sensitivity(pixel))
-}
+pub inline fn Field.background(self, pixel: Pixel) -> Background { @sky.at(@image, pixel) }
 
 // The corrected counts above the sky. It's NaN for a masked pixel.
 pub fn Field.light(self, pixel: Pixel) -> F64 { @image.corrected(pixel) - @background(pixel).level }
@@ -56,7 +54,7 @@ pub fn Field.shadow_variance(self, pixel: Pixel, background: Background) -> F64 
 
   dimming = min(usual / flat.at(pixel), max_dimming)
   whole = background.noise.powi(2)
-  of_photons = (@sky.usual_level(pixel, flat.at(pixel)) / usual / @gain).clamp(0.0, whole)
+  of_photons = (@sky.usual_level(@image, pixel) / usual / @gain).clamp(0.0, whole)
   hidden = hidden_share * whole * dimming * max(dimming - deep_dimming, 0.0)
   (dimming - 1.0) * (whole + (whole - of_photons) * dimming) + hidden
 }
@@ -75,7 +73,7 @@ pub fn Field.is_bright(self, pixel: Pixel) -> Bool {
   claim result
     == (is_inside(@image, pixel) and {
       sensitivity = sensitivity_of(@image, pixel)
-      sky = @sky.at(pixel, sensitivity)
+      sky = @sky.at(@image, pixel)
       @image.counts.at(pixel) / sensitivity - sky.level
         > @threshold * @noise(pixel, sky) + @image.flicker / sensitivity / 2.0
     })

@@ -21,6 +21,13 @@ pub fn Grid.at<T: Copy>(self, pixel: Pixel) -> T {
   @cells[pixel.y * @width + pixel.x]
 }
 
+// Like `at`, without copying a large value.
+pub fn Grid.cell<T>(self, pixel: Pixel) -> read T {
+  require @has(pixel)
+
+  @cells[pixel.y * @width + pixel.x]
+}
+
 pub fn Grid.set<T: Copy>(edit self, pixel: Pixel, take value: T) {
   require @has(pixel)
   claim @width == old @width and @height == old @height

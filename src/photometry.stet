@@ -38,7 +38,7 @@ pub fn measure_light(field: Field, circle: Circle, is_neighbors: fn(Pixel) -> Bo
 
   // An error in the sky's level is shared by all of the circle's pixels, so it doesn't average out.
   center = circle.center.pixel()
-  level_error = circle.area() * field.sky.level_error(center, field.image.sensitivity(center))
+  level_error = circle.area() * field.sky.level_error(field.image, center)
 
   // Noise can make a faint source's light negative, but that takes no noise away.
   variance = sky_variance + max(light_variance, 0.0) + level_error * level_error

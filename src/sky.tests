@@ -16,12 +16,13 @@ fn expect_sky_under(margin: F64, foreground: fn(Pixel) -> F64) {
     (uneven_sky(pixel) + foreground(pixel) + noise * rng.normal()).round()
   })
 
-  sky = Sky.estimate(Image(counts, 65535.0), 32)
+  image = Image(counts, 65535.0)
+  sky = Sky.estimate(image, 32)
   for y in 0..170 {
     for x in 0..200 {
       pixel = Pixel { x, y }
-      expect is_within(sky.at(pixel, 1.0).level, uneven_sky(pixel), margin)
-      expect is_within(sky.at(pixel, 1.0).noise, noise, noise / 4.0)
+      expect is_within(sky.at(image, pixel).level, uneven_sky(pixel), margin)
+      expect is_within(sky.at(image, pixel).noise, noise, noise / 4.0)
     }
   }
 }
@@ -47,9 +48,10 @@ test "the noise is measured where it is" {
   var rng = random.new(4)
   counts =
     Grid.from_pixels(128, 64, pixel => (if pixel.x < 64 { 5.0 } else { 50.0 }) * rng.normal())
-  sky = Sky.estimate(Image(counts, 65535.0), 32)
-  expect is_within(sky.at(Pixel { x: 40, y: 30 }, 1.0).noise, 5.0, 0.5)
-  expect is_within(sky.at(Pixel { x: 85, y: 30 }, 1.0).noise, 50.0, 5.0)
+  image = Image(counts, 65535.0)
+  sky = Sky.estimate(image, 32)
+  expect is_within(sky.at(image, Pixel { x: 40, y: 30 }).noise, 5.0, 0.5)
+  expect is_within(sky.at(image, Pixel { x: 85, y: 30 }).noise, 50.0, 5.0)
 }
 
 test "the level's stated error matches its real one, with grain or without" {
@@ -58,9 +60,10 @@ test "the level's stated error matches its real one, with grain or without" {
   scores = List.filled_by(100, seed => {
     grain = grain_of(48, box, seed)
     counts = Grid.from_pixels(48, 48, pixel => (1000.0 + noise * grain.at(pixel)).round())
-    sky = Sky.estimate(Image(counts, 65535.0), 64)
+    image = Image(counts, 65535.0)
+    sky = Sky.estimate(image, 64)
     center = Pixel { x: 24, y: 24 }
-    (sky.at(center, 1.0).level - 1000.0) / sky.level_error(center, 1.0)
+    (sky.at(image, center).level - 1000.0) / sky.level_error(image, center)
   })
 
   expect is_within(root_mean_square(scores), 1.0, 0.25)
@@ -79,8 +82,9 @@ test "a sky that's taken from a distant tile has a larger error, which matches i
       }
     })
 
-    sky = Sky.estimate(Image(counts, 65535.0), 16)
-    (sky.at(place, 1.0).level - 1000.0) / sky.level_error(place, 1.0)
+    image = Image(counts, 65535.0)
+    sky = Sky.estimate(image, 16)
+    (sky.at(image, place).level - 1000.0) / sky.level_error(image, place)
   })
 
   expect is_within(root_mean_square(scores), 1.0, 0.25)
@@ -106,8 +110,9 @@ test "a tile with over twice the noise of those around it takes its sky from the
     F64((pixel.x + pixel.y) % 2 * 2 - 1) * noise * if is_middle { ratio } else { 1.0 }
   })
 
-  sky = Sky.estimate(Image(counts, 65535.0), 16)
-  expect is_within(sky.at(Pixel { x: 24, y: 24 }, 1.0).noise, expected, 1.0)
+  image = Image(counts, 65535.0)
+  sky = Sky.estimate(image, 16)
+  expect is_within(sky.at(image, Pixel { x: 24, y: 24 }).noise, expected, 1.0)
 }
 
 test "the sky and its noise are found whatever steps the counts go in" {
@@ -126,13 +131,14 @@ test "the sky and its noise are found whatever steps the counts go in" {
   })
 
   if is_retouched { counts.set(Pixel { x: 5, y: 5 }, offset + step * 20.37) }
-  sky = Sky.estimate(Image(counts, 65535.0), 64)
+  image = Image(counts, 65535.0)
+  sky = Sky.estimate(image, 64)
   scatter = root_mean_square(errors)
   for x in [32, 64, 96] {
     pixel = Pixel { x, y: 64 }
     level = offset + step * (20.0 + slope_in_steps * F64(x))
-    expect is_within(sky.at(pixel, 1.0).level, level, 0.1 * scatter)
-    expect is_within(sky.at(pixel, 1.0).noise, scatter, 0.1 * scatter)
+    expect is_within(sky.at(image, pixel).level, level, 0.1 * scatter)
+    expect is_within(sky.at(image, pixel).noise, scatter, 0.1 * scatter)
   }
 }
 
@@ -145,6 +151,7 @@ test "an open area of 100 pixels has its own sky, wherever the tiles' borders cu
     if pixel.x < 32 { 600.0 } else if is_in_box { 400.0 } else { F64.nan() }
   })
 
-  sky = Sky.estimate(Image(counts, 65535.0), 32)
-  expect is_within(sky.at(Pixel { x: left + 5, y: top + 5 }, 1.0).level, expected, 0.01)
+  image = Image(counts, 65535.0)
+  sky = Sky.estimate(image, 32)
+  expect is_within(sky.at(image, Pixel { x: left + 5, y: top + 5 }).level, expected, 0.01)
 }
