@@ -7,6 +7,7 @@ import graph { UnionFind }
 import ./detect { Patch, appearances }
 import ./field { Field }
 import ./grid { Pixel }
+import ./reading { Reading }
 
 // A dip has to be this many times its own noise, or noise would break up single stars.
 const dip_sigmas = 3.0
@@ -19,7 +20,7 @@ pub fn split(field: Field, patch: Patch, min_dip: Fraction) -> List<Patch> {
   claim every pixel: Pixel { appearances(result, pixel) == patch.count_of(pixel) }
   claim every part in result { part.size > 0 }
 
-  ranked = patch.sorted_by(pixel => -field.light(pixel))
+  ranked = patch.sorted_by(pixel => -field.reading(pixel).light)
   group_by_peak(ranked, peak_of_each(field, ranked, min_dip))
 }
 
@@ -38,7 +39,7 @@ fn peak_of_each(field: Field, ranked: [Pixel], min_dip: Fraction) -> List<Size> 
     for neighbor in brighter[1..] {
       lower_peak = max(islands.find(rank), islands.find(neighbor))
       is_dip = islands.union(rank, neighbor)
-      if is_dip and not is_deep(field, ranked[lower_peak], pixel, min_dip) {
+      if is_dip and not is_deep(field.reading(ranked[lower_peak]), field.reading(pixel), min_dip) {
         _ = parts.union(rank, neighbor)
       }
     }
@@ -47,10 +48,10 @@ fn peak_of_each(field: Field, ranked: [Pixel], min_dip: Fraction) -> List<Size> 
   parts.labels(ranked.size)
 }
 
-fn is_deep(field: Field, peak: Pixel, dip: Pixel, min_dip: Fraction) -> Bool {
-  depth = field.light(peak) - field.light(dip)
-  noise = (field.variance(peak) + field.variance(dip)).sqrt()
-  depth > dip_sigmas * noise and depth >= min_dip * field.light(peak)
+fn is_deep(peak: Reading, dip: Reading, min_dip: Fraction) -> Bool {
+  depth = peak.light - dip.light
+  noise = (peak.variance() + dip.variance()).sqrt()
+  depth > dip_sigmas * noise and depth >= min_dip * peak.light
 }
 
 fn group_by_peak(pixels: [Pixel], peaks: [Size]) -> List<Patch> {

@@ -1,6 +1,7 @@
 // An image together with its sky, which is what sources are found in and measured on.
 import ./grid { Pixel }
 import ./image { Image, is_inside, sensitivity_of }
+import ./reading { Reading }
 import ./sky { Background, Sky }
 
 // A pixel is in a shadow if it has under this share of its tiles' sensitivity.
@@ -24,30 +25,22 @@ pub data Field {
   gain: F64,
 }
 
-pub inline fn Field.background(self, pixel: Pixel) -> Background { @sky.at(@image, pixel) }
+pub inline fn Field.reading(self, pixel: Pixel) -> Reading {
+  claim if @image.flat is none { identical(result.sky_noise(), @sky.at(@image, pixel).noise) }
 
-// The corrected counts above the sky. It's NaN for a masked pixel.
-pub fn Field.light(self, pixel: Pixel) -> F64 { @image.corrected(pixel) - @background(pixel).level }
-
-// Electrons for each corrected count.
-pub fn Field.gain_at(self, pixel: Pixel) -> F64 { max(@gain * @image.sensitivity(pixel), min_gain) }
-
-// The standard deviation of the pixel's light, if it were empty sky. `background` is its own.
-pub fn Field.noise(self, pixel: Pixel, background: Background) -> F64 {
-  claim if @image.flat is none { identical(result, background.noise) }
-
-  added = @shadow_variance(pixel, background)
-  if added > 0.0 { (background.noise.powi(2) + added).sqrt() } else { background.noise }
-}
-
-// The variance of `light`.
-pub fn Field.variance(self, pixel: Pixel) -> F64 {
-  @noise(pixel, @background(pixel)).powi(2) + max(@light(pixel), 0.0) / @gain_at(pixel)
+  background = @sky.at(@image, pixel)
+  Reading {
+    pixel,
+    light: @image.corrected(pixel) - background.level,
+    tile_noise: background.noise,
+    shadow_variance: @shadow_variance(pixel, background),
+    gain: max(@gain * @image.sensitivity(pixel), min_gain),
+  }
 }
 
 // What a shadow adds to the sky's variance, which the tiles are too wide to show. Dimming the
 // light n times makes the variance of its photons n times as large, and that of other noise n².
-pub fn Field.shadow_variance(self, pixel: Pixel, background: Background) -> F64 {
+fn Field.shadow_variance(self, pixel: Pixel, background: Background) -> F64 {
   flat = @image.flat else return 0.0
   usual = background.sensitivity
   if flat.at(pixel) >= shadow_share * usual { return 0.0 }
@@ -61,11 +54,9 @@ pub fn Field.shadow_variance(self, pixel: Pixel, background: Background) -> F64 
 
 // The counts above the detection threshold. In a sky that flickers, a single step can be several
 // times the noise, so a pixel has to be above the threshold even if it was rounded up.
-pub inline fn Field.excess(self, pixel: Pixel) -> F64 {
-  flicker = @image.flicker / @image.sensitivity(pixel)
-  background = @background(pixel)
-  light = @image.corrected(pixel) - background.level
-  light - (@threshold * @noise(pixel, background) + flicker / 2.0)
+pub fn Field.excess(self, reading: Reading) -> F64 {
+  flicker = @image.flicker / @image.sensitivity(reading.pixel)
+  reading.light - (@threshold * reading.sky_noise() + flicker / 2.0)
 }
 
 pub fn Field.is_bright(self, pixel: Pixel) -> Bool {
@@ -75,8 +66,8 @@ pub fn Field.is_bright(self, pixel: Pixel) -> Bool {
       sensitivity = sensitivity_of(@image, pixel)
       sky = @sky.at(@image, pixel)
       @image.counts.at(pixel) / sensitivity - sky.level
-        > @threshold * @noise(pixel, sky) + @image.flicker / sensitivity / 2.0
+        > @threshold * @reading(pixel).sky_noise() + @image.flicker / sensitivity / 2.0
     })
 
-  @image.has_count(pixel) and @excess(pixel) > 0.0
+  @image.has_count(pixel) and @excess(@reading(pixel)) > 0.0
 }

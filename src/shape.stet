@@ -1,8 +1,9 @@
 // Measures a source's center and shape from its own pixels.
 import math { pi }
 import ./field { Field }
-import ./grain { WeightedNoise }
+import ./grain { Grain }
 import ./grid { Pixel }
+import ./reading { Reading }
 
 // The variance of a place that's spread evenly over one pixel.
 const pixel_variance = 1.0 / 12.0
@@ -34,29 +35,27 @@ pub data Shape {
 pub fn centroid_of(field: Field, pixels: [Pixel]) -> Centroid {
   require pixels.size > 0
 
-  total = pixels.sum(pixel => field.excess(pixel))
-  x = pixels.sum(pixel => field.excess(pixel) * F64(pixel.x)) / total
-  y = pixels.sum(pixel => field.excess(pixel) * F64(pixel.y)) / total
-  x_error = center_error(field, pixels, total, pixel => F64(pixel.x) - x)
-  y_error = center_error(field, pixels, total, pixel => F64(pixel.y) - y)
+  readings = pixels.map(pixel => field.reading(pixel))
+  total = readings.sum(reading => field.excess(reading))
+  x = readings.sum(reading => field.excess(reading) * F64(reading.pixel.x)) / total
+  y = readings.sum(reading => field.excess(reading) * F64(reading.pixel.y)) / total
+  x_error = center_error(readings, field.sky.grain, total, pixel => F64(pixel.x) - x)
+  y_error = center_error(readings, field.sky.grain, total, pixel => F64(pixel.y) - y)
   Centroid { point: Point { x, y }, x_error, y_error }
 }
 
 // The error along one axis. `total` is the sum of the pixels' weights.
-fn center_error(field: Field, pixels: [Pixel], total: F64, offset_of: fn(Pixel) -> F64) -> F64 {
-  spread = pixels.sum(pixel => field.light(pixel) * offset_of(pixel).powi(2))
-    / pixels.sum(pixel => field.light(pixel))
-  (error_of_sum(field, pixels, offset_of) / total).hypot(pixel_pull(spread))
+fn center_error(readings: [Reading], grain: Grain, total: F64, offset_of: fn(Pixel) -> F64) -> F64 {
+  spread = readings.sum(reading => reading.light * offset_of(reading.pixel).powi(2))
+    / readings.sum(reading => reading.light)
+  (error_of_sum(readings, grain, offset_of) / total).hypot(pixel_pull(spread))
 }
 
-// The standard error of a weighted sum of the pixels' light.
-fn error_of_sum(field: Field, pixels: [Pixel], weight_of: fn(Pixel) -> F64) -> F64 {
-  own_variance = pixels.sum(pixel => field.variance(pixel) * weight_of(pixel).powi(2))
-  noises = pixels.map(pixel => {
-    WeightedNoise { pixel, noise: weight_of(pixel) * field.background(pixel).noise }
-  })
-
-  (own_variance + field.sky.grain.added_variance(noises)).sqrt()
+// The standard error of a weighted sum of bright pixels' light.
+fn error_of_sum(readings: [Reading], grain: Grain, weight_of: fn(Pixel) -> F64) -> F64 {
+  own_variance = readings.sum(reading => reading.variance() * weight_of(reading.pixel).powi(2))
+  terms = readings.map(reading => reading.grain_term(weight_of(reading.pixel)))
+  (own_variance + grain.added_variance(terms)).sqrt()
 }
 
 // Pixels pull a sharp star's center toward the middle of one of them, however bright it is. This is
@@ -74,7 +73,8 @@ pub fn shape_of(field: Field, pixels: [Pixel], center: Point) -> Shape {
 
   var total = 0.0, xx = 0.0, yy = 0.0, xy = 0.0
   for pixel in pixels {
-    (dx, dy, light) = (F64(pixel.x) - center.x, F64(pixel.y) - center.y, field.light(pixel))
+    (dx, dy) = (F64(pixel.x) - center.x, F64(pixel.y) - center.y)
+    light = field.reading(pixel).light
     total += light
     xx += light * dx * dx
     yy += light * dy * dy
