@@ -1,7 +1,10 @@
+import ./grid { Grid }
+
 test "each column and each band of rows of a large image gets its share of the rises" {
   set_time_limit(120s)
   (width, height) = (each(510..=515), each(302, 502, 702))
-  rises = rises_of(Grid.from_pixels(width, height, _ => 0.0), 1.0)
+  counts = Grid.from_pixels(width, height, _ => 0.0)
+  rises = rises_of(Relief { counts, saturation: 1.0 })
   var columns = List.filled(width - 2, 0), bands = List.filled(20, 0)
   for rise in rises {
     columns[rise.pixel.x - 1] += 1

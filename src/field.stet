@@ -55,7 +55,7 @@ fn Field.shadow_variance(self, pixel: Pixel, background: Background) -> F64 {
 // The counts above the detection threshold. In a sky that flickers, a single step can be several
 // times the noise, so a pixel has to be above the threshold even if it was rounded up.
 pub fn Field.excess(self, reading: Reading) -> F64 {
-  flicker = @image.flicker / @image.sensitivity(reading.pixel)
+  flicker = (@image.step.flicker else 0.0) / @image.sensitivity(reading.pixel)
   reading.light - (@threshold * reading.sky_noise() + flicker / 2.0)
 }
 
@@ -66,7 +66,8 @@ pub fn Field.is_bright(self, pixel: Pixel) -> Bool {
       sensitivity = sensitivity_of(@image, pixel)
       sky = @sky.at(@image, pixel)
       @image.counts.at(pixel) / sensitivity - sky.level
-        > @threshold * @reading(pixel).sky_noise() + @image.flicker / sensitivity / 2.0
+        > @threshold * @reading(pixel).sky_noise()
+          + (@image.step.flicker else 0.0) / sensitivity / 2.0
     })
 
   @image.has_count(pixel) and @excess(@reading(pixel)) > 0.0

@@ -1,8 +1,8 @@
 // A sky that's quieter than the steps that its counts go in is flat, but for lone pixels that
 // flicker a step up or down. The counts' digits don't show that step if they were rescaled, as when
-// an 8-bit scan is stored in 16 bits. A saturated count was cut off, so it says nothing of the
-// step.
-import ./grid { Grid, Pixel }
+// an 8-bit scan is stored in 16 bits.
+import ./grid { Pixel }
+import ./relief { Relief }
 import ./stats { median }
 
 // Fewer than this could be a few hot pixels.
@@ -14,27 +14,25 @@ const least_step_ratio = 0.75
 // Where one pair of neighbors in this many differs by less than a step, it was only retouched.
 const pairs_per_retouch = 100
 
-// The step that the sky flickers by, or 0 if it doesn't.
-pub fn flicker_of(counts: Grid<F64>, saturation: F64) -> F64 {
-  heights = lone_heights(counts, saturation, 0.0)
-  if heights.size < min_lone_pixels { return 0.0 }
+// The step that the sky flickers by, if it does.
+pub fn flicker_of(relief: Relief) -> F64? {
+  heights = lone_heights(relief, 0.0)
+  if heights.size < min_lone_pixels { return none }
   step = median(heights)
-  if is_finest_step(counts, saturation, step) { step } else { 0.0 }
+  if is_finest_step(relief, step) { step } else { none }
 }
 
 // Whether the sky flickers, if its counts are known to go roughly in this step.
-pub fn flickers_by(counts: Grid<F64>, saturation: F64, step: F64) -> Bool {
-  lone_heights(counts, saturation, step / 2.0).size >= min_lone_pixels
+pub fn flickers_by(relief: Relief, step: F64) -> Bool {
+  lone_heights(relief, step / 2.0).size >= min_lone_pixels
 }
 
 // Counts that differ by no more than `blur` are taken to be the same.
-fn lone_heights(counts: Grid<F64>, saturation: F64, blur: F64) -> List<F64> {
+fn lone_heights(relief: Relief, blur: F64) -> List<F64> {
   var heights = List<F64>()
-  for y in 1..counts.height - 1 {
-    for x in 1..counts.width - 1 {
-      if lone_height(counts, saturation, Pixel { x, y }, blur) is some(height) {
-        heights.push(height)
-      }
+  for y in 1..relief.counts.height - 1 {
+    for x in 1..relief.counts.width - 1 {
+      if lone_height(relief, Pixel { x, y }, blur) is some(height) { heights.push(height) }
     }
   }
 
@@ -42,37 +40,30 @@ fn lone_heights(counts: Grid<F64>, saturation: F64, blur: F64) -> List<F64> {
 }
 
 // How far a pixel is from its eight neighbors, if they all have one count and it has another.
-fn lone_height(counts: Grid<F64>, saturation: F64, pixel: Pixel, blur: F64) -> F64? {
+fn lone_height(relief: Relief, pixel: Pixel, blur: F64) -> F64? {
+  counts = relief.counts
   around = counts.at(Pixel { x: pixel.x - 1, y: pixel.y })
-  height = (counts.at(pixel) - around).abs()
+  height = (try relief.rise(around, counts.at(pixel))).abs()
   is_even = pixel.neighbors().all(neighbor => (counts.at(neighbor) - around).abs() <= blur)
-  if is_even and height > blur and max(counts.at(pixel), around) < saturation {
-    height
-  } else {
-    none
-  }
+  if is_even and height > blur { height } else { none }
 }
 
 // Whether neighbors hardly ever differ by less. If they do, the lone pixels are only blemishes.
-fn is_finest_step(counts: Grid<F64>, saturation: F64, step: F64) -> Bool {
+fn is_finest_step(relief: Relief, step: F64) -> Bool {
   var differing = 0, finer = 0
-  for y in 0..counts.height {
-    for x in 1..counts.width {
-      (left, right) = (counts.at(Pixel { x: x - 1, y }), counts.at(Pixel { x, y }))
-      difference = (right - left).abs()
-      if not (difference > 0.0 and max(left, right) < saturation) { continue }
-      is_finer = difference < least_step_ratio * step
+  for y in 0..relief.counts.height {
+    for x in 1..relief.counts.width {
+      (left, right) = (Pixel { x: x - 1, y }, Pixel { x, y })
+      rise = relief.rise(relief.counts.at(left), relief.counts.at(right)) else continue
+      if rise == 0.0 { continue }
+      is_finer = rise.abs() < least_step_ratio * step
       if is_finer { finer += 1 }
-      if is_finer or not continues_edge(counts, Pixel { x, y }, right - left) { differing += 1 }
+
+      // A bright column's edge counts just once, or it would outnumber a star's finer differences.
+      (above_left, above_right) = (Pixel { ..left, y: y - 1 }, Pixel { ..right, y: y - 1 })
+      if is_finer or not relief.repeats(rise, above_left, above_right) { differing += 1 }
     }
   }
 
   pairs_per_retouch * finer <= differing
-}
-
-// Whether the pixel above rises from its left neighbor by over half as much. A bright column's edge
-// has to count just once, or it would outnumber a star's finer differences.
-fn continues_edge(counts: Grid<F64>, pixel: Pixel, rise: F64) -> Bool {
-  (x, y) = (pixel.x, pixel.y - 1)
-  y >= 0 and (counts.at(Pixel { x, y }) - counts.at(Pixel { x: x - 1, y })) / rise > 0.5
 }

@@ -1,19 +1,15 @@
 // An image's counts, and which of them can be trusted.
-import ./blurred_step { blurred_step_of }
-import ./flicker { flicker_of, flickers_by }
 import ./grid { Grid, Pixel }
+import ./step { Step }
 
 pub type Image {
   // The counts as they were recorded. A masked pixel's is NaN.
   pub readonly counts: Grid<F64>,
   // Each pixel's sensitivity. It's above 0 unless the pixel is masked.
   pub readonly flat: Grid<F64>?,
-  // This and the steps below are in recorded counts too.
+  // This is in recorded counts too.
   pub readonly saturation: F64,
-  // The step that the sky flickers by, or 0 if it doesn't.
-  pub readonly flicker: F64,
-  // The step that the counts were rounded to, even if a dark frame has been subtracted since.
-  pub readonly resolution: F64,
+  pub readonly step: Step,
 }
   where (flat?.width else counts.width) == counts.width
     and (flat?.height else counts.height) == counts.height
@@ -30,16 +26,8 @@ pub fn Image.new(take counts: Grid<F64>, saturation: F64, take flat: Grid<F64>? 
   claim identical(result.counts, counts) and identical(result.saturation, saturation)
   claim identical(result.flat, flat)
 
-  var flicker = flicker_of(counts, saturation)
-  var resolution = max(last_place_of(counts), flicker)
-
-  // An exact step shows as a blurred one too, and is better left as it is.
-  if blurred_step_of(counts, saturation) is some(step) and step > 1.5 * resolution {
-    flicker = if flickers_by(counts, saturation, step) { step } else { 0.0 }
-    resolution = step
-  }
-
-  Image { counts, flat, saturation, flicker, resolution }
+  step = Step.of(counts, saturation)
+  Image { counts, flat, saturation, step }
 }
 
 // Masks each pixel that isn't 0 in `mask`.
@@ -114,19 +102,4 @@ pub fn Image.is_saturated(self, pixel: Pixel) -> Bool {
 pub fn Image.looks_cut_off(self) -> Bool {
   @counts.all(count => count.is_nan() or count >= 0.0)
     and 4 * @counts.count(count => count == 0.0) > @counts.count(count => not count.is_nan())
-}
-
-// Digits beyond a count's twelfth are ignored, since a decimal fraction is never exact as a float.
-fn last_place_of(counts: Grid<F64>) -> F64 {
-  var step = 1.0
-  while step > 1e-100 and not counts.all(count => count.is_nan() or is_multiple(count, step)) {
-    step /= 10.0
-  }
-
-  step
-}
-
-fn is_multiple(count: F64, step: F64) -> Bool {
-  steps = count / step
-  (steps - steps.round()).abs() <= 1e-12 * steps.abs()
 }

@@ -63,15 +63,15 @@ fn Tile.slope_leverage(self, pixel: Pixel) -> F64 {
   (dx * dx * yy - 2.0 * dx * dy * xy + dy * dy * xx) / (xx * yy - xy * xy)
 }
 
-// `step` is what the counts were rounded to, before a flat corrected them.
-pub fn Tile.fit(samples: [Sample], step: F64, lighting: Lighting) -> Tile {
+// `recorded_step` is what the counts were rounded to, before a flat corrected them.
+pub fn Tile.fit(samples: [Sample], recorded_step: F64, lighting: Lighting) -> Tile {
   require samples.any(sample => sample.is_lit())
 
   // Only an absurd flat takes the step outside the range of the counts, where it can't be squared.
-  resolution = (step / lighting.sensitivity).clamp(1e-102, 1e102)
+  step = (recorded_step / lighting.sensitivity).clamp(1e-102, 1e102)
   var plane = Plane { x: 0.0, y: 0.0, level: 0.0, slope_x: 0.0, slope_y: 0.0 }
-  for _ in 0..clip_rounds { plane = fit_plane(clip(samples, plane, resolution).kept) }
-  kept = without_wings(clip(samples, plane, resolution))
+  for _ in 0..clip_rounds { plane = fit_plane(clip(samples, plane, step).kept) }
+  kept = without_wings(clip(samples, plane, step))
   plane = fit_plane(kept)
 
   spread = spread_of(kept, plane.x, plane.y)
@@ -79,7 +79,7 @@ pub fn Tile.fit(samples: [Sample], step: F64, lighting: Lighting) -> Tile {
   variance = squares / F64(kept.count(sample => sample.is_lit()))
 
   // However flat the image is, its counts are only known to within their rounding.
-  noise = max(variance.sqrt(), resolution / F64(12).sqrt())
+  noise = max(variance.sqrt(), step / F64(12).sqrt())
   Tile { plane, spread, noise, lighting }
 }
 
@@ -92,7 +92,7 @@ fn Plane.residual(self, sample: Sample) -> F64 { sample.count - @at(sample.pixel
 data Clipped { kept: List<Sample>, too_bright: List<Pixel> }
 
 // Keeps at least half of the lit samples.
-fn clip(samples: [Sample], plane: Plane, resolution: F64) -> Clipped {
+fn clip(samples: [Sample], plane: Plane, step: F64) -> Clipped {
   var residuals = List<F64>()
   residuals.reserve(samples.size)
   for sample in samples {
@@ -102,7 +102,7 @@ fn clip(samples: [Sample], plane: Plane, resolution: F64) -> Clipped {
   center = median(residuals)
 
   // In a faint sky most counts are equal, and those a step away from them aren't outliers.
-  limit = clip_sigmas * robust_sigma(residuals, center).hypot(resolution)
+  limit = clip_sigmas * robust_sigma(residuals, center).hypot(step)
   var clipped = Clipped { kept: [], too_bright: [] }
   for sample in samples {
     offset = (plane.residual(sample) - center) * sample.shade.precision()

@@ -75,7 +75,7 @@ fn own_sky(image: Image, tile: Window, most_usable: Int) -> TileSky? {
   }
 
   TileSky {
-    fit: Tile.fit(samples, image.resolution, lighting),
+    fit: Tile.fit(samples, image.step.size, lighting),
     basis: if is_half_open and not lighting.is_partly_dark() { :whole } else { :part },
     center: tile.center(),
   }
