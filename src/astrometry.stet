@@ -2,9 +2,9 @@
 part proofs/astrometry
 
 import ./catalog { Entry }
-import ./misplaced { Fit, NoFit, fit_anchors }
+import ./misplaced { NoFit, fit_anchors }
 import ./placing { Targets, place_references }
-import ./plate { Anchor }
+import ./plate { Anchor, Plate }
 import ./references { Reference }
 import ./scale { differ_only_where_flagged, standards_are_the_same }
 import ./shape { Centroid, Point }
@@ -12,6 +12,9 @@ import ./standards { Match, Standard, matches_of, places_of, select_standards }
 
 // Pixels that are further from square than this suggest that a wrong reference has bent the fit.
 const max_stretch = 2.0
+
+// `misplaced` has the indexes of the entries whose references were left out.
+pub data Fit { plate: Plate, used: Int, misplaced: Set<Int> }
 
 // `references` are those that may set the scale: all but the misplaced, with pixels for each that
 // can have them.
@@ -27,13 +30,10 @@ pub fn solve(
   points = places_of(entries)
   first_matches = matches_of(points, references, match_radius)
   first_standards = select_standards(entries, first_matches).standards
-  first = fit_standards(first_standards, center, match_radius)
+  first = fit_anchors(anchors_of(first_standards), center, match_radius)
 
   targets = Targets { points, centroids: unflagged_centroids(entries), match_radius }
-  seeds = first_standards
-    .filter(standard => not first.misplaced.has(standard.index))
-    .filter_map(standard => anchor_of(standard))
-  placed = place_references(references, targets, seeds, first.plate, center)
+  placed = place_references(references, targets, first, center)
 
   matches = matches_of(points, placed, match_radius)
   fit = fit_standards(select_standards(entries, matches).standards, center, match_radius)
@@ -50,20 +50,21 @@ pub fn solve(
   Solution { fit, references: kept }
 }
 
-// The fit's `misplaced` has the indexes of entries.
 fn fit_standards(standards: [Standard], center: Point, match_radius: F64) -> Fit {
-  var anchors = List<Anchor>(), indexes = List<Int>()
-  for standard in standards {
-    anchors.push(anchor_of(standard) else continue)
-    indexes.push(standard.index)
-  }
-
-  fit = fit_anchors(anchors, center, match_radius)
-  Fit { ..fit, misplaced: Set.of(fit.misplaced.map(at => indexes[at])) }
+  indexes = standards.filter_map(standard => standard.place.map(_ => standard.index))
+  fit = fit_anchors(anchors_of(standards), center, match_radius)
+  misplaced = Set.of(fit.dropped.map(at => indexes[at]))
+  Fit { plate: fit.plate, used: fit.kept.size, misplaced }
 }
 
-fn anchor_of(standard: Standard) -> Anchor? {
-  Anchor { centroid: standard.entry.centroid, direction: try standard.place?.direction() }
+// There's one for each standard that has a place on the sky.
+fn anchors_of(standards: [Standard]) -> List<Anchor> {
+  standards.filter_map(standard => {
+    standard.place.map(place => Anchor {
+      centroid: standard.entry.centroid,
+      direction: place.direction(),
+    })
+  })
 }
 
 fn unflagged_centroids(entries: [Entry]) -> List<Centroid?> {

@@ -9,28 +9,28 @@ const min_distance_from_line = 1.0
 // are each left out in turn, and of more, only the likeliest are.
 const refit_budget = 10_000
 
-// `misplaced` has the positions of the anchors that were left out.
-pub data Fit { plate: Plate, used: Int, misplaced: Set<Int> }
+// `dropped` has the positions of the anchors that were left out.
+pub data AnchorFit { plate: Plate, kept: List<Anchor>, dropped: Set<Int> }
 
 pub type Shortfall = too_few | in_line | stretched
 pub data NoFit { shortfall: Shortfall, left: Int, misplaced: Int }
 
-pub fn fit_anchors(anchors: [Anchor], center: Point, match_radius: F64) -> Fit {
-  var kept = copy anchors, misplaced = Set<Int>()
+pub fn fit_anchors(anchors: [Anchor], center: Point, match_radius: F64) -> AnchorFit {
+  var kept = copy anchors, dropped = Set<Int>()
   var positions = List.filled_by(anchors.size, at => at)
   loop {
     if shortfall_of(kept) is some(shortfall) {
-      fail NoFit { shortfall, left: kept.size, misplaced: misplaced.size }
+      fail NoFit { shortfall, left: kept.size, misplaced: dropped.size }
     }
 
     plate = Plate.fit(kept, center)
     if plate is some(fitted) and kept.all(anchor => is_in_place(fitted, anchor, match_radius)) {
-      return Fit { plate: fitted, used: kept.size, misplaced }
+      return AnchorFit { plate: fitted, kept, dropped }
     }
 
     worst = worst_of(kept, plate, center)
     _ = kept.remove(worst)
-    misplaced.add(positions.remove(worst))
+    dropped.add(positions.remove(worst))
   }
 }
 

@@ -24,7 +24,7 @@ test "it takes four anchors" {
     ..,
   }
 
-  expect fit_anchors(anchors_at(corners), image_center, 2.0).used == 4
+  expect fit_anchors(anchors_at(corners), image_center, 2.0).kept.size == 4
   expect fit_anchors(anchors_at(corners[..3]) + [shifted_by(50.0)], image_center, 2.0) fails NoFit {
     shortfall: :too_few,
     left: 3,
@@ -50,7 +50,7 @@ test "they have to be a pixel from every line" {
     misplaced: 0,
   }
 
-  expect fit_anchors(strip(angle, 1.01), image_center, 2.0).used == 4
+  expect fit_anchors(strip(angle, 1.01), image_center, 2.0).kept.size == 4
 }
 
 test "that goes for those that are left, too" {
@@ -66,13 +66,13 @@ test "an anchor is misplaced if the fit puts it beyond the radius" {
   radius = each(0.5, 2.0, 30.0)
   (share, misplaced) = each((0.99, Set<Int>()), (1.01, Set.of([4])))
   anchors = anchors_at(corners) + [shifted_by(1.25 * share * radius)]
-  expect fit_anchors(anchors, image_center, radius).misplaced == misplaced
+  expect fit_anchors(anchors, image_center, radius).dropped == misplaced
 }
 
 test "the one that's dropped needn't be the one that's missed by most" {
   // The fit leans toward the lone anchor, and so misses others by more.
   group = anchors_at([(0.0, 0.0), (60.0, 0.0), (0.0, 60.0), (60.0, 60.0), (30.0, 30.0)])
-  expect fit_anchors(group + [shifted_by(200.0)], image_center, 2.0).misplaced == Set.of([5])
+  expect fit_anchors(group + [shifted_by(200.0)], image_center, 2.0).dropped == Set.of([5])
 }
 
 test "anchors from anywhere else on the sky are dropped, and no others" {
@@ -82,7 +82,7 @@ test "anchors from anywhere else on the sky are dropped, and no others" {
   view = camera_at(0.0, each(0.0, 60.0, -90.0), 2.0, edit rng)
   var anchors = List.filled_by(good + bad, _ => view.anchor_at(random_point(edit rng)))
   for edit anchor in anchors[..bad] { anchor.direction = random_place(edit rng).direction() }
-  expect fit_anchors(anchors, image_center, 2.0).misplaced == Set.of(List.filled_by(bad, at => at))
+  expect fit_anchors(anchors, image_center, 2.0).dropped == Set.of(List.filled_by(bad, at => at))
 }
 
 test "anchors that all have one place, or any places at all, give no fit" {

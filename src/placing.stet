@@ -2,6 +2,7 @@
 //
 // A match that a fit has made can only agree with that fit, so a wrong one would never be found
 // out. The fit therefore grows outward, in rounds, and places references only where it's sure.
+import ./misplaced { AnchorFit }
 import ./plate { Anchor, Plate }
 import ./references { Reference, nearest_points }
 import ./shape { Centroid, Point }
@@ -16,30 +17,29 @@ const max_chance_share = 1.0 / 3.0
 // The catalog's sources. A flagged one takes part in matching, but has no centroid to be fitted.
 pub data Targets { points: List<Point>, centroids: List<Centroid?>, match_radius: F64 }
 
-// `first` is the fit to `seeds`, which are references that have pixels. A reference that can't be
-// placed is returned as it is.
+// `first` is the fit to the references that have pixels. One that can't be placed is returned as it
+// is.
 pub fn place_references(
   references: [Reference],
   targets: Targets,
-  seeds: [Anchor],
-  first: Plate,
+  first: AnchorFit,
   center: Point,
 ) -> List<Reference> {
-  var placed = copy references, found = List<Anchor>(), plate = first, reach = 1.0
+  var placed = copy references, found = List<Anchor>(), plate = first.plate, max_leverage = 1.0
   if references.all(reference => reference.x is not none) { return placed }
 
   for _ in 0..max_rounds {
-    placed = references.map(reference => with_pixels(reference, plate, reach))
+    placed = references.map(reference => with_pixels(reference, plate, max_leverage))
     anchors = new_anchors(references, placed, targets)
     if anchors != found {
-      plate = Plate.fit(copy anchors + seeds, center) else break
+      plate = Plate.fit(copy anchors + first.kept, center) else break
       found = anchors
-      reach = 1.0
+      max_leverage = 1.0
     } else {
       // A few anchors can agree by chance, so their error is relied on only to cross a gap.
-      sure_reach = (targets.match_radius / plate.anchor_error()).powi(2)
-      if reach >= sure_reach { break }
-      reach = min(2.0 * reach, sure_reach)
+      sure_leverage = (targets.match_radius / plate.anchor_error()).powi(2)
+      if max_leverage >= sure_leverage { break }
+      max_leverage = min(2.0 * max_leverage, sure_leverage)
     }
   }
 
@@ -47,13 +47,12 @@ pub fn place_references(
   if is_chance { references } else { placed }
 }
 
-// `reach` is the highest leverage at which it may be placed. Up to 1, the fit is as sure as an
-// anchor.
-fn with_pixels(reference: Reference, plate: Plate, reach: F64) -> Reference {
+// Up to a leverage of 1, the fit is as sure as an anchor.
+fn with_pixels(reference: Reference, plate: Plate, max_leverage: F64) -> Reference {
   if reference.x is none
       and reference.place() is some(place)
       and plate.point_of(place.direction()) is some(point)
-      and plate.leverage(point) <= reach {
+      and plate.leverage(point) <= max_leverage {
     return Reference { ..reference, x: point.x, y: point.y }
   }
 

@@ -1,9 +1,10 @@
 // Writes the catalog as text.
 import csv
 import printf
+import ./astrometry { Fit }
 import ./catalog { Entry }
 import ./grid { Pixel }
-import ./misplaced { Fit, NoFit }
+import ./misplaced { NoFit }
 import ./photometry { Photometry }
 import ./plate { Plate, Position }
 import ./scale { Calibration, Estimate, Scale }
