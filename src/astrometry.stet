@@ -3,12 +3,12 @@ part proofs/astrometry
 
 import ./catalog { Entry }
 import ./misplaced { NoFit, fit_anchors }
-import ./placing { Targets, place_references }
-import ./plate { Anchor, Plate }
+import ./placing { place_references }
+import ./plate { Plate }
 import ./references { Reference }
-import ./scale { differ_only_where_flagged, standards_are_the_same }
-import ./shape { Centroid, Point }
-import ./standards { Match, Standard, matches_of, places_of, select_standards }
+import ./scale { differ_only_where_flagged }
+import ./shape { Point }
+import ./standards { Candidates, Standard, anchors_of, matches_of }
 
 // Pixels that are further from square than this suggest that a wrong reference has bent the fit.
 const max_stretch = 2.0
@@ -27,16 +27,13 @@ pub fn solve(
   center: Point,
   match_radius: F64,
 ) -> Solution {
-  points = places_of(entries)
-  first_matches = matches_of(points, references, match_radius)
-  first_standards = select_standards(entries, first_matches).standards
+  candidates = Candidates.of(entries)
+  first_standards = candidates.standards(references, match_radius)
   first = fit_anchors(anchors_of(first_standards), center, match_radius)
+  placed = place_references(candidates, references, first, center, match_radius)
 
-  targets = Targets { points, centroids: unflagged_centroids(entries), match_radius }
-  placed = place_references(references, targets, first, center)
-
-  matches = matches_of(points, placed, match_radius)
-  fit = fit_standards(select_standards(entries, matches).standards, center, match_radius)
+  matches = matches_of(candidates.points, placed, match_radius)
+  fit = fit_standards(candidates.select(matches).standards, center, match_radius)
   if fit.plate.stretch() > max_stretch {
     fail NoFit { shortfall: :stretched, left: fit.used, misplaced: fit.misplaced.size }
   }
@@ -51,22 +48,9 @@ pub fn solve(
 }
 
 fn fit_standards(standards: [Standard], center: Point, match_radius: F64) -> Fit {
-  indexes = standards.filter_map(standard => standard.place.map(_ => standard.index))
+  // The index of each anchor's entry.
+  indexes = standards.filter_map(each => if each.place is none { none } else { some(each.index) })
   fit = fit_anchors(anchors_of(standards), center, match_radius)
   misplaced = Set.of(fit.dropped.map(at => indexes[at]))
   Fit { plate: fit.plate, used: fit.kept.size, misplaced }
-}
-
-// There's one for each standard that has a place on the sky.
-fn anchors_of(standards: [Standard]) -> List<Anchor> {
-  standards.filter_map(standard => {
-    standard.place.map(place => Anchor {
-      centroid: standard.entry.centroid,
-      direction: place.direction(),
-    })
-  })
-}
-
-fn unflagged_centroids(entries: [Entry]) -> List<Centroid?> {
-  entries.map(entry => if entry.flags.is_empty() { some(entry.centroid) } else { none })
 }

@@ -5,7 +5,8 @@
 import ./misplaced { AnchorFit }
 import ./plate { Anchor, Plate }
 import ./references { Reference, nearest_points }
-import ./shape { Centroid, Point }
+import ./shape { Point }
+import ./standards { Candidates, anchors_of }
 
 // Matches that haven't settled by then are only trading a few that are at the match radius.
 const max_rounds = 100
@@ -14,36 +15,39 @@ const max_rounds = 100
 const near_miss_radii = 3.0
 const max_chance_share = 1.0 / 3.0
 
-// The catalog's sources. A flagged one takes part in matching, but has no centroid to be fitted.
-pub data Targets { points: List<Point>, centroids: List<Centroid?>, match_radius: F64 }
-
 // `first` is the fit to the references that have pixels. One that can't be placed is returned as it
 // is.
 pub fn place_references(
+  candidates: Candidates,
   references: [Reference],
-  targets: Targets,
   first: AnchorFit,
   center: Point,
+  match_radius: F64,
 ) -> List<Reference> {
   var placed = copy references, found = List<Anchor>(), plate = first.plate, max_leverage = 1.0
   if references.all(reference => reference.x is not none) { return placed }
 
+  // The first fit has already kept or dropped the standards of these entries.
+  judged = Set.of(candidates.standards(references, match_radius).map(standard => standard.index))
   for _ in 0..max_rounds {
     placed = references.map(reference => with_pixels(reference, plate, max_leverage))
-    anchors = new_anchors(references, placed, targets)
+    var standards = candidates.standards(placed, match_radius)
+    standards.retain(standard => not judged.has(standard.index))
+    anchors = anchors_of(standards)
     if anchors != found {
-      plate = Plate.fit(copy anchors + first.kept, center) else break
+      plate = Plate.fit(copy anchors + first.kept[..], center) else break
       found = anchors
       max_leverage = 1.0
     } else {
       // A few anchors can agree by chance, so their error is relied on only to cross a gap.
-      sure_leverage = (targets.match_radius / plate.anchor_error()).powi(2)
+      sure_leverage = (match_radius / plate.anchor_error()).powi(2)
       if max_leverage >= sure_leverage { break }
       max_leverage = min(2.0 * max_leverage, sure_leverage)
     }
   }
 
-  is_chance = chance_matches(references, placed, targets) > max_chance_share * F64(found.size)
+  is_chance = chance_matches(candidates, references, placed, match_radius)
+    > max_chance_share * F64(found.size)
   if is_chance { references } else { placed }
 }
 
@@ -59,33 +63,20 @@ fn with_pixels(reference: Reference, plate: Plate, max_leverage: F64) -> Referen
   reference
 }
 
-// The references that had no pixels, and are now the only match of an unflagged source.
-fn new_anchors(references: [Reference], placed: [Reference], targets: Targets) -> List<Anchor> {
-  nearest = nearest_points(targets.points, placed, targets.match_radius)
-  var match_counts = List.filled(targets.points.size, 0), anchors = List<Anchor>()
-  for index in nearest.filter_map(index => index) { match_counts[index] += 1 }
-  for at, reference in references {
-    if reference.x is none
-        and nearest[at] is some(index)
-        and match_counts[index] == 1
-        and targets.centroids[index] is some(centroid)
-        and reference.place() is some(place) {
-      anchors.push(Anchor { centroid, direction: place.direction() })
-    }
-  }
-
-  anchors
-}
-
 // How many of the new anchors are likely to be another star's reference. That can only happen to a
 // source that has none of its own, and is as likely within the match radius as just beyond it.
-fn chance_matches(references: [Reference], placed: [Reference], targets: Targets) -> F64 {
-  Targets { points, centroids, match_radius } = targets
+fn chance_matches(
+  candidates: Candidates,
+  references: [Reference],
+  placed: [Reference],
+  match_radius: F64,
+) -> F64 {
+  points = candidates.points
   matched = Set.of(nearest_points(points, placed, match_radius).filter_map(index => index))
   var near_misses = 0
   for at, nearest in nearest_points(points, placed, near_miss_radii * match_radius) {
     index = nearest else continue
-    if references[at].x is none and centroids[index] is not none and not matched.has(index) {
+    if references[at].x is none and not candidates.is_flagged(index) and not matched.has(index) {
       near_misses += 1
     }
   }

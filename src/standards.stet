@@ -1,5 +1,6 @@
 // Decides which reference stars may set the brightness scale and the sky coordinates.
 import ./catalog { Entry }
+import ./plate { Anchor }
 import ./references { Magnitude, MagnitudeError, Reference, nearest_points }
 import ./shape { Point }
 import ./sphere { SkyPlace }
@@ -75,11 +76,36 @@ pub spec fn are_standards_of(standards: [Standard], entries: [Entry], matches: [
     }
 }
 
-// If several references fall on one entry, it has the light of them all, so none of them is used.
 pub fn select_standards(entries: [Entry], matches: [Match]) -> Selection {
   claim are_standards_of(result.standards, entries, matches)
   claim result.standards.size + result.unmatched + result.flagged + result.ambiguous == matches.size
 
+  Candidates.of(entries).select(matches)
+}
+
+// All that's needed to select standards. Of a flagged entry that's only its center, so nothing else
+// about one can reach the code that works from these.
+pub type Candidates { pub readonly points: List<Point>, unflagged: List<read Entry?> }
+  claim every each in @unflagged {
+    if each is some(entry) { entry.flags.is_empty() }
+  }
+
+pub fn Candidates.of(entries: [Entry]) -> Candidates {
+  unflagged: List<read Entry?> = List.filled_by(entries.size, at => {
+    if entries[at].flags.is_empty() { some(entries[at]) } else { none }
+  })
+
+  Candidates { points: places_of(entries), unflagged }
+}
+
+pub fn Candidates.is_flagged(self, index: Int) -> Bool { @unflagged[index] is none }
+
+pub fn Candidates.standards(self, references: [Reference], match_radius: F64) -> List<Standard> {
+  @select(matches_of(@points, references, match_radius)).standards
+}
+
+// If several references fall on one entry, it has the light of them all, so none of them is used.
+pub inline fn Candidates.select(self, matches: [Match]) -> Selection {
   var match_counts = Map<Int, Int>()
   for at, each_match in matches {
     invariant every index: Int {
@@ -92,19 +118,31 @@ pub fn select_standards(entries: [Entry], matches: [Match]) -> Selection {
   var selection = Selection { standards: [], unmatched: 0, flagged: 0, ambiguous: 0 }
   for Match { index: found, magnitude, magnitude_error, place } in matches {
     invariant every standard in selection.standards {
-      0 <= standard.index < entries.size and identical(standard.entry, entries[standard.index])
+      0 <= standard.index < @unflagged.size
+        and @unflagged[standard.index] is some(entry)
+        and identical(standard.entry, entry)
     }
 
     match found {
       none => selection.unmatched += 1
-      some(index) if not entries[index].flags.is_empty() => selection.flagged += 1
-      some(index) if match_counts[index] > 1 => selection.ambiguous += 1
-      some(index) => {
-        standard = Standard { index, entry: entries[index], magnitude, magnitude_error, place }
-        selection.standards.push(standard)
+      some(index) => match @unflagged[index] {
+        none => selection.flagged += 1
+        some(_) if match_counts[index] > 1 => selection.ambiguous += 1
+        some(entry) =>
+          selection.standards.push(Standard { index, entry, magnitude, magnitude_error, place })
       }
     }
   }
 
   selection
+}
+
+// There's one for each standard that has a place on the sky.
+pub fn anchors_of(standards: [Standard]) -> List<Anchor> {
+  standards.filter_map(standard => {
+    standard.place.map(place => Anchor {
+      centroid: standard.entry.centroid,
+      direction: place.direction(),
+    })
+  })
 }

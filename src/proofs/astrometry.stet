@@ -14,17 +14,5 @@ pub proof fn flagged_stars_never_move_the_sky(
     identical(first, second)
   }
 
-  prove identical(places_of(entries), places_of(others))
-  prove identical(unflagged_centroids(entries), unflagged_centroids(others))
-  prove every matches: List<Match> {
-    if select_standards(entries, matches) returns first
-        and select_standards(others, matches) returns second {
-      identical(first.standards, second.standards)
-    }
-  } by {
-    if select_standards(entries, matches) returns first
-        and select_standards(others, matches) returns second {
-      standards_are_the_same(entries, others, matches, first.standards, second.standards)
-    }
-  }
+  prove identical(Candidates.of(entries), Candidates.of(others))
 }
