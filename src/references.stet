@@ -49,7 +49,12 @@ pub fn nearest_points(points: [Point], references: [Reference], radius: F64) -> 
     place = try reference.point()
     from = by_x.partition_point(index => points[index].x < place.x - radius)
     to = by_x.partition_point(index => points[index].x <= place.x + radius)
-    near = by_x[from..to].filter(index => points[index].distance_to(place) <= radius)
+
+    // Most are ruled out by their rows, which is quicker than working out their distances.
+    near = by_x[from..to].filter(index => {
+      (points[index].y - place.y).abs() <= radius and points[index].distance_to(place) <= radius
+    })
+
     near.min_by(index => points[index].distance_to(place))
   })
 }

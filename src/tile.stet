@@ -104,6 +104,7 @@ fn clip(samples: [Sample], plane: Plane, step: F64) -> Clipped {
   // In a faint sky most counts are equal, and those a step away from them aren't outliers.
   limit = clip_sigmas * robust_sigma(residuals, center).hypot(step)
   var clipped = Clipped { kept: [], too_bright: [] }
+  clipped.kept.reserve(samples.size)
   for sample in samples {
     offset = (plane.residual(sample) - center) * sample.shade.precision()
     if offset > limit {
@@ -134,11 +135,15 @@ fn without_wings(clipped: Clipped) -> List<Sample> {
 
 // The weighted least-squares plane.
 fn fit_plane(samples: [Sample]) -> Plane {
-  size = samples.sum(sample => sample.weight())
-  x = samples.sum(sample => sample.weight() * F64(sample.pixel.x)) / size
-  y = samples.sum(sample => sample.weight() * F64(sample.pixel.y)) / size
-  level = samples.sum(sample => sample.weight() * sample.count) / size
+  var size = 0.0, x_sum = 0.0, y_sum = 0.0, count_sum = 0.0
+  for sample in samples {
+    size += sample.weight()
+    x_sum += sample.weight() * F64(sample.pixel.x)
+    y_sum += sample.weight() * F64(sample.pixel.y)
+    count_sum += sample.weight() * sample.count
+  }
 
+  (x, y, level) = (x_sum / size, y_sum / size, count_sum / size)
   Spread { xx, yy, xy, .. } = spread_of(samples, x, y)
   var x_rise = 0.0, y_rise = 0.0
   for sample in samples {
