@@ -42,6 +42,19 @@ test "each command's help has its own options" with scenarios {
   })
 }
 
+test "a mistake in a search's command line is named" with scenarios {
+  (line, message) = each(
+    ("search", "too few arguments for CATALOGS...: expected at least 1"),
+    ("search star --radius 5", "unknown option --radius"),
+    ("--radius 5 search star", "search has to come before any option"),
+    ("search - --near 1,2", "--near and --within each need the other"),
+  )
+
+  with_tool(() => {
+    expect run_command(line) == refusal(2, "{message} (see --help)")
+  })
+}
+
 test "an image that's named search is given as ./search" with scenarios {
   with_tool(() => {
     write_file("search", one_star)
