@@ -32,7 +32,6 @@ const most_whole_count = 1.1
 // A pixel is in a line if so many of the next few in some direction stand out too. Where another
 // line crosses, they may not.
 const line_pixels = 6
-
 const line_reach = 8
 
 // How far a pixel is above the median of the nine around it.

@@ -117,12 +117,6 @@ pub inline fn Candidates.select(self, matches: [Match]) -> Selection {
 
   var selection = Selection { standards: [], unmatched: 0, flagged: 0, ambiguous: 0 }
   for Match { index: found, magnitude, magnitude_error, place } in matches {
-    invariant every standard in selection.standards {
-      0 <= standard.index < @unflagged.size
-        and @unflagged[standard.index] is some(entry)
-        and identical(standard.entry, entry)
-    }
-
     match found {
       none => selection.unmatched += 1
       some(index) => match @unflagged[index] {

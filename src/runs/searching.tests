@@ -9,7 +9,6 @@ const around_pole: Str = embed "../../test/catalogs/around_pole.csv"
 const catalog_in_pixels: Str = embed "../../test/catalogs/pixels.csv"
 
 const sky_header = "{header.trim()},ra,dec,position_error\n"
-
 const search_header = "catalog,distance,{sky_header}"
 
 fn with_catalogs(scene: fn()) {
